@@ -1,0 +1,15 @@
+# Notes
+
+## Open questions
+SPEC.md is a brief, so these were decided here. Each is the owner's to change.
+- **Can a table hold the same row twice?** Taken as no. Tables and the view are sets, so two shipments that are otherwise alike need a column that tells them apart.
+- **Which join?** Taken as the natural inner join of any number of sources, keeping every column. Orders, stock and shipments are one schema among others.
+- **Is a view published for every notice?** Taken as no. Notices of one source that are waiting together are applied together, so a stamp may skip numbers. Otherwise a busy source would build a backlog that every reply had to be corrected for.
+
+## Rules that must always hold
+1. Every published view is the exact join of the sources at the positions in its stamp.
+2. A reply is corrected for the changes that it includes and the view hasn't applied, and for no others.
+3. No notice is applied twice or skipped, however often it arrives and whenever headquarters restarts.
+4. Once I'm told that a view is published, no crash takes it back, and no crash leaves a view that's ahead of a source.
+5. When the sources go quiet, the view catches up with all of them.
+6. A damaged file is reported, and never read as an older or a different view.
