@@ -1,0 +1,12 @@
+// Short ways to write the values that tests share.
+import ./rows { Delta, Edit, Row }
+
+// Reads a row such as "o1 bolt".
+pub fn row_of(text: Str) -> Row { text.words().map(word => copy word) }
+
+pub fn rows_of(texts: [Text]) -> Set<Row> { Set.of(texts.map(text => row_of(text))) }
+
+// Reads edits such as "+o1 bolt" and "-o2 nut".
+pub fn delta_of(texts: [Text]) -> Delta {
+  Map.of(texts, text => (row_of(text[1..]), if text[0] == '+' { Edit.insert } else { Edit.delete }))
+}
