@@ -1,5 +1,6 @@
 // Short ways to write the values that tests share.
 import ./rows { Delta, Edit, Row }
+import ./schema { Schema }
 
 // Reads a row such as "o1 bolt".
 pub fn row_of(text: Str) -> Row { text.words().map(word => copy word) }
@@ -10,3 +11,7 @@ pub fn rows_of(texts: [Text]) -> Set<Row> { Set.of(texts.map(text => row_of(text
 pub fn delta_of(texts: [Text]) -> Delta {
   Map.of(texts, text => (row_of(text[1..]), if text[0] == '+' { Edit.insert } else { Edit.delete }))
 }
+
+pub const trading_schema_text = "orders order item\nstock item depot\nshipments ship order\n"
+
+pub fn trading_schema() -> Schema { schema.parse(trading_schema_text) }

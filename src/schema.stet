@@ -1,0 +1,71 @@
+// Which sources there are, and which of the view's columns each one holds. The view is their
+// natural join: rows match where columns of the same name have the same value.
+import ./lines { Mistake }
+
+// One source's table. `columns` are positions in the view's columns, in the table's own order.
+pub data Table { name: Text, columns: List<Int> }
+
+// Everywhere else, a source is named by its position in `tables`.
+pub type Schema { pub readonly columns: List<Text>, pub readonly tables: List<Table> }
+
+// A source's name is also a folder's name, and appears in stamps.
+fn is_source_name(name: Str) -> Bool {
+  not name.is_empty() and name.bytes.all(byte => byte is 'a'..='z' | '0'..='9' | '_')
+}
+
+// Reads a line for each source: its name, and then its columns.
+pub fn parse(text: Str) -> Schema {
+  var columns = List<Text>(), tables = List<Table>()
+  lines.each_line(text, (line, words) => {
+    name = words[0]
+    if not is_source_name(name) {
+      fail Mistake { line, message: "a source's name may only have a to z, 0 to 9 and _" }
+    }
+
+    if tables.any(other => other.name == name) {
+      fail Mistake { line, message: "{name} is declared twice" }
+    }
+
+    if words.size == 1 { fail Mistake { line, message: "{name} has no columns" } }
+
+    var positions = List<Int>()
+    for column in words[1..] {
+      position = columns.find(column) else columns.size
+      if position == columns.size { columns.push(column) }
+      if positions.has(position) {
+        fail Mistake { line, message: "{name} has the column {column} twice" }
+      }
+
+      positions.push(position)
+    }
+
+    tables.push(Table { name, columns: positions })
+  })
+
+  if tables.is_empty() { fail Mistake { line: 1, message: "no source is declared" } }
+  Schema { columns, tables }
+}
+
+pub fn Schema.find(self, name: Str) -> Int? { @tables.find_where(each => each.name == name) }
+
+pub fn Schema.column_names(self, source: Int) -> List<Text> {
+  @tables[source].columns.map(column => @columns[column])
+}
+
+// Returns whether one of these sources has this column of the view.
+pub fn Schema.is_held_by(self, sources: [Int], column: Int) -> Bool {
+  sources.any(source => @tables[source].columns.has(column))
+}
+
+// Picks a source to join next, or none if all are joined. One that shares a column with the joined
+// ones comes first, since any other would have to send its whole table.
+pub fn Schema.next_to_join(self, joined: [Int]) -> Int? {
+  var unrelated: Int? = none
+  for source, candidate in @tables {
+    if joined.has(source) { continue }
+    if candidate.columns.any(column => @is_held_by(joined, column)) { return source }
+    if unrelated is none { unrelated = source }
+  }
+
+  unrelated
+}
