@@ -31,3 +31,13 @@ pub fn compose(edit delta: Delta, next: Delta) {
     if delta.has(row) { delta.swap_remove(row) } else { delta[row] = change }
   }
 }
+
+// Takes a change back out of rows that include it.
+pub fn undo(edit rows: Set<Row>, delta: Delta) {
+  for row, change in delta {
+    match change {
+      :insert => rows.swap_remove(row)
+      :delete => rows.add(row)
+    }
+  }
+}

@@ -11,7 +11,9 @@ test "a change fits only if each edit would alter its row" {
 
 type Value = a | b | c
 
-test "changes that are composed do what they did one by one" (tables: List<List<Value>>) {
+test "changes that are composed do what they did one by one, and can be undone" (
+  tables: List<List<Value>>,
+) {
   start = rows_of(["a"])
   var stepped = copy start, composed = Delta()
   for values in tables {
@@ -28,4 +30,6 @@ test "changes that are composed do what they did one by one" (tables: List<List<
   var at_once = copy start
   apply(edit at_once, composed)
   expect at_once == stepped
+  undo(edit at_once, composed)
+  expect at_once == start
 }
