@@ -1,0 +1,41 @@
+import ./fixtures { delta_of, rows_of, trading_schema }
+
+test "a change to stock is joined with orders, and then with shipments" {
+  schema = trading_schema()
+  var sweep = Sweep(schema, 1, delta_of(["+bolt Leeds", "-nut Hull"]))
+  expect sweep.next_question(schema)
+    == Question { source: 0, columns: [1], keys: rows_of(["bolt", "nut"]) }
+
+  sweep.join(schema, 0, rows_of(["o1 bolt", "o2 bolt", "o3 nut"]))
+  expect sweep.next_question(schema)
+    == Question { source: 2, columns: [1], keys: rows_of(["o1", "o2", "o3"]) }
+
+  sweep.join(schema, 2, rows_of(["s1 o1", "s2 o1", "s3 o3"]))
+  expect sweep.next_question(schema) is none
+  expect sweep.delta == delta_of(["+o1 bolt Leeds s1", "+o1 bolt Leeds s2", "-o3 nut Hull s3"])
+}
+
+test "nobody else is asked once no rows are left" {
+  schema = trading_schema()
+  var sweep = Sweep(schema, 1, delta_of(["+bolt Leeds"]))
+  sweep.join(schema, 0, Set())
+  expect sweep.next_question(schema) is none and sweep.delta.is_empty()
+}
+
+test "the source that closes a cycle has to match on both sides" {
+  triangle = schema.parse("ab a b\nbc b c\nca c a")
+  var sweep = Sweep(triangle, 0, delta_of(["+1 2"]))
+  sweep.join(triangle, 1, rows_of(["2 3", "2 4"]))
+  expect sweep.next_question(triangle)
+    == Question { source: 2, columns: [0, 1], keys: rows_of(["3 1", "4 1"]) }
+
+  sweep.join(triangle, 2, rows_of(["4 1"]))
+  expect sweep.delta == delta_of(["+1 2 4"])
+}
+
+test "an empty value only matches an empty value" {
+  pair = schema.parse("a x\nb x y")
+  var sweep = Sweep(pair, 0, Map.of_pairs([([""], :insert)]))
+  sweep.join(pair, 1, Set.of([["", "1"], ["k", "2"]]))
+  expect sweep.delta.keys() == [["", "1"]]
+}
