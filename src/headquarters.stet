@@ -1,0 +1,111 @@
+// The view maintainer. It only sees messages, and never a source's table. Everything here but the
+// view is lost in a restart, and is rebuilt from the notices that the sources send again.
+import ./inbox { Inbox }
+import ./messages { Notice, Question, Reply }
+import ./rows { Delta }
+import ./schema { Schema }
+import ./sweep { Sweep }
+import ./view { Publication, View }
+
+// The `intrusions` were taken out of a source's reply, to bring it back from one position to
+// another.
+pub data Correction { source: Int, from: Int, back_to: Int, intrusions: Delta }
+
+pub type Action = ask(Question) | correct(Correction) | publish(Publication)
+
+type Stage = ready | asked(Question) | answered(Reply)
+
+// Applies a source's notices up to `through`. There's one job at a time, so the other sources'
+// positions in the stamp stand still while it runs.
+data Job { source: Int, through: Int, sweep: Sweep, stage: Stage }
+
+pub type Headquarters {
+  pub readonly schema: Schema,
+  pub readonly view: View,
+  inboxes: List<Inbox>,
+  job: Job? = none,
+  next_turn: Int = 0,  // Sources take turns, so that a busy one can't hold the others back.
+}
+
+pub fn Headquarters.new(take schema: Schema, take view: View) -> Headquarters {
+  require view.stamp.size == schema.tables.size
+
+  inboxes = view.stamp.map(position => Inbox(position))
+  Headquarters { schema, view, inboxes }
+}
+
+// Returns false if the notice is a repeat, which is ignored.
+pub fn Headquarters.receive_notice(edit self, take notice: Notice) -> Bool {
+  @inboxes[notice.source].accept(notice.number, take notice.delta)
+}
+
+// Returns false if the reply is ignored, as one from before a restart may be. That's either because
+// it's not for the open question, or because it lacks changes that the view has.
+pub fn Headquarters.receive_reply(edit self, take reply: Reply) -> Bool {
+  edit job = @job else return false
+  if job.stage is not :asked(question) or question != reply.question { return false }
+  if reply.position < @view.stamp[reply.question.source] { return false }
+  job.stage = :answered(reply)
+  true
+}
+
+// Does the next piece of work. Returns none if nothing can be done until another message comes.
+pub fn Headquarters.step(edit self) -> Action? {
+  if @job is none { @start_job() }
+  match (try @job).stage {
+    :ready => @ask_or_publish()
+    :asked(_) => none
+    :answered(_) => @join_reply()
+  }
+}
+
+// Takes all that's waiting from the next source that has something to apply.
+fn Headquarters.start_job(edit self) {
+  for offset in 0..@inboxes.size {
+    source = (@next_turn + offset) % @inboxes.size
+    inbox = @inboxes[source]
+    if inbox.received > inbox.applied {
+      sweep = Sweep(@schema, source, inbox.net_change(inbox.received))
+      @job = Job { source, through: inbox.received, sweep, stage: :ready }
+      @next_turn = source + 1
+      return
+    }
+  }
+}
+
+fn Headquarters.ask_or_publish(edit self) -> Action {
+  var job = @job.take() else panic("there's no job")
+  if job.sweep.next_question(@schema) is some(question) {
+    job.stage = :asked(question)
+    @job = job
+    return :ask(question)
+  }
+
+  publication = Publication {
+    source: job.source,
+    after: @view.stamp[job.source],
+    through: job.through,
+    delta: job.sweep.delta,
+  }
+
+  if not @view.apply(publication) { panic("a sweep's result doesn't fit the view") }
+  @inboxes[job.source].mark_applied(job.through)
+  :publish(publication)
+}
+
+// Returns none if the reply has overtaken notices that it includes, and has to wait for them.
+fn Headquarters.join_reply(edit self) -> Action? {
+  edit job = @job else panic("there's no job")
+  :answered(waiting) = job.stage else panic("there's no reply")
+  source = waiting.question.source
+  inbox = @inboxes[source]
+  if waiting.position > inbox.received { return none }
+
+  intrusions = inbox.intrusions(waiting)
+  :answered(reply) = replace(edit job.stage, :ready) else panic("there's no reply")
+  from = reply.position
+  var answer = take reply.rows
+  rows.undo(edit answer, intrusions)
+  job.sweep.join(@schema, source, answer)
+  :correct(Correction { source, from, back_to: inbox.applied, intrusions })
+}
