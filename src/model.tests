@@ -1,0 +1,90 @@
+// Random scripts, and a slow and obvious account of what the spec says they should publish. It
+// keeps a copy of each table at every position, and calls nothing of the program's.
+import random
+
+// Every table has two columns.
+pub table Shape | declarations: Str {
+  chain         | "p a b\nq b c\nr c d"
+  star          | "p a b\nq a c\nr d a"
+  cycle         | "p a b\nq b c\nr c a"
+  twins         | "p a b\nq b a"
+  apart         | "p a b\nq c d\nr d e"
+  alone         | "p a b"
+  square        | "p a b\nq c d\nr b c\ns d a"
+}
+
+type Table = Set<List<Text>>
+
+pub type Model {
+  pub readonly names: List<Text>,
+  columns: List<List<Text>>,
+  pub readonly tables: List<List<Table>>,  // by source, and then by position
+  pub readonly script: Text = "",
+}
+
+// Writes a script with few values and long delays, so that most replies are intruded on.
+pub fn Model.new(shape: Shape, seed: Int, step_count: Int) -> Model {
+  declared = shape.declarations.lines().map(line => line.words().map(word => copy word))
+  var model = Model {
+    names: declared.map(words => words[0]),
+    columns: declared.map(words => copy words[1..]),
+    tables: declared.map(_ => [Table()]),
+  }
+
+  var rng = random.new(seed), tick = 0
+  for _ in 0..step_count {
+    tick += rng.below(3)
+    source = rng.below(declared.size)
+    name = model.names[source]
+    made = model.tables[source].size - 1
+    match rng.below(20) {
+      0 => model.script += "{tick} restart\n"
+      1 | 2 if made > 0 => model.script += "{tick} resend {name}:{1 + rng.below(made)}\n"
+      3..=8 => {
+        kind = ["notice", "question", "reply"][rng.below(3)]
+        model.script += "{tick} delay {name} {kind} {rng.below(9)}\n"
+      }
+      else => model.add_change(tick, source, edit rng)
+    }
+  }
+
+  model
+}
+
+fn Model.add_change(edit self, tick: Int, source: Int, edit rng: random.Rng) {
+  number = @tables[source].size
+  var next = copy @tables[source][number - 1], touched = Table()
+  for _ in 0..=rng.below(3) {
+    row: List<Text> = ["v{rng.below(2)}", "v{rng.below(3)}"]
+    if not touched.add(row) { continue }
+    verb = if next.swap_remove(row) { "delete" } else { "insert" }
+    if verb == "insert" { next.add(row) }
+    @script += "{tick} {verb} {@names[source]}:{number} {row.join(" ")}\n"
+  }
+
+  @tables[source].push(next)
+}
+
+pub fn Model.final_positions(self) -> List<Int> { @tables.map(history => history.size - 1) }
+
+// Tries every combination of one row from each table, and keeps those that agree.
+pub fn Model.join_at(self, stamp: [Int]) -> Table {
+  var combinations: List<Map<Text, Text>> = [Map()]
+  for source, position in stamp {
+    var longer = List<Map<Text, Text>>()
+    for combination in combinations {
+      for row in @tables[source][position] {
+        var values = copy combination, agrees = true
+        for at, column in @columns[source] {
+          if values.put(column, row[at]) is some(other) and other != row[at] { agrees = false }
+        }
+
+        if agrees { longer.push(values) }
+      }
+    }
+
+    combinations = longer
+  }
+
+  Set.of(combinations.map(values => values.values()))
+}

@@ -1,0 +1,76 @@
+import ./model { Model, Shape }
+import ./rows { Delta }
+
+fn world_of(declarations: Str, script_text: Str) -> World {
+  declared = schema.parse(declarations)
+  sources = declared.tables.map(each => Source(each.columns.size))
+  steps = script.parse(script_text, declared)
+  script.check(steps, declared, sources)
+  World(declared, sources, View.empty(sources.size), steps)
+}
+
+// Plays the model's script, and checks each event against the model. Returns how many rows were
+// taken out of replies or put back.
+fn play_and_check(shape: Shape, model: Model) -> Int {
+  var world = world_of(shape.declarations, model.script)
+  var saved = View.empty(model.names.size), asked: Question? = none, reply_position = 0
+  var corrected_rows = 0
+  while world.next_time() is not none {
+    for event in world.advance() {
+      match event {
+        :stopped => world.restart(saved)
+        :reply_arrived(_, position, true) => reply_position = position
+        :acted(:ask(question)) => asked = question
+        :acted(:correct(correction)) => {
+          question = asked else panic("nothing was asked")
+          history = model.tables[question.source]
+          (included, applied) = (history[reply_position], history[saved.stamp[question.source]])
+          var expected = Delta()
+          for row in included.difference(applied) { expected[row] = :insert }
+          for row in applied.difference(included) { expected[row] = :delete }
+          expected.retain((row, _) => question.keys.has(question.columns.map(at => row[at])))
+          expect correction.intrusions == expected
+          corrected_rows += expected.size
+        }
+        :acted(:publish(publication)) => {
+          expect publication.after == saved.stamp[publication.source]
+          expect saved.apply(publication)
+          expect saved.rows == model.join_at(saved.stamp)
+        }
+        else => {}
+      }
+    }
+  }
+
+  expect saved.stamp == model.final_positions() and world.headquarters.view == saved
+  corrected_rows
+}
+
+test "every view is the join at its stamp, and the last one has caught up" (
+  shape: Shape,
+  seed: u32,
+  step_count: u8,
+) {
+  _ = play_and_check(shape, Model(shape, seed, step_count))
+}
+
+test "the model's scripts do intrude on replies" {
+  shape = each(Shape.chain, Shape.star, Shape.cycle, Shape.square)
+  expect play_and_check(shape, Model(shape, 1, 300)) > 20
+}
+
+test "the longest delays at the last tick don't overflow" {
+  last = Int.max_value()
+  var world = world_of(
+    "a x\nb x",
+    """
+      0 delay a notice {last}
+      0 delay b question {last}
+      0 delay b reply {last}
+      0 insert b:1 k
+      {last} insert a:1 k
+      """,
+  )
+  while world.next_time() is not none { _ = world.advance() }
+  expect world.now == 4 * Time(last) and world.headquarters.view.rows.size == 1
+}
