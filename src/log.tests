@@ -1,0 +1,75 @@
+import io
+import system { FakeDisk }
+
+with Fs, Disk, FileInfo, FileControl = FakeDisk.new()
+
+fn read_all() -> List<Text> {
+  var records = List<Text>()
+  _ = open<Text>("log", record => {
+    records.push(record)
+    true
+  })
+
+  records
+}
+
+fn append(records: [Text]) {
+  var log = open<Text>("log", _ => true)
+  log.recover()
+  for record in records { log.add(record) }
+  log.commit()
+}
+
+test "records read back once they're committed" {
+  create("log")
+  var log = open<Text>("log", _ => true)
+  log.add<Text>("a")
+  expect read_all().is_empty()
+  log.commit()
+  log.add<Text>("b")
+  log.commit()
+  expect create("log") fails io.Error { reason: :exists, .. }
+  expect read_all() == ["a", "b"]
+}
+
+test "what a crash left past the head is ignored, and then written over" {
+  create("log")
+  append(["a"])
+  Fs.files["log/records"].extend("half of a record")
+  expect read_all() == ["a"]
+  append(["b"])
+  expect read_all() == ["a", "b"]
+}
+
+test "a power cut keeps all of a commit or none" {
+  create("log")
+  append(["a"])
+  Disk.power_loss_after = each(0..20)
+  var is_acknowledged = true
+  append(["b", "c"]) catch _ { is_acknowledged = false }
+  Disk.restart(each(0..10))
+  expect read_all() == ["a", "b", "c"] or (read_all() == ["a"] and not is_acknowledged)
+}
+
+test "any changed byte, lost end or lost file is reported" {
+  create("log")
+  append(["first", "last"])
+  name = each("log/head", "log/records")
+  intact = copy Fs.files[name]
+  for at in 0..intact.size {
+    Fs.files[name] = intact
+    Fs.files[name][at] ^= 1
+    expect read_all() fails sealed.Damaged { .. }
+    Fs.files[name] = intact[..at]
+    expect read_all() fails sealed.Damaged { .. }
+  }
+
+  Fs.files.swap_remove(name)
+  expect read_all() fails sealed.Damaged { reason: "it's missing", .. }
+}
+
+test "a record that its reader refuses is damage" {
+  create("log")
+  append(["a"])
+  expect open<Text>("log", _ => false) fails sealed.Damaged { file: "log/records", .. }
+}
