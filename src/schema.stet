@@ -1,5 +1,6 @@
 // Which sources there are, and which of the view's columns each one holds. The view is their
 // natural join: rows match where columns of the same name have the same value.
+import bytes { Bytes }
 import ./lines { Mistake }
 
 // One source's table. `columns` are positions in the view's columns, in the table's own order.
@@ -7,6 +8,7 @@ pub data Table { name: Text, columns: List<Int> }
 
 // Everywhere else, a source is named by its position in `tables`.
 pub type Schema { pub readonly columns: List<Text>, pub readonly tables: List<Table> }
+pub Schema is Bytes { is_saved = true }
 
 // A source's name is also a folder's name, and appears in stamps.
 fn is_source_name(name: Str) -> Bool {

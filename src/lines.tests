@@ -1,0 +1,15 @@
+expect join(["bolt", "New York", "", "#1", "a\nb"]) == `bolt 'New York' '' '#1' $'a\x0ab'`
+expect each_line("a\0b", (_, _) => {}) fails Mistake { line: 1, .. }
+expect each_line(`$'a\x00'`, (_, _) => {}) fails Mistake { line: 1, .. }
+
+test "words read back from one line" (words: List<Text>) {
+  // No word has a NUL, since `each_line` refuses one.
+  spellable = words.map(word => word.replace("\0", ""))
+  var read_back = List<Text>()
+  each_line(join(spellable), (line, found) => {
+    expect line == 1
+    read_back = found
+  })
+
+  expect read_back == spellable
+}

@@ -1,0 +1,85 @@
+// The files of one store:
+//
+//   schema          the sources and their columns
+//   sources/NAME/   a log of each source's changes
+//   view/           a log of the view's publications
+//
+// The logs commit separately, as they would at separate sites.
+import bytes { Bytes }
+import io
+import ./log { Log }
+import ./rows { Delta }
+import ./schema { Schema }
+import ./sealed
+import ./source { Source }
+import ./view { Publication, View }
+
+pub type Refusal = no_store | other_schema
+
+// A record of a source's log. Its number is its place there.
+data Change { delta: Delta }
+Change is Bytes { is_saved = true }
+
+pub data Contents { schema: Schema, sources: List<Source>, view: View }
+
+fn source_folder(folder: Path, declared: Schema, source: Int) -> Path {
+  "{folder}/sources/{declared.tables[source].name}"
+}
+
+// Makes an empty store, unless there's one with this schema. The schema is saved last, so a store
+// that has one is whole.
+pub fn create(folder: Path, declared: Schema) {
+  io.make_folders(folder)
+  _lock = io.lock("{folder}/")
+  if sealed.load<Schema>("{folder}/schema") is some(saved) {
+    if saved != declared { fail Refusal.other_schema }
+  } else {
+    log.create("{folder}/view")
+    for source in 0..declared.tables.size { log.create(source_folder(folder, declared, source)) }
+  }
+
+  sealed.save("{folder}/schema", declared)
+}
+
+pub fn read_schema(folder: Path) -> Schema {
+  sealed.load<Schema>("{folder}/schema") else fail Refusal.no_store
+}
+
+fn open_view(folder: Path, declared: Schema) -> (View, Log) {
+  var replayed = View.empty(declared.tables.size)
+  view_log = log.open<Publication>("{folder}/view", publication => replayed.apply(publication))
+  (replayed, view_log)
+}
+
+fn open_source(folder: Path, declared: Schema, source: Int) -> (Source, Log) {
+  var replayed = Source(declared.tables[source].columns.size)
+  source_log = log.open<Change>(
+    source_folder(folder, declared, source),
+    change => replayed.change(take change.delta),
+  )
+  (replayed, source_log)
+}
+
+pub fn read_view(folder: Path, declared: Schema) -> View { open_view(folder, declared).0 }
+
+pub fn read_source(folder: Path, declared: Schema, source: Int) -> Source {
+  open_source(folder, declared, source).0
+}
+
+pub fn read(folder: Path) -> Contents {
+  declared = read_schema(folder)
+
+  // The view is read first, so that it can't seem ahead of a source while a writer is at work.
+  saved_view = read_view(folder, declared)
+  sources = List.filled_by(declared.tables.size, source => read_source(folder, declared, source))
+  for source, applied in saved_view.stamp {
+    if applied > sources[source].position() {
+      fail sealed.damaged(
+        source_folder(folder, declared, source),
+        "it lacks changes that the view has applied",
+      )
+    }
+  }
+
+  Contents { schema: declared, sources, view: saved_view }
+}
