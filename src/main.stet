@@ -4,6 +4,7 @@ import io
 import system
 import ./lines { Mistake }
 import ./report
+import ./run
 import ./schema
 import ./sealed { Damaged }
 import ./store
@@ -13,8 +14,10 @@ data Options { command: Command }
 
 type Command =
   | init(store: cli.File, schema: cli.File)  // make a store for the sources in a schema
-  | show(store: cli.File, Show)              // print the view and its stamp
-  | status(store: cli.File)                  // print how far the view is behind each source
+  // play a script, or with none just catch up
+  | run(store: cli.File, script: cli.FileOrDash?, run.Options)
+  | show(store: cli.File, Show)  // print the view and its stamp
+  | status(store: cli.File)      // print how far the view is behind each source
 
 data Show {
   source: Text?,  // print this source's table instead
@@ -39,9 +42,18 @@ fn show(folder: Path, options: Show) {
   io.write_stdout(report.listing(stamp, declared.column_names(index), source.rows))
 }
 
+fn read_script(file: cli.FileOrDash) -> Text {
+  if file.path() is some(path) { return io.read_text(path) }
+  io.read_stdin().into_text() else fail io.Error { path: "standard input", reason: :not_utf8 }
+}
+
 fn carry_out(command: Command) {
   match command {
     :init(folder, file) => store.create(folder.path(), schema.parse(io.read_text(file.path())))
+    :run(folder, file, options) => {
+      script_text = if file is some(named) { read_script(named) } else { "" }
+      run.play(folder.path(), script_text, options)
+    }
     :show(folder, options) => show(folder.path(), options)
     :status(folder) => io.write_stdout(report.status(store.read(folder.path())))
   }

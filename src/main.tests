@@ -1,6 +1,6 @@
 // These tests run the real main on a simulated machine.
 import server/scenarios {
-  CommandResult, check_all_or_nothing, check_concurrent, run_command, write_file,
+  CommandResult, check_all_or_nothing, check_concurrent, read_file_bytes, run_command, write_file,
 }
 import ./fixtures { trading_schema_text }
 
@@ -67,4 +67,107 @@ test "whatever fails, init makes a whole store or none" with scenarios {
 
 test "of two inits at once, one wins" with scenarios {
   with_machine(() => check_concurrent("init db trading", "init db other", reads: ["status db"]))
+}
+
+const intrusion: [u8] = embed "../examples/intrusion.script"
+const final_view = "# orders:1 stock:2 shipments:1\norder item depot ship\no1 bolt Hull s1\n"
+
+test "a run publishes each view, and running it again changes nothing" with scenarios {
+  with_store(() => {
+    write_file("script", intrusion)
+    expect output_of("run db script") == """
+      0 published orders:0 stock:1 shipments:0 (+0 -0)
+      0 published orders:0 stock:1 shipments:1 (+0 -0)
+      15 published orders:1 stock:1 shipments:1 (+1 -0)
+      15 published orders:1 stock:2 shipments:1 (+1 -1)
+
+      """
+    expect output_of("run db script") == "" and output_of("run db") == ""
+    expect output_of("show db") == final_view
+    expect output_of("show db --source stock") == "# stock:2\nitem depot\nbolt Hull\n"
+  })
+}
+
+test "a run that stops in the middle of a question is caught up by the next" with scenarios {
+  with_store(() => {
+    write_file("script", intrusion)
+    _ = output_of("run db script --until 12")
+    expect output_of("status db") == """
+      view orders:0 stock:1 shipments:1, 0 rows
+      source orders:1, 1 row, 1 unapplied
+      source stock:2, 1 row, 1 unapplied
+      source shipments:1, 1 row, 0 unapplied
+
+      """
+    expect output_of("run db") == """
+      0 published orders:1 stock:1 shipments:1 (+1 -0)
+      0 published orders:1 stock:2 shipments:1 (+1 -1)
+
+      """
+    expect output_of("show db") == final_view
+  })
+}
+
+test "a trace shows a correction, a restart and what's ignored after it" with scenarios {
+  script = """
+    0 delay b question 2
+    0 insert a:1 'New York'
+    1 insert b:1 'New York'
+    1 restart
+    """
+  with_machine(() => {
+    write_file("pair", "a x\nb x")
+    _ = output_of("init db pair")
+    expect output_of("run db - --trace", input: script) == """
+      0 change a:1
+          + 'New York'
+      0 notice of a:1 arrives
+      0 asking b about 1 key
+      1 change b:1
+          + 'New York'
+      1 headquarters restarts from a:0 b:0
+      1 notice of b:1 arrives
+      1 asking a about 1 key
+      1 notice of a:1 arrives
+      1 notice of b:1 is a repeat, and is ignored
+      1 reply from a:1 is sent, with 1 row
+      1 reply from a:1 arrives
+      1 reply from a:1 is corrected back to a:0, by undoing
+          + 'New York'
+      1 published a:0 b:1 (+0 -0)
+      1 asking b about 1 key
+      2 reply from b:1 is sent, with 1 row
+      2 reply from b:1 arrives
+      2 reply from b:1 needs no correction
+      2 published a:1 b:1 (+1 -0)
+          + 'New York'
+      3 reply from b:1 is sent, with 1 row
+      3 reply from b:1 is stale, and is ignored
+
+      """
+  })
+}
+
+test "a script with a mistake changes nothing" with scenarios {
+  with_store(() => {
+    before = output_of("status db")
+    expect run_command(
+      "run db - --commit-every 1",
+      input: "0 insert stock:1 a b\n1 delete stock:2 c d",
+    ) == failure(1, "line 2: stock:2 deletes a row that isn't there: c d")
+    expect run_command("run db -", input: [255])
+      == failure(2, "standard input: it isn't UTF-8 text")
+    expect run_command("run none") == failure(1, "there's no store there, so make one with init")
+    expect output_of("status db") == before
+  })
+}
+
+test "a source that's put back to before the view is reported" with scenarios {
+  with_store(() => {
+    empty_head = read_file_bytes("db/sources/stock/head") else panic("init makes it")
+    _ = output_of("run db -", input: "0 insert stock:1 a b")
+    write_file("db/sources/stock/head", empty_head)
+    expect run_command(each("run db", "status db"))
+      == failure(3, "db/sources/stock is damaged: it lacks changes that the view has applied")
+  })
 }

@@ -1,8 +1,9 @@
 // What the commands print.
 import ./lines
-import ./rows { Row }
+import ./rows { Delta, Row }
 import ./schema { Schema }
 import ./store { Contents }
+import ./world { Event }
 
 // Names a source's position or one of its changes, as in stock:3.
 pub fn position(declared: Schema, source: Int, number: Int) -> Text {
@@ -30,4 +31,53 @@ pub fn status(contents: Contents) -> Text {
   }
 
   text
+}
+
+fn counts(delta: Delta) -> Text {
+  inserted = delta.count((_, change) => change is :insert)
+  "+{inserted} -{delta.size - inserted}"
+}
+
+// A line for each edit, indented below an event's own line.
+fn edits(delta: Delta) -> Text {
+  var in_order = delta.map((row, change) => (change is :insert, copy row)), text = ""
+  in_order.sort()
+  for (is_insert, row) in in_order {
+    text.add("\n    {if is_insert { "+" } else { "-" }} {lines.join(row)}")
+  }
+
+  text
+}
+
+pub fn published(declared: Schema, view_stamp: [Int], delta: Delta) -> Text {
+  "published {stamp(declared, view_stamp)} ({counts(delta)})"
+}
+
+// Describes an event for a trace. `view_stamp` is the view's once the event is over.
+pub fn traced(declared: Schema, view_stamp: [Int], event: Event) -> Text {
+  match event {
+    :changed(notice) =>
+      "change {position(declared, notice.source, notice.number)}{edits(notice.delta)}"
+    :notice_arrived(source, number, is_new) => {
+      "notice of {position(declared, source, number)} {if is_new { "arrives" } else { "is a repeat, and is ignored" }}"
+    }
+    :acted(:ask(question)) => {
+      "asking {declared.tables[question.source].name} about {question.keys.size.with_noun("key", "keys")}"
+    }
+    :answered(source, at, row_count) => {
+      "reply from {position(declared, source, at)} is sent, with {row_count.with_noun("row", "rows")}"
+    }
+    :reply_arrived(source, at, is_wanted) => {
+      "reply from {position(declared, source, at)} {if is_wanted { "arrives" } else { "is stale, and is ignored" }}"
+    }
+    :acted(:correct(correction)) => {
+      reply = "reply from {position(declared, correction.source, correction.from)}"
+      if correction.intrusions.is_empty() { return "{reply} needs no correction" }
+      back_to = position(declared, correction.source, correction.back_to)
+      "{reply} is corrected back to {back_to}, by undoing{edits(correction.intrusions)}"
+    }
+    :acted(:publish(publication)) =>
+      published(declared, view_stamp, publication.delta) + edits(publication.delta)
+    :stopped => "headquarters restarts from {stamp(declared, view_stamp)}"
+  }
 }

@@ -66,20 +66,61 @@ pub fn read_source(folder: Path, declared: Schema, source: Int) -> Source {
   open_source(folder, declared, source).0
 }
 
-pub fn read(folder: Path) -> Contents {
+// The sources' logs are in the schema's order.
+data Logs { sources: List<Log>, view: Log }
+
+fn open_all(folder: Path) -> (Contents, Logs) {
   declared = read_schema(folder)
 
   // The view is read first, so that it can't seem ahead of a source while a writer is at work.
-  saved_view = read_view(folder, declared)
-  sources = List.filled_by(declared.tables.size, source => read_source(folder, declared, source))
-  for source, applied in saved_view.stamp {
-    if applied > sources[source].position() {
+  (saved_view, view_log) = open_view(folder, declared)
+  var sources = List<Source>(), source_logs = List<Log>()
+  for index, applied in saved_view.stamp {
+    (source, source_log) = open_source(folder, declared, index)
+    if applied > source.position() {
       fail sealed.damaged(
-        source_folder(folder, declared, source),
+        source_folder(folder, declared, index),
         "it lacks changes that the view has applied",
       )
     }
+
+    sources.push(source)
+    source_logs.push(source_log)
   }
 
-  Contents { schema: declared, sources, view: saved_view }
+  (
+    Contents { schema: declared, sources, view: saved_view },
+    Logs { sources: source_logs, view: view_log },
+  )
+}
+
+pub fn read(folder: Path) -> Contents { open_all(folder).0 }
+
+// The right to add to a store. Other writers wait until it's dropped, and readers don't.
+pub type Writer { lock: io.Lock, logs: Logs, pub readonly uncommitted_count: Int = 0 }
+
+pub fn open_to_write(folder: Path) -> (Contents, Writer) {
+  if not io.exists("{folder}/schema") { fail Refusal.no_store }
+  lock = io.lock("{folder}/")
+  (contents, logs) = open_all(folder)
+  for source_log in logs.sources { source_log.recover() }
+  logs.view.recover()
+  (contents, Writer { lock, logs })
+}
+
+pub fn Writer.add_change(edit self, source: Int, take delta: Delta) {
+  @logs.sources[source].add(Change { delta })
+  @uncommitted_count += 1
+}
+
+pub fn Writer.add_publication(edit self, publication: Publication) {
+  @logs.view.add(publication)
+  @uncommitted_count += 1
+}
+
+// The view goes last, so that no crash can leave it with a change that a source has lost.
+pub fn Writer.commit(edit self) {
+  for edit source_log in @logs.sources { source_log.commit() }
+  @logs.view.commit()
+  @uncommitted_count = 0
 }
