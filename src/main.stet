@@ -2,6 +2,7 @@
 import cli
 import io
 import system
+import ./audit
 import ./lines { Mistake }
 import ./report
 import ./run
@@ -18,6 +19,7 @@ type Command =
   | run(store: cli.File, script: cli.FileOrDash?, run.Options)
   | show(store: cli.File, Show)  // print the view and its stamp
   | status(store: cli.File)      // print how far the view is behind each source
+  | verify(store: cli.File)      // join the sources afresh at the view's stamp, and compare
 
 data Show {
   source: Text?,  // print this source's table instead
@@ -42,6 +44,14 @@ fn show(folder: Path, options: Show) {
   io.write_stdout(report.listing(stamp, declared.column_names(index), source.rows))
 }
 
+fn verify(folder: Path) {
+  contents = store.read(folder)
+  audit.check(contents)
+  io.write_stdout(
+    "the view is the exact join at {report.stamp(contents.schema, contents.view.stamp)}\n"
+  )
+}
+
 fn read_script(file: cli.FileOrDash) -> Text {
   if file.path() is some(path) { return io.read_text(path) }
   io.read_stdin().into_text() else fail io.Error { path: "standard input", reason: :not_utf8 }
@@ -56,6 +66,7 @@ fn carry_out(command: Command) {
     }
     :show(folder, options) => show(folder.path(), options)
     :status(folder) => io.write_stdout(report.status(store.read(folder.path())))
+    :verify(folder) => verify(folder.path())
   }
 }
 
@@ -78,6 +89,10 @@ fn main() -> u8 {
       store.Refusal(:other_schema) =>
         exit_with(refused, "there's a store with another schema there")
       io.Error(error) => exit_with(io_failed, "{error.unquoted()}")
+      audit.Mismatch(wrong) => exit_with(
+        damaged,
+        "the view isn't the join at its stamp: {wrong.missing} missing, {wrong.extra} extra",
+      )
       Damaged(damage) => exit_with(damaged, "{damage.file} is damaged: {damage.reason}")
     }
   }

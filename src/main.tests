@@ -171,3 +171,31 @@ test "a source that's put back to before the view is reported" with scenarios {
       == failure(3, "db/sources/stock is damaged: it lacks changes that the view has applied")
   })
 }
+
+test "verify joins the sources at the stamp, and not as they are now" with scenarios {
+  with_store(() => {
+    write_file("script", concat([
+      intrusion,
+      "20 delay stock notice 9\n20 delete stock:3 bolt Hull",
+    ]))
+    _ = output_of("run db script --until 20")
+    expect output_of("show db") == final_view
+    expect output_of("verify db") == "the view is the exact join at orders:1 stock:2 shipments:1\n"
+  })
+}
+
+test "verify notices a source that was swapped for another" with scenarios {
+  with_store(() => {
+    write_file("script", intrusion)
+    _ = output_of("run db script")
+    _ = output_of("init rival trading")
+    _ = output_of("run rival -", input: "0 insert shipments:1 s2 o1")
+    for name in ["head", "records"] {
+      swapped = read_file_bytes("rival/sources/shipments/{name}") else panic("init makes it")
+      write_file("db/sources/shipments/{name}", swapped)
+    }
+
+    expect run_command("verify db")
+      == failure(3, "the view isn't the join at its stamp: 1 missing, 1 extra")
+  })
+}
