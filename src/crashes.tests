@@ -80,3 +80,23 @@ test "commands at the same time act as if one ran after the other" with scenario
     ])
   })
 }
+
+test "whatever fails, compaction leaves the view as it was" with scenarios {
+  set_time_limit(120s)
+  with_store("0 insert p:1 a b\n0 insert q:1 b c\n0 insert r:1 c d", () => {
+    _ = output_of("run db script")
+    before = output_of("show db")
+    simulate(() => { _ = run_command("compact db") })
+    expect output_of("show db") == before
+    power_loss()
+    expect output_of("show db") == before
+    expect output_of("run db script") == ""
+  })
+}
+
+test "a reader isn't upset by a compaction" with scenarios {
+  with_store("0 insert p:1 a b\n0 insert q:1 b c\n0 insert r:1 c d", () => {
+    _ = output_of("run db script")
+    check_concurrent("show db", "compact db", reads: ["show db"])
+  })
+}

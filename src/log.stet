@@ -1,35 +1,59 @@
 // A durable list of records, in a folder of its own.
 //
-// The file `records` only grows. The file `head` says how many of its bytes are committed, and has
-// their checksum, so replacing `head` is what commits. Anything past that size was left by a crash,
-// and any fault before it is damage. A reader needs no lock, but there can only be one writer.
+// The file `records.N` only grows. The file `head` gives N, how many of the file's bytes are
+// committed, and their checksum, so replacing `head` is what commits. Anything past that size was
+// left by a crash, and any fault before it is damage. A reader needs no lock, but there can only be
+// one writer.
 import bytes { Anywhere, Bytes }
 import crc
 import io
 import ./sealed
 
-data Head { size: Size, checksum: u32 }
+data Head {
+  generation: Int,   // the N of `records.N`
+  first_size: Size,  // how large that file was when it began
+  size: Size,
+  checksum: u32,
+}
+
 Head is Bytes { is_saved = true }
 
 pub type Log { folder: Path, head: Head, uncommitted: List<u8> = [] }
 
+fn records_path(folder: Path, generation: Int) -> Path { "{folder}/records.{generation}" }
+
 // Makes an empty log. It's safe to repeat after a crash, and never discards a record.
 pub fn create(folder: Path) {
   io.make_folders(folder)
-  records = io.open_to_write("{folder}/records")
-  if records.size() > 0 { fail records.error(:exists) }
-  sealed.save("{folder}/head", Head { size: 0, checksum: 0 })
+  if io.list(folder).any(entry => entry.name.starts_with("records.") and entry.stat.size > 0) {
+    fail io.error(folder, :not_empty)
+  }
+
+  _ = io.open_to_write(records_path(folder, 0))
+  sealed.save("{folder}/head", Head { generation: 0, first_size: 0, size: 0, checksum: 0 })
+}
+
+fn read_head(folder: Path) -> Head {
+  sealed.load<Head>("{folder}/head") else fail sealed.damaged("{folder}/head", "it's missing")
+}
+
+fn open_records(folder: Path) -> (Head, io.File) {
+  loop {
+    head = read_head(folder)
+    path = records_path(folder, head.generation)
+    file = io.open(path) catch io.Error { reason: :missing, .. } {
+      if read_head(folder).generation != head.generation { continue }  // It was just rewritten.
+      fail sealed.damaged(path, "it's missing")
+    }
+
+    return (head, file)
+  }
 }
 
 // Passes on each committed record. `accept` returns false for one that can't follow the others.
 pub fn open<T: Bytes<Anywhere> + Owned>(folder: Path, accept: fn(take T) -> Bool) -> Log {
-  head =
-    sealed.load<Head>("{folder}/head") else fail sealed.damaged("{folder}/head", "it's missing")
-  path: Path = "{folder}/records"
-  file = io.open(path) catch io.Error { reason: :missing, .. } {
-    fail sealed.damaged(path, "it's missing")
-  }
-
+  (head, file) = open_records(folder)
+  path = records_path(folder, head.generation)
   contents = file.read_exact(0, head.size) else fail sealed.damaged(path, "it's cut short")
   if crc.crc32c(0, contents) != head.checksum { fail sealed.damaged(path, "its checksum is wrong") }
 
@@ -46,8 +70,12 @@ pub fn open<T: Bytes<Anywhere> + Owned>(folder: Path, accept: fn(take T) -> Bool
 }
 
 // A writer has to call this before it builds on what it read. The last writer may have stopped
-// after it replaced the head and before that was durable.
-pub fn Log.recover(self) { sealed.save("{@folder}/head", @head) }
+// after it replaced the head and before that was durable, or in the middle of a rewrite.
+pub fn Log.recover(self) {
+  sealed.save("{@folder}/head", @head)
+  io.remove(records_path(@folder, @head.generation - 1))
+  io.remove(records_path(@folder, @head.generation + 1))
+}
 
 // The record is only in memory until `commit`.
 pub fn Log.add<T: Bytes<Anywhere>>(edit self, record: T) {
@@ -58,12 +86,13 @@ pub fn Log.add<T: Bytes<Anywhere>>(edit self, record: T) {
 pub fn Log.commit(edit self) {
   if @uncommitted.is_empty() { return }
 
-  file = io.open_to_write("{@folder}/records", create: false)
+  file = io.open_to_write(records_path(@folder, @head.generation), create: false)
   file.resize(@head.size)
   file.write_at(@head.size, @uncommitted)
   file.sync()
 
   head = Head {
+    ..@head,
     size: @head.size + @uncommitted.size,
     checksum: crc.crc32c(@head.checksum, @uncommitted),
   }
@@ -71,4 +100,28 @@ pub fn Log.commit(edit self) {
   sealed.save("{@folder}/head", head)
   @head = head
   @uncommitted.clear()
+}
+
+// A log is worth rewriting once it has doubled, so that rewrites cost about as much as the appends
+// did. This much more keeps a small one from being rewritten at every commit.
+const rewrite_slack = 64 * 1024
+
+pub fn Log.is_due_for_rewrite(self) -> Bool { @head.size > 2 * @head.first_size + rewrite_slack }
+
+// Replaces all the records with one that sums them up. A crash leaves the old ones or the new one.
+pub fn Log.rewrite<T: Bytes<Anywhere>>(edit self, summary: T) {
+  require @uncommitted.is_empty()
+
+  contents = bytes.encode(summary)
+  head = Head {
+    generation: @head.generation + 1,
+    first_size: contents.size,
+    size: contents.size,
+    checksum: crc.crc32c(0, contents),
+  }
+
+  io.save(records_path(@folder, head.generation), contents)
+  sealed.save("{@folder}/head", head)
+  @head = head
+  io.remove(records_path(@folder, head.generation - 1))
 }

@@ -28,14 +28,14 @@ test "records read back once they're committed" {
   log.commit()
   log.add<Text>("b")
   log.commit()
-  expect create("log") fails io.Error { reason: :exists, .. }
+  expect create("log") fails io.Error { reason: :not_empty, .. }
   expect read_all() == ["a", "b"]
 }
 
 test "what a crash left past the head is ignored, and then written over" {
   create("log")
   append(["a"])
-  Fs.files["log/records"].extend("half of a record")
+  Fs.files["log/records.0"].extend("half of a record")
   expect read_all() == ["a"]
   append(["b"])
   expect read_all() == ["a", "b"]
@@ -54,7 +54,7 @@ test "a power cut keeps all of a commit or none" {
 test "any changed byte, lost end or lost file is reported" {
   create("log")
   append(["first", "last"])
-  name = each("log/head", "log/records")
+  name = each("log/head", "log/records.0")
   intact = copy Fs.files[name]
   for at in 0..intact.size {
     Fs.files[name] = intact
@@ -71,5 +71,19 @@ test "any changed byte, lost end or lost file is reported" {
 test "a record that its reader refuses is damage" {
   create("log")
   append(["a"])
-  expect open<Text>("log", _ => false) fails sealed.Damaged { file: "log/records", .. }
+  expect open<Text>("log", _ => false) fails sealed.Damaged { file: "log/records.0", .. }
+}
+
+test "a power cut during a rewrite keeps the old records or the new, and no stray file" {
+  create("log")
+  append(["a", "b"])
+  var log = open<Text>("log", _ => true), is_acknowledged = true
+  Disk.power_loss_after = each(0..20)
+  log.rewrite<Text>("ab") catch _ { is_acknowledged = false }
+  Disk.restart(each(0..10))
+
+  append(["c"])
+  expect read_all() == ["ab", "c"] or (read_all() == ["a", "b", "c"] and not is_acknowledged)
+  expect io.list_names("log").count(name => name.starts_with("records.")) == 1
+  expect create("log") fails io.Error { reason: :not_empty, .. }
 }

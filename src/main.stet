@@ -20,6 +20,7 @@ type Command =
   | show(store: cli.File, Show)  // print the view and its stamp
   | status(store: cli.File)      // print how far the view is behind each source
   | verify(store: cli.File)      // join the sources afresh at the view's stamp, and compare
+  | compact(store: cli.File)     // replace the view's log with a snapshot
 
 data Show {
   source: Text?,  // print this source's table instead
@@ -52,6 +53,11 @@ fn verify(folder: Path) {
   )
 }
 
+fn compact(folder: Path) {
+  var (contents, writer) = store.open_to_write(folder)
+  writer.compact(take contents.view)
+}
+
 fn read_script(file: cli.FileOrDash) -> Text {
   if file.path() is some(path) { return io.read_text(path) }
   io.read_stdin().into_text() else fail io.Error { path: "standard input", reason: :not_utf8 }
@@ -66,6 +72,7 @@ fn carry_out(command: Command) {
     }
     :show(folder, options) => show(folder.path(), options)
     :status(folder) => io.write_stdout(report.status(store.read(folder.path())))
+    :compact(folder) => compact(folder.path())
     :verify(folder) => verify(folder.path())
   }
 }

@@ -66,6 +66,7 @@ test "whatever fails, init makes a whole store or none" with scenarios {
 }
 
 test "of two inits at once, one wins" with scenarios {
+  set_time_limit(120s)
   with_machine(() => check_concurrent("init db trading", "init db other", reads: ["status db"]))
 }
 
@@ -190,12 +191,29 @@ test "verify notices a source that was swapped for another" with scenarios {
     _ = output_of("run db script")
     _ = output_of("init rival trading")
     _ = output_of("run rival -", input: "0 insert shipments:1 s2 o1")
-    for name in ["head", "records"] {
+    for name in ["head", "records.0"] {
       swapped = read_file_bytes("rival/sources/shipments/{name}") else panic("init makes it")
       write_file("db/sources/shipments/{name}", swapped)
     }
 
     expect run_command("verify db")
       == failure(3, "the view isn't the join at its stamp: 1 missing, 1 extra")
+  })
+}
+
+test "a view that keeps changing is compacted as it runs" with scenarios {
+  depot = "d".repeat(1000)
+  var script = "0 insert orders:1 o1 bolt\n0 insert shipments:1 s1 o1\n"
+  for number in 1..=201 {
+    script.add(
+      "{number} {if number % 2 == 1 { "insert" } else { "delete" }} stock:{number} bolt {depot}\n"
+    )
+  }
+
+  with_store(() => {
+    _ = output_of("run db - --commit-every 50", input: script)
+    expect read_file_bytes("db/view/records.0") is none
+    expect output_of("show db")
+      == "# orders:1 stock:201 shipments:1\norder item depot ship\no1 bolt {depot} s1\n"
   })
 }

@@ -4,6 +4,7 @@ import io
 import ./report
 import ./script { Ticks }
 import ./store { Writer }
+import ./view { View }
 import ./world { World }
 
 type RecordCount = Int where it >= 1
@@ -17,21 +18,22 @@ pub data Options {
 pub Options is cli.Cli { until as "--until TICK" }
 
 // Nothing is printed until it's durable, so no crash takes back what the user was told.
-fn commit_and_print(edit writer: Writer, edit unprinted: Text) {
+fn commit_and_print(edit writer: Writer, latest: View, edit unprinted: Text) {
   writer.commit()
   io.write_stdout(unprinted)
   unprinted.clear()
+  if writer.is_due_for_compaction() { writer.compact(copy latest) }
 }
 
 pub fn play(folder: Path, script_text: Str, options: Options) {
   var (contents, writer) = store.open_to_write(folder)
-  store.Contents { schema, sources, view } = take contents
+  store.Contents { schema, sources, view: saved } = take contents
   steps = script.parse(script_text, schema)
   script.check(steps, schema, sources)
 
   // One message can lead to several publications, so the world's own stamp may be further on.
-  var stamp = copy view.stamp, unprinted = ""
-  var world = World(schema, sources, view, steps)
+  var stamp = copy saved.stamp, unprinted = ""
+  var world = World(schema, sources, saved, steps)
   while world.next_time() is some(time) {
     if options.until is some(last_tick) and time > last_tick { break }
 
@@ -39,11 +41,11 @@ pub fn play(folder: Path, script_text: Str, options: Options) {
       match event {
         :changed(notice) => writer.add_change(notice.source, copy notice.delta)
         :acted(:publish(publication)) => {
-          writer.add_publication(publication)
+          writer.add_publication(copy publication)
           stamp[publication.source] = publication.through
         }
         :stopped => {
-          commit_and_print(edit writer, edit unprinted)
+          commit_and_print(edit writer, world.headquarters.view, edit unprinted)
           world.restart(store.read_view(folder, schema))
         }
         else => {}  // Messages in transit and work in progress aren't saved.
@@ -54,12 +56,12 @@ pub fn play(folder: Path, script_text: Str, options: Options) {
       } else if event is :acted(:publish(publication)) {
         unprinted.add("{time} {report.published(schema, stamp, publication.delta)}\n")
       }
+    }
 
-      if writer.uncommitted_count >= options.commit_every {
-        commit_and_print(edit writer, edit unprinted)
-      }
+    if writer.uncommitted_count >= options.commit_every {
+      commit_and_print(edit writer, world.headquarters.view, edit unprinted)
     }
   }
 
-  commit_and_print(edit writer, edit unprinted)
+  commit_and_print(edit writer, world.headquarters.view, edit unprinted)
 }

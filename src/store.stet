@@ -2,7 +2,7 @@
 //
 //   schema          the sources and their columns
 //   sources/NAME/   a log of each source's changes
-//   view/           a log of the view's publications
+//   view/           a log of the view: its last snapshot, and the publications since
 //
 // The logs commit separately, as they would at separate sites.
 import bytes { Bytes }
@@ -19,6 +19,9 @@ pub type Refusal = no_store | other_schema
 // A record of a source's log. Its number is its place there.
 data Change { delta: Delta }
 Change is Bytes { is_saved = true }
+
+type ViewRecord = snapshot(View) | publication(Publication)
+ViewRecord is Bytes { is_saved = true }
 
 pub data Contents { schema: Schema, sources: List<Source>, view: View }
 
@@ -47,7 +50,14 @@ pub fn read_schema(folder: Path) -> Schema {
 
 fn open_view(folder: Path, declared: Schema) -> (View, Log) {
   var replayed = View.empty(declared.tables.size)
-  view_log = log.open<Publication>("{folder}/view", publication => replayed.apply(publication))
+  view_log = log.open<ViewRecord>("{folder}/view", record => match take record {
+    :snapshot(whole) => {
+      replayed = whole
+      replayed.stamp.size == declared.tables.size
+    }
+    :publication(publication) => replayed.apply(publication)
+  })
+
   (replayed, view_log)
 }
 
@@ -113,8 +123,8 @@ pub fn Writer.add_change(edit self, source: Int, take delta: Delta) {
   @uncommitted_count += 1
 }
 
-pub fn Writer.add_publication(edit self, publication: Publication) {
-  @logs.view.add(publication)
+pub fn Writer.add_publication(edit self, take publication: Publication) {
+  @logs.view.add(ViewRecord.publication(publication))
   @uncommitted_count += 1
 }
 
@@ -123,4 +133,13 @@ pub fn Writer.commit(edit self) {
   for edit source_log in @logs.sources { source_log.commit() }
   @logs.view.commit()
   @uncommitted_count = 0
+}
+
+pub fn Writer.is_due_for_compaction(self) -> Bool { @logs.view.is_due_for_rewrite() }
+
+// Replaces the view's log with a snapshot. `committed` has to be the view that the log holds.
+pub fn Writer.compact(edit self, take committed: View) {
+  require @uncommitted_count == 0
+
+  @logs.view.rewrite(ViewRecord.snapshot(committed))
 }

@@ -1,5 +1,4 @@
 // The joined view, stamped with the position of each source that it reflects.
-import bytes { Bytes }
 import ./rows { Delta, Row }
 
 pub data View { stamp: List<Int>, rows: Set<Row> }
@@ -7,7 +6,6 @@ pub data View { stamp: List<Int>, rows: Set<Row> }
 // What a source's notices from `after + 1` to `through` do to the view. The rows and the stamp
 // change in one value, so that neither can be saved without the other.
 pub data Publication { source: Int, after: Int, through: Int, delta: Delta }
-pub Publication is Bytes { is_saved = true }
 
 pub fn View.empty(source_count: Size) -> View {
   View { stamp: List.filled(source_count, 0), rows: Set() }
