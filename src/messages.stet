@@ -1,6 +1,7 @@
 // What headquarters and the sources send each other. A source's position is the number of changes
 // that it has made.
-import ./rows { Delta, Row }
+import ./rows { Delta, Row, values_in }
+import ./truth { Past, edit_between, held }
 
 // Announces a source's change. Each source numbers its own from 1.
 pub data Notice { source: Int, number: Int, delta: Delta }
@@ -8,8 +9,26 @@ pub data Notice { source: Int, number: Int, delta: Delta }
 // Asks a source for the rows whose values in `columns` of its table are one of the `keys`.
 pub data Question { source: Int, columns: List<Int>, keys: Set<Row> }
 
-pub fn Question.matches(self, row: Row) -> Bool { @keys.has(rows.project(row, @columns)) }
+pub fn Question.matches(self, row: Row) -> Bool {
+  claim result == @asks_for(row)
+
+  @keys.has(rows.project(row, @columns))
+}
+
+pub spec fn Question.asks_for(self, row: Row) -> Bool { @keys.has(values_in(row, @columns)) }
 
 // The rows that matched when the source was at `position`. It repeats its question, so that it
 // can't be taken for the answer to another one, even after a restart.
 pub data Reply { question: Question, position: Int, rows: Set<Row> }
+
+// The delta is exactly how the table differs between two positions.
+pub spec fn describes(delta: Delta, past: Past, from: Int, to: Int) -> Bool {
+  every row: Row { delta.get(row) == edit_between(past, from, to, row) }
+}
+
+// The rows are exactly those that the question asks for, of the table at this position.
+pub spec fn answers(found: Set<Row>, question: Question, past: Past, position: Int) -> Bool {
+  every row: Row {
+    found.has(row) == (question.asks_for(row) and held(past, position, row))
+  }
+}

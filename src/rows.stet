@@ -7,7 +7,21 @@ pub type Edit = insert | delete
 pub type Delta = Map<Row, Edit>
 
 // Returns the row's values in these columns.
-pub fn project(row: Row, columns: [Int]) -> Row { columns.map(column => row[column]) }
+pub fn project(row: Row, columns: [Int]) -> Row {
+  claim result == values_in(row, columns)
+
+  columns.map(column => row[column])
+}
+
+// `project` for claims, which need a value even where a column is out of range.
+pub spec fn values_in(row: Row, columns: [Int]) -> Row {
+  claim result.size == columns.size
+  claim every at in 0..columns.size {
+    if 0 <= columns[at] < row.size { result[at] == row[columns[at]] }
+  }
+
+  columns.map(column => row.get(column) else "")
+}
 
 // Only a row that's there can be deleted, and only one that isn't can be inserted.
 pub fn Edit.fits(self, is_present: Bool) -> Bool { is_present == (self is :delete) }
@@ -17,6 +31,11 @@ pub fn fits(rows: Set<Row>, delta: Delta) -> Bool {
 }
 
 pub fn apply(edit rows: Set<Row>, delta: Delta) {
+  claim every row: Row {
+    rows.has(row)
+      == if delta.get(row) is some(change) { change is :insert } else { (old rows).has(row) }
+  }
+
   for row, change in delta {
     match change {
       :insert => rows.add(row)
@@ -27,6 +46,17 @@ pub fn apply(edit rows: Set<Row>, delta: Delta) {
 
 // Extends `delta` with the change that came next. A row's edits alternate, so two of them cancel.
 pub fn compose(edit delta: Delta, next: Delta) {
+  claim every row: Row {
+    delta.get(row)
+      == if not next.has(row) {
+        (old delta).get(row)
+      } else if (old delta).has(row) {
+        none
+      } else {
+        next.get(row)
+      }
+  }
+
   for row, change in next {
     if delta.has(row) { delta.swap_remove(row) } else { delta[row] = change }
   }
@@ -34,6 +64,11 @@ pub fn compose(edit delta: Delta, next: Delta) {
 
 // Takes a change back out of rows that include it.
 pub fn undo(edit rows: Set<Row>, delta: Delta) {
+  claim every row: Row {
+    rows.has(row)
+      == if delta.get(row) is some(change) { change is :delete } else { (old rows).has(row) }
+  }
+
   for row, change in delta {
     match change {
       :insert => rows.swap_remove(row)

@@ -13,6 +13,26 @@ pub fn View.empty(source_count: Size) -> View {
 
 // Returns false, and changes nothing, unless the publication carries on exactly where the view is.
 pub fn View.apply(edit self, publication: Publication) -> Bool {
+  // No notice is applied twice, and none is skipped.
+  claim if result {
+    (old @stamp).get(publication.source) == publication.after
+      and publication.after < publication.through
+      and @stamp == (old @stamp).with_item_at(publication.source, publication.through)
+  }
+
+  claim if result {
+    every row: Row {
+      @rows.has(row)
+        == if publication.delta.get(row) is some(change) {
+          change is :insert
+        } else {
+          (old @rows).has(row)
+        }
+    }
+  }
+
+  claim if not result { identical(self, old self) }
+
   is_next =
     @stamp.get(publication.source) == publication.after and publication.after < publication.through
   if not is_next or not rows.fits(@rows, publication.delta) { return false }
