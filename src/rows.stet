@@ -6,6 +6,9 @@ pub type Edit = insert | delete
 // A change to a set of rows. Each row that it names comes or goes.
 pub type Delta = Map<Row, Edit>
 
+// Rows, by their values in some columns.
+pub type Index = Map<Row, Set<Row>>
+
 // Returns the row's values in these columns.
 pub fn project(row: Row, columns: [Int]) -> Row {
   claim result == values_in(row, columns)
@@ -21,6 +24,32 @@ pub spec fn values_in(row: Row, columns: [Int]) -> Row {
   }
 
   columns.map(column => row.get(column) else "")
+}
+
+pub spec fn is_filed(index: Index, key: Row, row: Row) -> Bool {
+  index.get(key) is some(group) and group.has(row)
+}
+
+pub fn index_by(rows: Set<Row>, columns: [Int]) -> Index {
+  claim every key: Row {
+    every row: Row {
+      is_filed(result, key, row) == (rows.has(row) and values_in(row, columns) == key)
+    }
+  }
+
+  var index = Index()
+  for row in rows {
+    invariant every key: Row {
+      every seen: Row {
+        is_filed(index, key, seen)
+          == (rows.has(seen) and not _rest.has(seen) and values_in(seen, columns) == key)
+      }
+    }
+
+    index.get_or_insert(project(row, columns), Set()).add(row)
+  }
+
+  index
 }
 
 // Only a row that's there can be deleted, and only one that isn't can be inserted.

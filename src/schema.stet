@@ -4,11 +4,24 @@ import bytes { Bytes }
 import ./lines { Mistake }
 
 // One source's table. `columns` are positions in the view's columns, in the table's own order.
-pub data Table { name: Text, columns: List<Int> }
+pub data Table { name: Text, columns: List<Int> } where has_no_repeats(columns)
 
 // Everywhere else, a source is named by its position in `tables`.
 pub type Schema { pub readonly columns: List<Text>, pub readonly tables: List<Table> }
+  where every each in tables {
+    every column in each.columns { 0 <= column < columns.size }
+  },
+    every column in 0..columns.size {
+      any each in tables { each.columns.has(column) }
+    }
+
 pub Schema is Bytes { is_saved = true }
+
+fn has_no_repeats(columns: [Int]) -> Bool {
+  every later in 0..columns.size {
+    every earlier in 0..later { columns[earlier] != columns[later] }
+  }
+}
 
 // A source's name is also a folder's name, and appears in stamps.
 fn is_source_name(name: Str) -> Bool {
@@ -56,12 +69,30 @@ pub fn Schema.column_names(self, source: Int) -> List<Text> {
 
 // Returns whether one of these sources has this column of the view.
 pub fn Schema.is_held_by(self, sources: [Int], column: Int) -> Bool {
-  sources.any(source => @tables[source].columns.has(column))
+  claim result == @covers(sources, column)
+
+  for source in sources {
+    if @tables[source].columns.has(column) { return true }
+  }
+
+  false
+}
+
+// `is_held_by` for claims, which need a value even where a source is out of range.
+pub spec fn Schema.covers(self, sources: [Int], column: Int) -> Bool {
+  any source in sources {
+    0 <= source < @tables.size and @tables[source].columns.has(column)
+  }
 }
 
 // Picks a source to join next, or none if all are joined. One that shares a column with the joined
 // ones comes first, since any other would have to send its whole table.
 pub fn Schema.next_to_join(self, joined: [Int]) -> Int? {
+  claim if result is some(source) { 0 <= source < @tables.size and not joined.has(source) }
+  claim if result is none {
+    every source in 0..@tables.size { joined.has(source) }
+  }
+
   var unrelated: Int? = none
   for source, candidate in @tables {
     if joined.has(source) { continue }

@@ -1,10 +1,7 @@
 // A subsidiary's table, with every change that it has made. It can only answer from the table as it
 // is now, which is why headquarters has to correct its replies.
 import ./messages { Question, Reply }
-import ./rows { Delta, Row }
-
-// The rows of a table, by their values in some columns.
-type Index = Map<Row, Set<Row>>
+import ./rows { Delta, Index, Row }
 
 pub type Source {
   width: Int,
@@ -39,18 +36,9 @@ fn update_index(edit index: Index, columns: [Int], delta: Delta) {
   }
 }
 
-fn build_index(all_rows: Set<Row>, columns: [Int]) -> Index {
-  var index = Index()
-  for row in all_rows {
-    index.get_or_insert(rows.project(row, columns), Set()).add(row)
-  }
-
-  index
-}
-
 pub fn Source.answer(edit self, take question: Question) -> Reply {
   if not @indexes.has(question.columns) {
-    @indexes[question.columns] = build_index(@rows, question.columns)
+    @indexes[question.columns] = rows.index_by(@rows, question.columns)
   }
 
   index = @indexes[question.columns]

@@ -1,0 +1,74 @@
+// Why writing a table's row over a partial row gives the part of just one whole row.
+part of sweep
+
+spec fn is_overlay(merged: Row, partial: Row, columns: [Int], row: [Text]) -> Bool {
+  merged.size == partial.size
+    and row.size == columns.size
+    and (every at in 0..columns.size {
+      0 <= columns[at] < merged.size and merged[columns[at]] == row[at]
+    })
+    and every column in 0..merged.size { columns.has(column) or merged[column] == partial[column] }
+}
+
+// The link pairs exactly those of a table's columns that the joined sources hold.
+spec fn is_link(link: Link, schema: Schema, joined: [Int], columns: [Int]) -> Bool {
+  link.in_view.size == link.in_table.size
+    and (every pair in 0..link.in_table.size {
+      0 <= link.in_table[pair] < columns.size
+        and link.in_view[pair] == columns[link.in_table[pair]]
+        and schema.covers(joined, link.in_view[pair])
+    })
+    and every at in 0..columns.size {
+      if schema.covers(joined, columns[at]) { link.in_table.has(at) }
+    }
+}
+
+// Both sides of a whole row have the same key.
+proof fn keys_agree(schema: Schema, joined: [Int], source: Int, link: Link) {
+  require 0 <= source < schema.tables.size
+  require is_link(link, schema, joined, schema.tables[source].columns)
+  claim every whole: Row {
+    if whole.size == schema.columns.size {
+      values_in(part_of(whole, schema, joined), link.in_view)
+        == values_in(values_in(whole, schema.tables[source].columns), link.in_table)
+    }
+  }
+}
+
+proof fn first_overlay(schema: Schema, source: Int, blank: Row, row: Row, merged: Row) {
+  require 0 <= source < schema.tables.size
+  require blank.size == schema.columns.size, every value in blank { value == "" }
+  require is_overlay(merged, blank, schema.tables[source].columns, row)
+  claim is_partial(merged, schema, [source])
+  claim every whole: Row {
+    if whole.size == schema.columns.size {
+      (merged == part_of(whole, schema, [source]))
+        == (row == values_in(whole, schema.tables[source].columns))
+    }
+  }
+}
+
+proof fn next_overlay(
+  schema: Schema,
+  joined: [Int],
+  source: Int,
+  link: Link,
+  partial: Row,
+  row: Row,
+  merged: Row,
+) {
+  require 0 <= source < schema.tables.size
+  require is_link(link, schema, joined, schema.tables[source].columns)
+  require is_overlay(merged, partial, schema.tables[source].columns, row)
+  require values_in(row, link.in_table) == values_in(partial, link.in_view)
+  claim if is_partial(partial, schema, joined) { is_partial(merged, schema, joined + [source]) }
+  claim if is_partial(partial, schema, joined) {
+    every whole: Row {
+      if whole.size == schema.columns.size {
+        (merged == part_of(whole, schema, joined + [source]))
+          == (partial == part_of(whole, schema, joined)
+            and row == values_in(whole, schema.tables[source].columns))
+      }
+    }
+  }
+}
