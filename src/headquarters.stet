@@ -1,11 +1,14 @@
 // The view maintainer. It only sees messages, and never a source's table. Everything here but the
 // view is lost in a restart, and is rebuilt from the notices that the sources send again.
 import ./inbox { Inbox }
-import ./messages { Notice, Question, Reply }
-import ./rows { Delta }
+import ./messages { Notice, Question, Reply, answers, describes }
+import ./rows { Delta, Row, values_in }
 import ./schema { Schema }
-import ./sweep { Sweep }
+import ./sweep { Sweep, part_of }
+import ./truth { History, backs, edit_between, is_in_join }
 import ./view { Publication, View }
+
+part proofs/headquarters
 
 // The `intrusions` were taken out of a source's reply, to bring it back from one position to
 // another.
@@ -26,9 +29,26 @@ pub type Headquarters {
   job: Job? = none,
   next_turn: Int = 0,  // Sources take turns, so that a busy one can't hold the others back.
 }
+  claim @view.stamp.size == @schema.tables.size and @inboxes.size == @schema.tables.size
+  claim every source in 0..@inboxes.size { @inboxes[source].applied == @view.stamp[source] }
+
+// The view is exact, and all else that headquarters knows is true. It starts so from an exact view,
+// and stays so for any messages that the sources really sent, in any order and any number of times.
+pub spec fn Headquarters.is_true_to(self, history: History) -> Bool {
+  history.size == @inboxes.size
+    and @view.is_exact(@schema, history)
+    and (every source in 0..@inboxes.size { @inboxes[source].is_true_to(history[source]) })
+    and if @job is some(job) { job.is_true_to(@schema, history, @view.stamp) }
+}
 
 pub fn Headquarters.new(take schema: Schema, take view: View) -> Headquarters {
   require view.stamp.size == schema.tables.size
+  claim identical(result.schema, old schema) and identical(result.view, old view)
+  claim every history: History {
+    if history.size == result.schema.tables.size and result.view.is_exact(result.schema, history) {
+      result.is_true_to(history)
+    }
+  }
 
   inboxes = view.stamp.map(position => Inbox(position))
   Headquarters { schema, view, inboxes }
@@ -36,12 +56,22 @@ pub fn Headquarters.new(take schema: Schema, take view: View) -> Headquarters {
 
 // Returns false if the notice is a repeat, which is ignored.
 pub fn Headquarters.receive_notice(edit self, take notice: Notice) -> Bool {
+  claim identical(@schema, old @schema) and identical(@view, old @view)
+  claim every history: History {
+    if (old self).is_true_to(history) and (old notice).is_from(history) { @is_true_to(history) }
+  }
+
   @inboxes[notice.source].accept(notice.number, take notice.delta)
 }
 
 // Returns false if the reply is ignored, as one from before a restart may be. That's either because
 // it's not for the open question, or because it lacks changes that the view has.
 pub fn Headquarters.receive_reply(edit self, take reply: Reply) -> Bool {
+  claim identical(@schema, old @schema) and identical(@view, old @view)
+  claim every history: History {
+    if (old self).is_true_to(history) and (old reply).is_from(history) { @is_true_to(history) }
+  }
+
   edit job = @job else return false
   if job.stage is not :asked(question) or question != reply.question { return false }
   if reply.position < @view.stamp[reply.question.source] { return false }
@@ -51,6 +81,18 @@ pub fn Headquarters.receive_reply(edit self, take reply: Reply) -> Bool {
 
 // Does the next piece of work. Returns none if nothing can be done until another message comes.
 pub fn Headquarters.step(edit self) -> Action? {
+  claim identical(@schema, old @schema)
+  claim every history: History {
+    if (old self).is_true_to(history) { @is_true_to(history) and @view.is_exact(@schema, history) }
+  }
+
+  // The publications are the only changes to the view, so replaying them gives it back.
+  claim if result is some(:publish(publication)) {
+    @view.follows(old @view, publication)
+  } else {
+    identical(@view, old @view)
+  }
+
   if @job is none { @start_job() }
   match (try @job).stage {
     :ready => @ask_or_publish()
@@ -61,6 +103,11 @@ pub fn Headquarters.step(edit self) -> Action? {
 
 // Takes all that's waiting from the next source that has something to apply.
 fn Headquarters.start_job(edit self) {
+  claim identical(@schema, old @schema) and identical(@view, old @view)
+  claim every history: History {
+    if (old self).is_true_to(history) { @is_true_to(history) }
+  }
+
   for offset in 0..@inboxes.size {
     source = (@next_turn + offset) % @inboxes.size
     inbox = @inboxes[source]
@@ -74,6 +121,17 @@ fn Headquarters.start_job(edit self) {
 }
 
 fn Headquarters.ask_or_publish(edit self) -> Action {
+  claim identical(@schema, old @schema)
+  claim every history: History {
+    if (old self).is_true_to(history) { @is_true_to(history) }
+  }
+
+  claim if result is :publish(publication) {
+    @view.follows(old @view, publication)
+  } else {
+    identical(@view, old @view)
+  }
+
   var job = @job.take() else panic("there's no job")
   if job.sweep.next_question(@schema) is some(question) {
     job.stage = :asked(question)
@@ -81,6 +139,7 @@ fn Headquarters.ask_or_publish(edit self) -> Action {
     return :ask(question)
   }
 
+  spec finished = job.sweep
   publication = Publication {
     source: job.source,
     after: @view.stamp[job.source],
@@ -89,12 +148,47 @@ fn Headquarters.ask_or_publish(edit self) -> Action {
   }
 
   if not @view.apply(publication) { panic("a sweep's result doesn't fit the view") }
+  prove every history: History {
+    if (old self).is_true_to(history) { @view.is_exact(@schema, history) }
+  } by {
+    if (old self).is_true_to(history) {
+      publishing_is_exact(finished, publication, @schema, history, old @view, @view)
+    }
+  }
+
   @inboxes[job.source].mark_applied(job.through)
   :publish(publication)
 }
 
 // Returns none if the reply has overtaken notices that it includes, and has to wait for them.
 fn Headquarters.join_reply(edit self) -> Action? {
+  claim identical(@schema, old @schema) and identical(@view, old @view)
+  claim every history: History {
+    if (old self).is_true_to(history) { @is_true_to(history) }
+  }
+
+  claim result is none | some(:correct(_))
+
+  // Of the rows that were asked for, it undoes just what happened between the view's position and
+  // the reply's.
+  claim if result is some(:correct(correction))
+      and old @job is some(job)
+      and job.stage is :answered(reply) {
+    source = reply.question.source
+    every history: History {
+      if (old self).is_true_to(history) {
+        every row: Row {
+          correction.intrusions.get(row)
+            == if reply.question.asks_for(row) {
+              edit_between(history[source], @view.stamp[source], reply.position, row)
+            } else {
+              none
+            }
+        }
+      }
+    }
+  }
+
   edit job = @job else panic("there's no job")
   :answered(waiting) = job.stage else panic("there's no reply")
   source = waiting.question.source

@@ -1,7 +1,7 @@
 // What headquarters and the sources send each other. A source's position is the number of changes
 // that it has made.
 import ./rows { Delta, Row, values_in }
-import ./truth { Past, edit_between, held }
+import ./truth { History, Past, edit_between, held }
 
 // Announces a source's change. Each source numbers its own from 1.
 pub data Notice { source: Int, number: Int, delta: Delta }
@@ -31,4 +31,15 @@ pub spec fn answers(found: Set<Row>, question: Question, past: Past, position: I
   every row: Row {
     found.has(row) == (question.asks_for(row) and held(past, position, row))
   }
+}
+
+// The source really made this change.
+pub spec fn Notice.is_from(self, history: History) -> Bool {
+  0 <= @source < history.size and describes(@delta, history[@source], @number - 1, @number)
+}
+
+// The source really had these rows, at the position that it gives.
+pub spec fn Reply.is_from(self, history: History) -> Bool {
+  0 <= @question.source < history.size
+    and answers(@rows, @question, history[@question.source], @position)
 }

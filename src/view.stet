@@ -1,5 +1,7 @@
 // The joined view, stamped with the position of each source that it reflects.
 import ./rows { Delta, Row }
+import ./schema { Schema }
+import ./truth { History, is_in_join }
 
 pub data View { stamp: List<Int>, rows: Set<Row> }
 
@@ -8,30 +10,45 @@ pub data View { stamp: List<Int>, rows: Set<Row> }
 pub data Publication { source: Int, after: Int, through: Int, delta: Delta }
 
 pub fn View.empty(source_count: Size) -> View {
+  // A new store's view is exact, since its sources start empty.
+  claim every schema: Schema {
+    every history: History {
+      if schema.tables.size == source_count
+          and source_count > 0
+          and every past in history { past.size > 0 and past[0].size == 0 } {
+        result.is_exact(schema, history)
+      }
+    }
+  }
+
   View { stamp: List.filled(source_count, 0), rows: Set() }
 }
 
-// Returns false, and changes nothing, unless the publication carries on exactly where the view is.
-pub fn View.apply(edit self, publication: Publication) -> Bool {
-  // No notice is applied twice, and none is skipped.
-  claim if result {
-    (old @stamp).get(publication.source) == publication.after
-      and publication.after < publication.through
-      and @stamp == (old @stamp).with_item_at(publication.source, publication.through)
-  }
+// The view is the join of the sources at the positions in its stamp.
+pub spec fn View.is_exact(self, schema: Schema, history: History) -> Bool {
+  @stamp.size == schema.tables.size
+    and every row: Row { @rows.has(row) == is_in_join(schema, history, @stamp, row) }
+}
 
-  claim if result {
-    every row: Row {
+// The view is `before` with the publication applied. One source's position moves forward from just
+// where it was, so no notice is applied twice and none is skipped.
+pub spec fn View.follows(self, before: View, publication: Publication) -> Bool {
+  before.stamp.get(publication.source) == publication.after
+    and publication.after < publication.through
+    and @stamp == before.stamp.with_item_at(publication.source, publication.through)
+    and every row: Row {
       @rows.has(row)
         == if publication.delta.get(row) is some(change) {
           change is :insert
         } else {
-          (old @rows).has(row)
+          before.rows.has(row)
         }
     }
-  }
+}
 
-  claim if not result { identical(self, old self) }
+// Returns false, and changes nothing, unless the publication carries on exactly where the view is.
+pub fn View.apply(edit self, publication: Publication) -> Bool {
+  claim if result { @follows(old self, publication) } else { identical(self, old self) }
 
   is_next =
     @stamp.get(publication.source) == publication.after and publication.after < publication.through
