@@ -30,12 +30,16 @@ pub spec fn is_filed(index: Index, key: Row, row: Row) -> Bool {
   index.get(key) is some(group) and group.has(row)
 }
 
-pub fn index_by(rows: Set<Row>, columns: [Int]) -> Index {
-  claim every key: Row {
+pub spec fn is_index_of(index: Index, rows: Set<Row>, columns: [Int]) -> Bool {
+  every key: Row {
     every row: Row {
-      is_filed(result, key, row) == (rows.has(row) and values_in(row, columns) == key)
+      is_filed(index, key, row) == (rows.has(row) and values_in(row, columns) == key)
     }
   }
+}
+
+pub fn index_by(rows: Set<Row>, columns: [Int]) -> Index {
+  claim is_index_of(result, rows, columns)
 
   var index = Index()
   for row in rows {

@@ -1,7 +1,7 @@
 // A subsidiary's table, with every change that it has made. It can only answer from the table as it
 // is now, which is why headquarters has to correct its replies.
 import ./messages { Question, Reply }
-import ./rows { Delta, Index, Row }
+import ./rows { Delta, Edit, Index, Row, is_filed, is_index_of, values_in }
 
 pub type Source {
   width: Int,
@@ -9,6 +9,7 @@ pub type Source {
   pub readonly changes: List<Delta> = [],  // Change number n is at n - 1.
   indexes: Map<List<Int>, Index> = Map(),  // One for each list of columns that was asked about.
 }
+  claim every columns, index in @indexes { is_index_of(index, @rows, columns) }
 
 pub fn Source.new(width: Int) -> Source { Source { width } }
 
@@ -16,6 +17,22 @@ pub fn Source.position(self) -> Int { @changes.size }
 
 // Makes the next change. Returns false, and changes nothing, if it doesn't fit the table.
 pub fn Source.change(edit self, take delta: Delta) -> Bool {
+  claim if not result { identical(self, old self) }
+
+  // The change that's recorded, and so announced, is exactly what happened to the table.
+  claim if result {
+    identical(@changes, old @changes + [old delta]) and every row: Row {
+      (old delta).get(row)
+        == if @rows.has(row) == (old @rows).has(row) {
+          none
+        } else if @rows.has(row) {
+          some(Edit.insert)
+        } else {
+          some(Edit.delete)
+        }
+    }
+  }
+
   if delta.any((row, _) => row.size != @width) or not rows.fits(@rows, delta) { return false }
   rows.apply(edit @rows, delta)
   for columns, edit index in @indexes { update_index(edit index, columns, delta) }
@@ -24,7 +41,31 @@ pub fn Source.change(edit self, take delta: Delta) -> Bool {
 }
 
 fn update_index(edit index: Index, columns: [Int], delta: Delta) {
+  claim every key: Row {
+    every row: Row {
+      is_filed(index, key, row)
+        == if delta.get(row) is some(change) and values_in(row, columns) == key {
+          change is :insert
+        } else {
+          is_filed(old index, key, row)
+        }
+    }
+  }
+
   for row, change in delta {
+    invariant every any_key: Row {
+      every seen: Row {
+        is_filed(index, any_key, seen)
+          == if delta.get(seen) is some(done)
+              and not _rest.has(seen)
+              and values_in(seen, columns) == any_key {
+                done is :insert
+              } else {
+                is_filed(old index, any_key, seen)
+              }
+      }
+    }
+
     key = rows.project(row, columns)
     edit group = index.get_or_insert(key, Set())
     match change {
@@ -37,6 +78,12 @@ fn update_index(edit index: Index, columns: [Int], delta: Delta) {
 }
 
 pub fn Source.answer(edit self, take question: Question) -> Reply {
+  claim identical(@rows, old @rows) and identical(@changes, old @changes)
+  claim identical(result.question, old question) and result.position == @changes.size
+  claim every row: Row {
+    result.rows.has(row) == (result.question.asks_for(row) and @rows.has(row))
+  }
+
   if not @indexes.has(question.columns) {
     @indexes[question.columns] = rows.index_by(@rows, question.columns)
   }
@@ -44,6 +91,13 @@ pub fn Source.answer(edit self, take question: Question) -> Reply {
   index = @indexes[question.columns]
   var found = Set<Row>()
   for key in question.keys {
+    invariant every row: Row {
+      found.has(row)
+        == (@rows.has(row)
+          and question.asks_for(row)
+          and not _rest.has(values_in(row, question.columns)))
+    }
+
     if index.get(key) is some(group) { found.add_all(group) }
   }
 
