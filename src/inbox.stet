@@ -48,13 +48,7 @@ pub fn Inbox.net_change(self, through: Int) -> Delta {
   }
 
   var net = Delta()
-  for position in @applied..through {
-    invariant every past: Past {
-      if @is_true_to(past) { describes(net, past, @applied, position) }
-    }
-
-    rows.compose(edit net, @notices[position + 1])
-  }
+  for position in @applied..through { rows.compose(edit net, @notices[position + 1]) }
 
   net
 }

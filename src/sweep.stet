@@ -45,11 +45,7 @@ fn overlay(partial: Row, of_table: Table, row: Row) -> Row {
   claim is_overlay(result, partial, of_table.columns, row)
 
   var merged = copy partial
-  for at, column in of_table.columns {
-    invariant is_overlay(merged, partial, of_table.columns[..at], row[..at])
-
-    merged[column] = row[at]
-  }
+  for at, column in of_table.columns { merged[column] = row[at] }
 
   merged
 }
@@ -67,7 +63,6 @@ pub fn Sweep.new(schema: Schema, source: Int, changed: Delta) -> Sweep {
   blank: Row = List.filled(schema.columns.size, "")
   var delta = Delta()
   for row, change in changed {
-    invariant every partial, _ in delta { is_partial(partial, schema, [source]) }
     invariant every whole: Row {
       if whole.size == schema.columns.size {
         own = values_in(whole, schema.tables[source].columns)
@@ -93,8 +88,6 @@ fn link_between(schema: Schema, joined: [Int], source: Int) -> Link {
 
   var link = Link { in_table: [], in_view: [] }
   for at, column in schema.tables[source].columns {
-    invariant is_link(link, schema, joined, schema.tables[source].columns[..at])
-
     if schema.is_held_by(joined, column) {
       link.in_table.push(at)
       link.in_view.push(column)
@@ -126,11 +119,7 @@ pub fn Sweep.next_question(self, schema: Schema) -> Question? {
   source = try schema.next_to_join(@joined)
   link = link_between(schema, @joined, source)
   var keys = Set<Row>()
-  for partial, _ in @delta {
-    invariant every seen, _ in @delta { _rest.has(seen) or keys.has(values_in(seen, link.in_view)) }
-
-    keys.put(rows.project(partial, link.in_view))
-  }
+  for partial, _ in @delta { keys.put(rows.project(partial, link.in_view)) }
 
   proof keys_agree(schema, @joined, source, link)
   Question { source, columns: link.in_table, keys }

@@ -76,27 +76,7 @@ proof fn publishing_is_exact(
   prove every whole: Row {
     after.rows.has(whole) == is_in_join(schema, history, after.stamp, whole)
   } by {
-    changed = publication.source
-    others = every source in 0..before.stamp.size {
-      if source != changed { backs(schema, history, source, before.stamp[source], whole) }
-    }
-
     fits = whole.size == schema.columns.size
-    prove is_in_join(schema, history, before.stamp, whole)
-      == (fits and others and backs(schema, history, changed, publication.after, whole))
-    prove is_in_join(schema, history, after.stamp, whole)
-      == (fits and others and backs(schema, history, changed, publication.through, whole))
     prove if fits and not sweep.delta.is_empty() { part_of(whole, schema, sweep.joined) == whole }
-    prove sweep.delta.get(whole)
-      == if fits and others {
-        edit_between(
-          history[changed],
-          publication.after,
-          publication.through,
-          values_in(whole, schema.tables[changed].columns),
-        )
-      } else {
-        none
-      }
   }
 }
