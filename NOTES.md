@@ -13,3 +13,14 @@ SPEC.md is a brief, so these were decided here. Each is the owner's to change.
 4. Once I'm told that a view is published, no crash takes it back, and no crash leaves a view that's ahead of a source.
 5. When the sources go quiet, the view catches up with all of them.
 6. A damaged file is reported, and never read as an older or a different view.
+
+## Other rules
+- Values are text, and match only if they're the same bytes. An empty value is a value like any other, and no value can hold a NUL.
+- A source's name has only a to z, 0 to 9 and _. Sources that share no column are joined as a cross product.
+- A schema can't be changed. `init` with the same one again succeeds and keeps the data.
+- A script is checked whole before it's played, so one with a mistake changes nothing. Inserting a row that's there, deleting one that isn't, naming a row twice in a change, skipping a number, and repeating a number with other rows are all mistakes.
+- Ticks aren't real time. Each run begins at tick 0 with no delays, and within a tick the script's lines come before any message arrives.
+- A run prints its lines only after the commit that makes them durable. A crash may leave more saved than was printed, and never less.
+- Only the latest view can be read. Earlier ones are only seen in what a run prints.
+- `init`, `run` and `compact` wait for each other. The other commands never wait, and see what has been committed.
+- A command only reports damage in the files that it reads, so `show` still prints the view if a source is damaged. Nothing is repaired.

@@ -1,3 +1,63 @@
 # viewkeeper
 
-Keeps one joined view of tables that separate sources own and keep changing. SPEC.md has the brief.
+Keeps one joined view of tables that separate sources own and keep changing, such as a trading house's orders, stock and shipments.
+
+When a source announces a change, headquarters asks the others for the matching rows. Their tables move on while the question is in transit, so each reply gives its source's position. Headquarters waits for the numbered notices up to that position, and undoes the ones that the view hasn't applied. It then publishes the view, stamped with a position for each source. The sources are local stores, and a script gives their changes and delays.
+
+## Try it
+`stet build` makes tmp/main.
+
+    $ tmp/main init tmp/db examples/trading.schema
+    $ tmp/main run tmp/db examples/intrusion.script
+    0 published orders:0 stock:1 shipments:0 (+0 -0)
+    0 published orders:0 stock:1 shipments:1 (+0 -0)
+    15 published orders:1 stock:1 shipments:1 (+1 -0)
+    15 published orders:1 stock:2 shipments:1 (+1 -1)
+    $ tmp/main show tmp/db
+    # orders:1 stock:2 shipments:1
+    order item depot shipment
+    o1 bolt Hull s1
+    $ tmp/main verify tmp/db
+    the view is the exact join at orders:1 stock:2 shipments:1
+
+Each line of a run has the tick, the stamp, and how many rows came and went. Add `--trace` to a first run to see the reply from `stock:2` being corrected back to `stock:1`.
+
+| Command | What it does |
+|-|-|
+| `init STORE SCHEMA` | Makes a store in a folder |
+| `run STORE [SCRIPT]` | Plays a script (`-` for standard input) until the view has caught up. With no script it only catches up. `--trace` prints every message and row, `--until TICK` stops early, and `--commit-every N` syncs after N changes and publications (10,000 by default) |
+| `show STORE [--source NAME]` | Prints the stamp, columns and sorted rows of the view, or of one source |
+| `status STORE` | Prints how far the view is behind each source |
+| `verify STORE` | Joins the sources afresh at the view's stamp, and compares |
+| `compact STORE` | Replaces the view's log with a snapshot. A run does this too, when the log has doubled |
+
+The exit code is 1 if a schema, script or request is refused, 2 for a wrong command line or a file that can't be read or written, and 3 if the store is damaged.
+
+## Schemas and scripts
+Both are lines of words, with a shell's quotes and `#` comments. A schema has a line for each source: its name, and then its columns. Columns of the same name are joined. A script's lines begin with a tick, which never goes backward.
+
+| Line | Meaning |
+|-|-|
+| `12 insert stock:2 bolt Hull` | Stock's change number 2 inserts this row, and a notice is sent. `delete` is the same. Adjacent lines with the same tick and number are one change |
+| `10 delay stock question 5` | From now on, a `question` to stock takes 5 ticks. So can its `reply` or its `notice`. Shorten a delay, and later messages overtake earlier ones |
+| `20 resend stock:2` | Sends a notice again |
+| `30 restart` | Headquarters forgets everything, and reads the view from disk. The sources send the notices after its stamp again |
+
+Each source numbers its changes from 1, and a later script carries on from there. Changes that were already made are skipped, so **after a crash, run the same script again.**
+
+## What's proved
+These hold for any schema, and for true messages that arrive in any order and any number of times. src/truth.stet defines the terms.
+- If headquarters starts from an exact view, as a new store's is, every view that it publishes is the exact join at its stamp.
+- Of the rows that a question asked for, a correction undoes just what happened between the view's position and the reply's.
+- A publication moves one source's position forward from just where it was, and any other leaves the view as it is. That goes for replaying the log after a restart too, so no notice is applied twice.
+- The change that a source records is exactly what happened to its table, and its reply has exactly the matching rows at the position that it gives.
+
+The proofs cover calls that return. They don't say that anything is ever published.
+
+## What's only tested or checked
+- Random scripts on seven shapes of join are compared with a slow model at every correction and publication. That's what checks that messages are carried unaltered, and that the view catches up.
+- The files: a kill, a power cut or a disk fault at the file operations of `init`, `run` and `compact`, commands at the same time, and damage to each byte of a small log. Checksums, and that each publication's rows fit the view, are checked at run time.
+- Reading schemas and scripts, printing, and `verify`.
+- test/large.sh kills a long run of the built program, and compares what's left with a join by awk.
+
+A run holds its script, the view and the sources' whole history in memory, and sources' logs are never trimmed. A script of 1.2 million lines took 14 seconds and 1 GB.
