@@ -31,7 +31,7 @@ Each line of a run has the tick, the stamp, and how many rows came and went. Add
 | `verify STORE` | Joins the sources afresh at the view's stamp, and compares |
 | `compact STORE` | Replaces the view's log with a snapshot. A run does this too, when the log has doubled |
 
-The exit code is 1 if a schema, script or request is refused, 2 for a wrong command line or a file that can't be read or written, and 3 if the store is damaged.
+The exit code is 1 if a schema, script or request is refused, 2 for a wrong command line or a file that can't be read or written, and 3 if the store is damaged. A closed output pipe ends a command quietly, with 141.
 
 ## Schemas and scripts
 Both are lines of words, with a shell's quotes and `#` comments. A schema has a line for each source: its name, and then its columns. Columns of the same name are joined. A script's lines begin with a tick, which never goes backward.

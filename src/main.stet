@@ -80,6 +80,7 @@ fn carry_out(command: Command) {
 const refused: u8 = 1
 const io_failed: u8 = 2  // cli uses this one too, for a wrong command line.
 const damaged: u8 = 3
+const output_closed: u8 = 141  // as if by SIGPIPE, after `| head`
 
 fn exit_with(code: u8, message: Str) -> u8 {
   io.report(code, "viewkeeper: {system.unquoted_line(message)}")
@@ -95,6 +96,7 @@ fn main() -> u8 {
         exit_with(refused, "there's no store there, so make one with init")
       store.Refusal(:other_schema) =>
         exit_with(refused, "there's a store with another schema there")
+      io.Error { reason: :closed, .. } => output_closed
       io.Error(error) => exit_with(io_failed, "{error.unquoted()}")
       audit.Mismatch(wrong) => exit_with(
         damaged,

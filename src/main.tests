@@ -1,6 +1,7 @@
 // These tests run the real main on a simulated machine.
 import server/scenarios {
-  CommandResult, check_all_or_nothing, check_concurrent, read_file_bytes, run_command, write_file,
+  CommandResult, check_all_or_nothing, check_concurrent, read_file_bytes, run_command,
+  start_command, write_file,
 }
 import ./fixtures { trading_schema_text }
 
@@ -215,5 +216,13 @@ test "a view that keeps changing is compacted as it runs" with scenarios {
     expect read_file_bytes("db/view/records.0") is none
     expect output_of("show db")
       == "# orders:1 stock:201 shipments:1\norder item depot ship\no1 bolt {depot} s1\n"
+  })
+}
+
+test "a reader that goes away ends the command quietly" with scenarios {
+  with_store(() => {
+    process = start_command("show db")
+    process.close_output()
+    expect process.wait_for_exit(1m) == 141 and process.stderr() == ""
   })
 }
