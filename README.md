@@ -49,7 +49,7 @@ Each source numbers its changes from 1, and a later script carries on from there
 These hold for any schema, and for true messages that arrive in any order and any number of times. src/truth.stet defines the terms.
 - If headquarters starts from an exact view, as a new store's is, every view that it publishes is the exact join at its stamp.
 - Of the rows that a question asked for, a correction undoes just what happened between the view's position and the reply's.
-- A publication moves one source's position forward from just where it was, and any other leaves the view as it is. That goes for replaying the log after a restart too, so no notice is applied twice.
+- A publication moves one source's position forward from just where it was, and any other leaves the view as it is. So no notice is applied twice, provided that a restart gets back the view that was saved. That part is only tested.
 - The change that a source records is exactly what happened to its table, and its reply has exactly the matching rows at the position that it gives.
 
 The proofs cover calls that return. They don't say that anything is ever published.
