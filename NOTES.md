@@ -23,4 +23,5 @@ SPEC.md is a brief, so these were decided here. Each is the owner's to change.
 - A run prints its lines only after the commit that makes them durable. A crash may leave more saved than was printed, and never less.
 - Only the latest view can be read. Earlier ones are only seen in what a run prints.
 - `init`, `run` and `compact` wait for each other. The other commands never wait, and see what has been committed.
+- A store that has lost its `schema` file is damaged, and `init` won't replace the file. If its logs are all empty, it counts as an `init` that didn't finish, and so as no store.
 - A command only reports damage in the files that it reads, so `show` still prints the view if a source is damaged. Nothing is repaired.

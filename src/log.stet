@@ -22,12 +22,16 @@ pub type Log { folder: Path, head: Head, uncommitted: List<u8> = [] }
 
 fn records_path(folder: Path, generation: Int) -> Path { "{folder}/records.{generation}" }
 
+// Returns whether there's a log here that any record was ever written to.
+pub fn has_records(folder: Path) -> Bool {
+  entries = io.list(folder) catch io.Error { reason: :missing | :not_folder, .. } { return false }
+  entries.any(entry => entry.name.starts_with("records.") and entry.stat.size > 0)
+}
+
 // Makes an empty log. It's safe to repeat after a crash, and never discards a record.
 pub fn create(folder: Path) {
   io.make_folders(folder)
-  if io.list(folder).any(entry => entry.name.starts_with("records.") and entry.stat.size > 0) {
-    fail io.error(folder, :not_empty)
-  }
+  if has_records(folder) { fail io.error(folder, :not_empty) }
 
   _ = io.open_to_write(records_path(folder, 0))
   sealed.save("{folder}/head", Head { generation: 0, first_size: 0, size: 0, checksum: 0 })

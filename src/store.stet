@@ -29,12 +29,30 @@ fn source_folder(folder: Path, declared: Schema, source: Int) -> Path {
   "{folder}/sources/{declared.tables[source].name}"
 }
 
+fn has_records(folder: Path) -> Bool {
+  names = io.list_names("{folder}/sources") catch io.Error { reason: :missing | :not_folder, .. } {
+    []
+  }
+
+  log.has_records("{folder}/view") or names.any(name => log.has_records("{folder}/sources/{name}"))
+}
+
+// Returns none if there's no store, or only the empty logs of an `init` that didn't finish.
+fn load_schema(folder: Path) -> Schema? {
+  path: Path = "{folder}/schema"
+  if sealed.load<Schema>(path) is some(saved) { return saved }
+  if not has_records(folder) { return none }
+
+  // The store may have been made and written to since the first look.
+  sealed.load<Schema>(path) else fail sealed.damaged(path, "it's missing")
+}
+
 // Makes an empty store, unless there's one with this schema. The schema is saved last, so a store
 // that has one is whole.
 pub fn create(folder: Path, declared: Schema) {
   io.make_folders(folder)
   _lock = io.lock("{folder}/")
-  if sealed.load<Schema>("{folder}/schema") is some(saved) {
+  if load_schema(folder) is some(saved) {
     if saved != declared { fail Refusal.other_schema }
   } else {
     log.create("{folder}/view")
@@ -44,9 +62,7 @@ pub fn create(folder: Path, declared: Schema) {
   sealed.save("{folder}/schema", declared)
 }
 
-pub fn read_schema(folder: Path) -> Schema {
-  sealed.load<Schema>("{folder}/schema") else fail Refusal.no_store
-}
+pub fn read_schema(folder: Path) -> Schema { load_schema(folder) else fail Refusal.no_store }
 
 fn open_view(folder: Path, declared: Schema) -> (View, Log) {
   var replayed = View.empty(declared.tables.size)
@@ -79,9 +95,7 @@ pub fn read_source(folder: Path, declared: Schema, source: Int) -> Source {
 // The sources' logs are in the schema's order.
 data Logs { sources: List<Log>, view: Log }
 
-fn open_all(folder: Path) -> (Contents, Logs) {
-  declared = read_schema(folder)
-
+fn open_all(folder: Path, take declared: Schema) -> (Contents, Logs) {
   // The view is read first, so that it can't seem ahead of a source while a writer is at work.
   (saved_view, view_log) = open_view(folder, declared)
   var sources = List<Source>(), source_logs = List<Log>()
@@ -104,15 +118,15 @@ fn open_all(folder: Path) -> (Contents, Logs) {
   )
 }
 
-pub fn read(folder: Path) -> Contents { open_all(folder).0 }
+pub fn read(folder: Path) -> Contents { open_all(folder, read_schema(folder)).0 }
 
 // The right to add to a store. Other writers wait until it's dropped, and readers don't.
 pub type Writer { lock: io.Lock, logs: Logs, pub readonly uncommitted_count: Int = 0 }
 
 pub fn open_to_write(folder: Path) -> (Contents, Writer) {
-  if not io.exists("{folder}/schema") { fail Refusal.no_store }
+  declared = read_schema(folder)  // It never changes, so this needs no lock.
   lock = io.lock("{folder}/")
-  (contents, logs) = open_all(folder)
+  (contents, logs) = open_all(folder, declared)
   for source_log in logs.sources { source_log.recover() }
   logs.view.recover()
   (contents, Writer { lock, logs })
