@@ -24,4 +24,5 @@ SPEC.md is a brief, so these were decided here. Each is the owner's to change.
 - Only the latest view can be read. Earlier ones are only seen in what a run prints.
 - `init`, `run` and `compact` wait for each other. The other commands never wait, and see what has been committed.
 - A store that has lost its `schema` file is damaged, and `init` won't replace the file. If its logs are all empty, it counts as an `init` that didn't finish, and so as no store.
+- Each store has a random id, and a log only counts in the store and the place that it was made for. A store can be copied or moved whole.
 - A command only reports damage in the files that it reads, so `show` still prints the view if a source is damaged. Nothing is repaired.

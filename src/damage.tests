@@ -56,3 +56,102 @@ test "empty logs with no schema are an init that didn't finish" with scenarios {
     expect output_of("show db") == "# a:0 b:0 c:0\nx y z\n"
   })
 }
+
+fn replace_folder(target: Str, origin: Str) {
+  for path, _ in files_in(target) { remove_file(path) }
+  for path, contents in files_in(origin) { write_file(target + path[origin.size..], contents) }
+}
+
+const foreign = "it belongs to another store or source"
+
+// Runs a scene in which db has played the example, and rival is another store at the same stamp.
+fn with_rival(scene: fn()) {
+  with_store(() => {
+    _ = output_of("run db -", input: intrusion)
+    _ = output_of("init rival trading")
+    _ = output_of("run rival -", input: """
+      0 insert stock:1 nut A
+      0 insert stock:2 bolt B
+      0 insert orders:1 o2 nut
+      0 insert shipments:1 s2 o2
+      """)
+    scene()
+  })
+}
+
+test "a source from another store, or another source of this one, is damage" with scenarios {
+  with_rival(() => {
+    replace_folder("db/sources/stock", each("rival/sources/stock", "db/sources/orders"))
+    write_file("more", each("0 insert shipments:2 s2 o1", "0 delete orders:2 o1 bolt"))
+    for command in full_readers + ["run db more", "show db --source stock"] {
+      expect_damage(command, "db/sources/stock", foreign)
+    }
+
+    expect output_of("show db").ends_with("\no1 bolt Hull s1\n")
+  })
+}
+
+test "a view or a schema from another store is damage" with scenarios {
+  with_rival(() => {
+    _ = output_of("init small narrow")
+    _ = output_of("run small -", input: "0 insert a:1 p\n0 insert b:1 q\n0 insert c:1 r")
+    other = each("rival", "small")
+    if each(false, true) { _ = output_of("compact {other}") }
+    if each(false, true) {
+      replace_folder("db/view", "{other}/view")
+    } else {
+      write_file("db/schema", files_in(other)["{other}/schema"])
+    }
+
+    for command in full_readers + ["show db"] { expect_damage(command, "db/view", foreign) }
+  })
+}
+
+test "a store keeps its id when it's copied whole, or made again" with scenarios {
+  with_rival(() => {
+    shown = output_of("show rival")
+    replace_folder("db", "rival")
+    _ = output_of("init db trading")
+    expect output_of("run db") == "" and output_of("show db") == shown
+  })
+}
+
+// Files that were written before stores had ids. db has played the example, rival has other rows,
+// and narrow is the view of three sources with one column each.
+const unlabeled = embed "unlabeled/"
+
+fn with_unlabeled_stores(scene: fn()) {
+  scenarios.run(main.main, autostart: false, () => {
+    for (name, contents) in unlabeled { write_file(name, contents) }
+    scene()
+  })
+}
+
+test "a store from before ids still works" with scenarios {
+  with_unlabeled_stores(() => {
+    expect output_of("run db -", input: "0 insert shipments:2 s2 o1")
+      == "0 published orders:1 stock:2 shipments:2 (+1 -0)\n"
+    _ = output_of("compact db")
+    expect output_of("show db")
+      == "# orders:1 stock:2 shipments:2\norder item depot ship\no1 bolt Hull s1\no1 bolt Hull s2\n"
+  })
+}
+
+test "a view with the wrong columns is damage, even with no id" with scenarios {
+  with_unlabeled_stores(() => {
+    replace_folder("db/view", "narrow/view")
+    for command in full_readers + ["show db"] {
+      expect_damage(command, "db/view", "its rows don't have the schema's columns")
+    }
+  })
+}
+
+test "verify notices a source that was swapped for another" with scenarios {
+  with_unlabeled_stores(() => {
+    replace_folder("db/sources/shipments", "rival/sources/shipments")
+    expect run_command("verify db") == CommandResult {
+      exit_code: 3,
+      stderr: "viewkeeper: the view isn't the join at its stamp: 1 missing, 1 extra\n",
+    }
+  })
+}

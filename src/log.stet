@@ -14,6 +14,7 @@ data Head {
   first_size: Size,  // how large that file was when it began
   size: Size,
   checksum: u32,
+  label: Text = "",  // whose log it is, so that another one can't pass for it
 }
 
 Head is Bytes { is_saved = true }
@@ -29,12 +30,12 @@ pub fn has_records(folder: Path) -> Bool {
 }
 
 // Makes an empty log. It's safe to repeat after a crash, and never discards a record.
-pub fn create(folder: Path) {
+pub fn create(folder: Path, take label: Text) {
   io.make_folders(folder)
   if has_records(folder) { fail io.error(folder, :not_empty) }
 
   _ = io.open_to_write(records_path(folder, 0))
-  sealed.save("{folder}/head", Head { generation: 0, first_size: 0, size: 0, checksum: 0 })
+  sealed.save("{folder}/head", Head { generation: 0, first_size: 0, size: 0, checksum: 0, label })
 }
 
 fn read_head(folder: Path) -> Head {
@@ -55,8 +56,16 @@ fn open_records(folder: Path) -> (Head, io.File) {
 }
 
 // Passes on each committed record. `accept` returns false for one that can't follow the others.
-pub fn open<T: Bytes<Anywhere> + Owned>(folder: Path, accept: fn(take T) -> Bool) -> Log {
+pub fn open<T: Bytes<Anywhere> + Owned>(
+  folder: Path,
+  label: Str,
+  accept: fn(take T) -> Bool,
+) -> Log {
   (head, file) = open_records(folder)
+  if head.label != label {
+    fail sealed.damaged(folder, "it belongs to another store or source")
+  }
+
   path = records_path(folder, head.generation)
   contents = file.read_exact(0, head.size) else fail sealed.damaged(path, "it's cut short")
   if crc.crc32c(0, contents) != head.checksum { fail sealed.damaged(path, "its checksum is wrong") }
@@ -118,6 +127,7 @@ pub fn Log.rewrite<T: Bytes<Anywhere>>(edit self, summary: T) {
 
   contents = bytes.encode(summary)
   head = Head {
+    ..@head,
     generation: @head.generation + 1,
     first_size: contents.size,
     size: contents.size,

@@ -5,7 +5,7 @@ with Fs, Disk, FileInfo, FileControl = FakeDisk.new()
 
 fn read_all() -> List<Text> {
   var records = List<Text>()
-  _ = open<Text>("log", record => {
+  _ = open<Text>("log", "mine", record => {
     records.push(record)
     true
   })
@@ -14,26 +14,26 @@ fn read_all() -> List<Text> {
 }
 
 fn append(records: [Text]) {
-  var log = open<Text>("log", _ => true)
+  var log = open<Text>("log", "mine", _ => true)
   log.recover()
   for record in records { log.add(record) }
   log.commit()
 }
 
 test "records read back once they're committed" {
-  create("log")
-  var log = open<Text>("log", _ => true)
+  create("log", "mine")
+  var log = open<Text>("log", "mine", _ => true)
   log.add<Text>("a")
   expect read_all().is_empty()
   log.commit()
   log.add<Text>("b")
   log.commit()
-  expect create("log") fails io.Error { reason: :not_empty, .. }
+  expect create("log", "mine") fails io.Error { reason: :not_empty, .. }
   expect read_all() == ["a", "b"]
 }
 
 test "what a crash left past the head is ignored, and then written over" {
-  create("log")
+  create("log", "mine")
   append(["a"])
   Fs.files["log/records.0"].extend("half of a record")
   expect read_all() == ["a"]
@@ -42,7 +42,7 @@ test "what a crash left past the head is ignored, and then written over" {
 }
 
 test "a power cut keeps all of a commit or none" {
-  create("log")
+  create("log", "mine")
   append(["a"])
   Disk.power_loss_after = each(0..20)
   var is_acknowledged = true
@@ -52,7 +52,7 @@ test "a power cut keeps all of a commit or none" {
 }
 
 test "any changed byte, lost end or lost file is reported" {
-  create("log")
+  create("log", "mine")
   append(["first", "last"])
   name = each("log/head", "log/records.0")
   intact = copy Fs.files[name]
@@ -69,15 +69,15 @@ test "any changed byte, lost end or lost file is reported" {
 }
 
 test "a record that its reader refuses is damage" {
-  create("log")
+  create("log", "mine")
   append(["a"])
-  expect open<Text>("log", _ => false) fails sealed.Damaged { file: "log/records.0", .. }
+  expect open<Text>("log", "mine", _ => false) fails sealed.Damaged { file: "log/records.0", .. }
 }
 
 test "a power cut during a rewrite keeps the old records or the new, and no stray file" {
-  create("log")
+  create("log", "mine")
   append(["a", "b"])
-  var log = open<Text>("log", _ => true), is_acknowledged = true
+  var log = open<Text>("log", "mine", _ => true), is_acknowledged = true
   Disk.power_loss_after = each(0..20)
   log.rewrite<Text>("ab") catch _ { is_acknowledged = false }
   Disk.restart(each(0..10))
@@ -85,5 +85,14 @@ test "a power cut during a rewrite keeps the old records or the new, and no stra
   append(["c"])
   expect read_all() == ["ab", "c"] or (read_all() == ["a", "b", "c"] and not is_acknowledged)
   expect io.list_names("log").count(name => name.starts_with("records.")) == 1
-  expect create("log") fails io.Error { reason: :not_empty, .. }
+  expect create("log", "mine") fails io.Error { reason: :not_empty, .. }
+}
+
+test "a log only opens under its own label, even after a rewrite" {
+  create("log", "mine")
+  append(["a"])
+  var log = open<Text>("log", "mine", _ => true)
+  if each(false, true) { log.rewrite<Text>("a") }
+  expect read_all() == ["a"]
+  expect open<Text>("log", each("yours", ""), _ => true) fails sealed.Damaged { file: "log", .. }
 }

@@ -32,15 +32,16 @@ Show is cli.Cli { source as "--source NAME" }
 data NoSuchSource { name: Text }
 
 fn show(folder: Path, options: Show) {
-  declared = store.read_schema(folder)
+  identity = store.read_identity(folder)
+  declared = identity.schema
   name = options.source else {
-    saved = store.read_view(folder, declared)
+    saved = store.read_view(folder, identity)
     stamp = report.stamp(declared, saved.stamp)
     return io.write_stdout(report.listing(stamp, declared.columns, take saved.rows))
   }
 
   index = declared.find(name) else fail NoSuchSource { name }
-  source = store.read_source(folder, declared, index)
+  source = store.read_source(folder, identity, index)
   stamp = report.position(declared, index, source.position())
   io.write_stdout(report.listing(stamp, declared.column_names(index), source.rows))
 }

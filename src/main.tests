@@ -186,22 +186,6 @@ test "verify joins the sources at the stamp, and not as they are now" with scena
   })
 }
 
-test "verify notices a source that was swapped for another" with scenarios {
-  with_store(() => {
-    write_file("script", intrusion)
-    _ = output_of("run db script")
-    _ = output_of("init rival trading")
-    _ = output_of("run rival -", input: "0 insert shipments:1 s2 o1")
-    for name in ["head", "records.0"] {
-      swapped = read_file_bytes("rival/sources/shipments/{name}") else panic("init makes it")
-      write_file("db/sources/shipments/{name}", swapped)
-    }
-
-    expect run_command("verify db")
-      == failure(3, "the view isn't the join at its stamp: 1 missing, 1 extra")
-  })
-}
-
 test "a view that keeps changing is compacted as it runs" with scenarios {
   depot = "d".repeat(1000)
   var script = "0 insert orders:1 o1 bolt\n0 insert shipments:1 s1 o1\n"

@@ -46,7 +46,7 @@ pub fn play(folder: Path, script_text: Str, options: Options) {
         }
         :stopped => {
           commit_and_print(edit writer, world.headquarters.view, edit unprinted)
-          world.restart(store.read_view(folder, schema))
+          world.restart(store.read_view(folder, writer.identity))
         }
         else => {}  // Messages in transit and work in progress aren't saved.
       }

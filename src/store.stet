@@ -1,12 +1,13 @@
 // The files of one store:
 //
-//   schema          the sources and their columns
+//   schema          the store's id, and the sources and their columns
 //   sources/NAME/   a log of each source's changes
 //   view/           a log of the view: its last snapshot, and the publications since
 //
 // The logs commit separately, as they would at separate sites.
 import bytes { Bytes }
 import io
+import uuid { Uuid }
 import ./log { Log }
 import ./rows { Delta }
 import ./schema { Schema }
@@ -15,6 +16,26 @@ import ./source { Source }
 import ./view { Publication, View }
 
 pub type Refusal = no_store | other_schema
+
+// What the file `schema` holds. A store that was made before there were ids has none.
+pub data Identity { id: Uuid?, schema: Schema }
+
+pub Identity is Bytes {
+  is_saved = true
+  version = 2
+  fn upgrade(take old: Schema) -> Identity { Identity { id: none, schema: old } }
+}
+
+// Each log is labeled with its store and its place there.
+fn Identity.label(self, place: Str) -> Text {
+  if @id is some(id) { "{id}/{place}" } else { "" }
+}
+
+fn Identity.view_label(self) -> Text { @label("view") }
+
+fn Identity.source_label(self, source: Int) -> Text {
+  @label("sources/{@schema.tables[source].name}")
+}
 
 // A record of a source's log. Its number is its place there.
 data Change { delta: Delta }
@@ -38,13 +59,13 @@ fn has_records(folder: Path) -> Bool {
 }
 
 // Returns none if there's no store, or only the empty logs of an `init` that didn't finish.
-fn load_schema(folder: Path) -> Schema? {
+fn load_identity(folder: Path) -> Identity? {
   path: Path = "{folder}/schema"
-  if sealed.load<Schema>(path) is some(saved) { return saved }
+  if sealed.load<Identity>(path) is some(saved) { return saved }
   if not has_records(folder) { return none }
 
   // The store may have been made and written to since the first look.
-  sealed.load<Schema>(path) else fail sealed.damaged(path, "it's missing")
+  sealed.load<Identity>(path) else fail sealed.damaged(path, "it's missing")
 }
 
 // Makes an empty store, unless there's one with this schema. The schema is saved last, so a store
@@ -52,55 +73,73 @@ fn load_schema(folder: Path) -> Schema? {
 pub fn create(folder: Path, declared: Schema) {
   io.make_folders(folder)
   _lock = io.lock("{folder}/")
-  if load_schema(folder) is some(saved) {
-    if saved != declared { fail Refusal.other_schema }
-  } else {
-    log.create("{folder}/view")
-    for source in 0..declared.tables.size { log.create(source_folder(folder, declared, source)) }
-  }
-
-  sealed.save("{folder}/schema", declared)
+  identity = load_identity(folder) else create_logs(folder, declared)
+  if identity.schema != declared { fail Refusal.other_schema }
+  sealed.save("{folder}/schema", identity)
 }
 
-pub fn read_schema(folder: Path) -> Schema { load_schema(folder) else fail Refusal.no_store }
+fn create_logs(folder: Path, declared: Schema) -> Identity {
+  identity = Identity { id: uuid.v4(Random.bytes(16)), schema: declared }
+  log.create("{folder}/view", identity.view_label())
+  for source in 0..declared.tables.size {
+    log.create(source_folder(folder, declared, source), identity.source_label(source))
+  }
 
-fn open_view(folder: Path, declared: Schema) -> (View, Log) {
+  identity
+}
+
+pub fn read_identity(folder: Path) -> Identity { load_identity(folder) else fail Refusal.no_store }
+
+fn open_view(folder: Path, identity: Identity) -> (View, Log) {
+  declared = identity.schema
   var replayed = View.empty(declared.tables.size)
-  view_log = log.open<ViewRecord>("{folder}/view", record => match take record {
-    :snapshot(whole) => {
-      replayed = whole
-      replayed.stamp.size == declared.tables.size
-    }
-    :publication(publication) => replayed.apply(publication)
-  })
+  view_log = log.open<ViewRecord>(
+    "{folder}/view",
+    identity.view_label(),
+    record => match take record {
+      :snapshot(whole) => {
+        replayed = whole
+        replayed.stamp.size == declared.tables.size
+      }
+      :publication(publication) => replayed.apply(publication)
+    },
+  )
+
+  // A store with no id has no labels to catch this.
+  if replayed.rows.any(row => row.size != declared.columns.size) {
+    fail sealed.damaged("{folder}/view", "its rows don't have the schema's columns")
+  }
 
   (replayed, view_log)
 }
 
-fn open_source(folder: Path, declared: Schema, source: Int) -> (Source, Log) {
-  var replayed = Source(declared.tables[source].columns.size)
+fn open_source(folder: Path, identity: Identity, source: Int) -> (Source, Log) {
+  var replayed = Source(identity.schema.tables[source].columns.size)
   source_log = log.open<Change>(
-    source_folder(folder, declared, source),
+    source_folder(folder, identity.schema, source),
+    identity.source_label(source),
     change => replayed.change(take change.delta),
   )
   (replayed, source_log)
 }
 
-pub fn read_view(folder: Path, declared: Schema) -> View { open_view(folder, declared).0 }
+pub fn read_view(folder: Path, identity: Identity) -> View { open_view(folder, identity).0 }
 
-pub fn read_source(folder: Path, declared: Schema, source: Int) -> Source {
-  open_source(folder, declared, source).0
+pub fn read_source(folder: Path, identity: Identity, source: Int) -> Source {
+  open_source(folder, identity, source).0
 }
 
 // The sources' logs are in the schema's order.
 data Logs { sources: List<Log>, view: Log }
 
-fn open_all(folder: Path, take declared: Schema) -> (Contents, Logs) {
+fn open_all(folder: Path, identity: Identity) -> (Contents, Logs) {
+  declared = identity.schema
+
   // The view is read first, so that it can't seem ahead of a source while a writer is at work.
-  (saved_view, view_log) = open_view(folder, declared)
+  (saved_view, view_log) = open_view(folder, identity)
   var sources = List<Source>(), source_logs = List<Log>()
   for index, applied in saved_view.stamp {
-    (source, source_log) = open_source(folder, declared, index)
+    (source, source_log) = open_source(folder, identity, index)
     if applied > source.position() {
       fail sealed.damaged(
         source_folder(folder, declared, index),
@@ -118,18 +157,23 @@ fn open_all(folder: Path, take declared: Schema) -> (Contents, Logs) {
   )
 }
 
-pub fn read(folder: Path) -> Contents { open_all(folder, read_schema(folder)).0 }
+pub fn read(folder: Path) -> Contents { open_all(folder, read_identity(folder)).0 }
 
 // The right to add to a store. Other writers wait until it's dropped, and readers don't.
-pub type Writer { lock: io.Lock, logs: Logs, pub readonly uncommitted_count: Int = 0 }
+pub type Writer {
+  lock: io.Lock,
+  pub readonly identity: Identity,
+  logs: Logs,
+  pub readonly uncommitted_count: Int = 0,
+}
 
 pub fn open_to_write(folder: Path) -> (Contents, Writer) {
-  declared = read_schema(folder)  // It never changes, so this needs no lock.
+  identity = read_identity(folder)  // It never changes, so this needs no lock.
   lock = io.lock("{folder}/")
-  (contents, logs) = open_all(folder, declared)
+  (contents, logs) = open_all(folder, identity)
   for source_log in logs.sources { source_log.recover() }
   logs.view.recover()
-  (contents, Writer { lock, logs })
+  (contents, Writer { lock, identity, logs })
 }
 
 pub fn Writer.add_change(edit self, source: Int, take delta: Delta) {

@@ -1,0 +1,1 @@
+ bbBo1DboltÀ‹P

@@ -1,0 +1,1 @@
+ bbBs1Bo1À‹P

@@ -1,0 +1,1 @@
+ bbDboltELeedsÀ‹P dbDboltELeedsÀˆ#bDboltDHullÀ‹P

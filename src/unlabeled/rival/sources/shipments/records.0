@@ -1,0 +1,1 @@
+ bbBs2Bo1À‹P

@@ -1,0 +1,1 @@
+ bbCnutAAÀ‹P bbDboltABÀ‹P
