@@ -5,6 +5,7 @@ SPEC.md is a brief, so these were decided here. Each is the owner's to change.
 - **Can a table hold the same row twice?** Taken as no. Tables and the view are sets, so two shipments that are otherwise alike need a column that tells them apart.
 - **Which join?** Taken as the natural inner join of any number of sources, keeping every column. Orders, stock and shipments are one schema among others.
 - **Is a view published for every notice?** Taken as no. Notices of one source that are waiting together are applied together, so a stamp may skip numbers. Otherwise a busy source would build a backlog that every reply had to be corrected for.
+- **Is a whole log that's put back from the store's own backup damage?** Taken as no, if the rest still agrees with it, since it can't be told from a run that stopped early. An older view is exact at its stamp, and the next run catches it up.
 
 ## Rules that must always hold
 1. Every published view is the exact join of the sources at the positions in its stamp.
@@ -25,4 +26,6 @@ SPEC.md is a brief, so these were decided here. Each is the owner's to change.
 - `init`, `run` and `compact` wait for each other. The other commands never wait, and see what has been committed.
 - A store that has lost its `schema` file is damaged, and `init` won't replace the file. If its logs are all empty, it counts as an `init` that didn't finish, and so as no store.
 - Each store has a random id, and a log only counts in the store and the place that it was made for. A store can be copied or moved whole.
+- Copies of a store share its id. A source is damaged if it doesn't begin with the changes that it had when the view was last saved. `show` reads one log, so it can't tell that it came from a copy.
+- A store from before there were ids never gets one. Its first `run` or `compact` joins the sources afresh and refuses a view that differs, and from then on its sources are checked as a copy's are.
 - A command only reports damage in the files that it reads, so `show` still prints the view if a source is damaged. Nothing is repaired.

@@ -116,6 +116,59 @@ test "a store keeps its id when it's copied whole, or made again" with scenarios
   })
 }
 
+const diverged = "its changes aren't those that the view was saved with"
+
+test "a log from a copy that went another way is damage" with scenarios {
+  with_store(() => {
+    _ = output_of("run db -", input: intrusion)
+    replace_folder("copy", "db")
+    _ = output_of("run db -", input: "0 insert stock:3 bolt York")
+    _ = output_of("run copy -", input: "0 insert stock:3 bolt Bath")
+    if each(false, true) { _ = output_of("compact db") + output_of("compact copy") }
+
+    place = each("sources/stock", "view")
+    if each(false, true) {
+      _ = output_of(
+        "run {if place == "view" { "db" } else { "copy" }} -",
+        input: "0 insert stock:4 a b",
+      )
+    }
+
+    replace_folder("db/{place}", "copy/{place}")
+    for command in full_readers { expect_damage(command, "db/sources/stock", diverged) }
+  })
+}
+
+test "a view that's put back from a backup is exact, and catches up" with scenarios {
+  with_store(() => {
+    _ = output_of("run db - --until 12", input: intrusion)
+    replace_folder("backup", "db")
+    _ = output_of("run db -", input: concat([intrusion, "20 insert stock:3 bolt York"]))
+    shown = output_of("show db")
+    replace_folder("db/view", "backup/view")
+    expect output_of("verify db") == "the view is the exact join at orders:0 stock:1 shipments:1\n"
+    _ = output_of("run db")
+    expect output_of("show db") == shown
+  })
+}
+
+test "any file that's lost, cut short or changed is reported" with scenarios {
+  with_store(() => {
+    _ = output_of("run db -", input: intrusion)
+    if each(false, true) { _ = output_of("compact db") }
+    expect files_in("db").size == 9
+    for path, intact in files_in("db") {
+      remove_file(path)
+      expect_damage("status db", path, "it's missing")
+      write_file(path, intact[..3])
+      expect_damage("run db", path, "it's cut short")
+      write_file(path, intact[..intact.size - 1] + [intact[intact.size - 1] ^ 1])
+      expect_damage("compact db", path, "its checksum is wrong")
+      write_file(path, intact)
+    }
+  })
+}
+
 // Files that were written before stores had ids. db has played the example, rival has other rows,
 // and narrow is the view of three sources with one column each.
 const unlabeled = embed "unlabeled/"
@@ -153,5 +206,25 @@ test "verify notices a source that was swapped for another" with scenarios {
       exit_code: 3,
       stderr: "viewkeeper: the view isn't the join at its stamp: 1 missing, 1 extra\n",
     }
+  })
+}
+
+test "no run builds on a swapped source, even with no id" with scenarios {
+  with_unlabeled_stores(() => {
+    has_marks = each(false, true)
+    if has_marks { _ = output_of("run db") }
+    replace_folder("db/sources/stock", "rival/sources/stock")
+    write_file("more", each("0 insert shipments:2 s2 o1", "0 delete orders:2 o1 bolt"))
+    if has_marks {
+      return expect_damage("run db more", "db/sources/stock", diverged)
+    }
+
+    before = files_in("db")
+    expect run_command("run db more") == CommandResult {
+      exit_code: 3,
+      stderr: "viewkeeper: the view isn't the join at its stamp: 1 missing, 1 extra\n",
+    }
+
+    expect files_in("db") == before
   })
 }

@@ -9,12 +9,16 @@ import crc
 import io
 import ./sealed
 
+// How far a log had got at some commit, and the checksum of all that it held then.
+pub data Mark { size: Size, checksum: u32 }
+
 data Head {
   generation: Int,   // the N of `records.N`
   first_size: Size,  // how large that file was when it began
   size: Size,
   checksum: u32,
-  label: Text = "",  // whose log it is, so that another one can't pass for it
+  label: Text = "",        // whose log it is, so that another one can't pass for it
+  basis: List<Mark> = [],  // of the other logs that its records were worked out from
 }
 
 Head is Bytes { is_saved = true }
@@ -89,6 +93,22 @@ pub fn Log.recover(self) {
   io.remove(records_path(@folder, @head.generation - 1))
   io.remove(records_path(@folder, @head.generation + 1))
 }
+
+pub fn Log.mark(self) -> Mark { Mark { size: @head.size, checksum: @head.checksum } }
+
+// Returns whether the log begins with what it held at this mark. A rewrite forgets every mark.
+pub fn Log.has_passed(self, mark: Mark) -> Bool {
+  if mark.size >= @head.size { return mark == @mark() }
+
+  path = records_path(@folder, @head.generation)
+  begun = io.open(path).read_exact(0, mark.size) else fail sealed.damaged(path, "it's cut short")
+  crc.crc32c(0, begun) == mark.checksum
+}
+
+pub fn Log.basis(self) -> [Mark] { @head.basis }
+
+// The marks have to be durable already. They're saved with the next head.
+pub fn Log.set_basis(edit self, take marks: List<Mark>) { @head.basis = marks }
 
 // The record is only in memory until `commit`.
 pub fn Log.add<T: Bytes<Anywhere>>(edit self, record: T) {

@@ -96,3 +96,21 @@ test "a log only opens under its own label, even after a rewrite" {
   expect read_all() == ["a"]
   expect open<Text>("log", each("yours", ""), _ => true) fails sealed.Damaged { file: "log", .. }
 }
+
+test "a log has passed its own earlier marks, and no others" {
+  create("log", "mine")
+  var marks = List<Mark>()
+  for record in ["a", "b", "c"] {
+    append([record])
+    marks.push(open<Text>("log", "mine", _ => true).mark())
+  }
+
+  Fs.files["log/records.0"].clear()
+  create("log", "mine")
+  append(["a", "x"])
+  log = open<Text>("log", "mine", _ => true)
+  expect marks.map(mark => log.has_passed(mark)) == [true, false, false]
+  append(["c", "d"])
+  longer = open<Text>("log", "mine", _ => true)
+  expect marks.map(mark => longer.has_passed(mark)) == [true, false, false]
+}

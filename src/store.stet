@@ -4,10 +4,12 @@
 //   sources/NAME/   a log of each source's changes
 //   view/           a log of the view: its last snapshot, and the publications since
 //
-// The logs commit separately, as they would at separate sites.
+// The logs commit separately, as they would at separate sites. So that they can't be mixed up, each
+// is labeled with the store's id, and the view's has a mark of how far each source's had got.
 import bytes { Bytes }
 import io
 import uuid { Uuid }
+import ./audit
 import ./log { Log }
 import ./rows { Delta }
 import ./schema { Schema }
@@ -132,6 +134,10 @@ pub fn read_source(folder: Path, identity: Identity, source: Int) -> Source {
 // The sources' logs are in the schema's order.
 data Logs { sources: List<Log>, view: Log }
 
+fn Logs.mark_sources(edit self) {
+  @view.set_basis(@sources.map(source_log => source_log.mark()))
+}
+
 fn open_all(folder: Path, identity: Identity) -> (Contents, Logs) {
   declared = identity.schema
 
@@ -144,6 +150,14 @@ fn open_all(folder: Path, identity: Identity) -> (Contents, Logs) {
       fail sealed.damaged(
         source_folder(folder, declared, index),
         "it lacks changes that the view has applied",
+      )
+    }
+
+    // A copy of this store has the same labels, but may have gone on to other changes.
+    if view_log.basis().get(index) is some(mark) and not source_log.has_passed(mark) {
+      fail sealed.damaged(
+        source_folder(folder, declared, index),
+        "its changes aren't those that the view was saved with",
       )
     }
 
@@ -170,8 +184,13 @@ pub type Writer {
 pub fn open_to_write(folder: Path) -> (Contents, Writer) {
   identity = read_identity(folder)  // It never changes, so this needs no lock.
   lock = io.lock("{folder}/")
-  (contents, logs) = open_all(folder, identity)
+  var (contents, logs) = open_all(folder, identity)
+
+  // With no marks to tie the view to these sources, only a fresh join can. That's needed once.
+  if logs.view.basis().size != logs.sources.size { audit.check(contents) }
+
   for source_log in logs.sources { source_log.recover() }
+  logs.mark_sources()
   logs.view.recover()
   (contents, Writer { lock, identity, logs })
 }
@@ -189,6 +208,7 @@ pub fn Writer.add_publication(edit self, take publication: Publication) {
 // The view goes last, so that no crash can leave it with a change that a source has lost.
 pub fn Writer.commit(edit self) {
   for edit source_log in @logs.sources { source_log.commit() }
+  @logs.mark_sources()
   @logs.view.commit()
   @uncommitted_count = 0
 }
