@@ -1,5 +1,7 @@
 // The real main, with a kill, a power cut or a failing disk at each of its file operations.
-import server/scenarios { check_concurrent, power_loss, run_command, write_file }
+import server/scenarios {
+  check_concurrent, main_host, power_loss, read_file_bytes, run_command, write_file,
+}
 import ./main
 import ./model { Model, Shape }
 
@@ -21,9 +23,12 @@ fn stamp_in(line: Str) -> List<Int> {
   line.words().filter_map(word => try word.cut(':').1?.to_int())
 }
 
+// Stands in for the model's value v0, where a few rows have to fill the view's log.
+const wide_value: Text = "v0" + "_".repeat(12_000)
+
 // Checks that the saved view is the model's join at its stamp, and returns the stamp.
 fn checked_stamp(model: Model) -> List<Int> {
-  shown = output_of("show db")
+  shown = output_of("show db").replace(wide_value, "v0")
   printed = shown.lines()
   stamp = stamp_in(printed[0])
   expect Set.of(printed[2..].map(line => line.words().map(word => copy word)))
@@ -43,20 +48,90 @@ fn eventful_model() -> Model {
   panic("no seed gives such a script")
 }
 
+fn is_at_or_before(stamp: [Int], later: [Int]) -> Bool {
+  every source in 0..stamp.size { stamp[source] <= later[source] }
+}
+
+// Runs the script with a fault. The view that's left is exact, and has all that it had before and
+// all that was printed. The next run carries on from just there, and catches up.
+fn run_with_a_fault(model: Model, options: Str) {
+  before = stamp_in(output_of("show db").lines()[0])
+  printed = simulate(() => run_command("run db script {options}").stdout)
+  power_loss()
+  var stamp = checked_stamp(model)
+  expect is_at_or_before(before, stamp)
+  for line in printed.lines() { expect is_at_or_before(stamp_in(line), stamp) }
+
+  for line in output_of("run db script").lines() {
+    next = stamp_in(line)
+    expect is_at_or_before(stamp, next) and next != stamp
+    stamp = next
+  }
+
+  power_loss()
+  expect checked_stamp(model) == model.final_positions() and stamp == model.final_positions()
+}
+
 test "after any fault the view is exact, keeps what was printed, and catches up" with scenarios {
   set_time_limit(120s)
   model = eventful_model()
-  with_store(model.script, () => {
-    printed = simulate(() => run_command("run db script --commit-every 4").stdout)
-    power_loss()
-    stamp = checked_stamp(model)
-    for line in printed.lines() {
-      for source, position in stamp_in(line) { expect position <= stamp[source] }
-    }
+  with_store(model.script, () => run_with_a_fault(model, "--commit-every {each(1, 4)}"))
+}
 
-    _ = output_of("run db script")
-    power_loss()
-    expect checked_stamp(model) == model.final_positions()
+// The view's log passes 64 KB at tick 4, once v0 is wide. At tick 3 it's behind two sources.
+const growing_script = """
+  0 insert p:1 v0 b
+  0 insert q:1 b c
+  0 insert r:1 c d1
+  1 insert r:2 c d2
+  1 insert r:2 c d3
+  2 delay p question 2
+  2 delete r:3 c d1
+  2 delete r:3 c d2
+  2 insert r:3 c d4
+  3 insert p:2 a b
+  6 delete p:3 a b
+  6 restart
+  7 delete r:4 c d3
+  """
+
+fn view_logs() -> List<Text> {
+  paths = main_host().edit_disk(disk => disk.files.keys())
+  paths.filter(path => path.starts_with("db/view/records."))
+}
+
+test "a fault loses nothing from a store that has rows, and is behind its sources" with scenarios {
+  set_time_limit(120s)
+  model = Model.of(:chain, growing_script)
+  with_store(model.script, () => {
+    _ = output_of("run db script --until 3")
+    if each(false, true) { _ = output_of("compact db") }
+    expect checked_stamp(model) == [1, 1, 2]
+    run_with_a_fault(model, "--commit-every 3")
+  })
+}
+
+// The first compacts between two messages, and the second as headquarters restarts.
+const compacting_options: List<Text> = ["--commit-every 2", ""]
+
+test "the growing script makes a run compact before it ends" with scenarios {
+  with_store(growing_script.replace("v0", wide_value), () => {
+    _ = output_of("run db script {each(compacting_options)}")
+    expect view_logs() == ["db/view/records.1"]
+
+    // A snapshot of the last view is smaller than the log, so publications followed the first one.
+    log_size = read_file_bytes("db/view/records.1")?.size else panic("it was just listed")
+    _ = output_of("compact db")
+    expect read_file_bytes("db/view/records.2") is some(snapshot) and snapshot.size < log_size
+  })
+}
+
+test "a fault loses nothing from a run that compacts the view's log" with scenarios {
+  set_time_limit(120s)
+  model = Model.of(:chain, growing_script)
+  with_store(growing_script.replace("v0", wide_value), () => {
+    run_with_a_fault(model, each(compacting_options))
+    expect view_logs().size == 1
   })
 }
 

@@ -22,19 +22,36 @@ pub type Model {
   pub readonly script: Text = "",
 }
 
-// Writes a script with few values and long delays, so that most replies are intruded on.
-pub fn Model.new(shape: Shape, seed: Int, step_count: Int) -> Model {
+// Follows a script that was written by hand, with no quotes or comments.
+pub fn Model.of(shape: Shape, script: Str) -> Model {
   declared = shape.declarations.lines().map(line => line.words().map(word => copy word))
   var model = Model {
     names: declared.map(words => words[0]),
     columns: declared.map(words => copy words[1..]),
     tables: declared.map(_ => [Table()]),
+    script,
   }
 
-  var rng = random.new(seed), tick = 0
+  for line in script.lines() {
+    words = line.words().map(word => copy word)
+    if words[1] is not "insert" | "delete" { continue }
+    (name, some(digits)) = words[2].cut(':') else panic("a change has a number")
+    number = digits.to_int() else panic("a change has a number")
+    edit history = model.tables[model.names.find(name) else panic("no such source")]
+    if number == history.size { history.push(copy history[number - 1]) }
+    row = copy words[3..]
+    if words[1] == "insert" { history[number].add(row) } else { history[number].swap_remove(row) }
+  }
+
+  model
+}
+
+// Writes a script with few values and long delays, so that most replies are intruded on.
+pub fn Model.new(shape: Shape, seed: Int, step_count: Int) -> Model {
+  var model = Model.of(shape, ""), rng = random.new(seed), tick = 0
   for _ in 0..step_count {
     tick += rng.below(3)
-    source = rng.below(declared.size)
+    source = rng.below(model.names.size)
     name = model.names[source]
     made = model.tables[source].size - 1
     match rng.below(20) {
