@@ -1,0 +1,67 @@
+// Random scripts through the real main, a few ticks at a time, against the model.
+import server/scenarios { run_command }
+import ./main
+import ./model { Model, Shape }
+
+fn output_of(arguments: Str) -> Text {
+  result = run_command(arguments)
+  expect (result.exit_code, result.stderr) == (0, "")
+  result.stdout
+}
+
+// What someone knows of the view who has read every trace so far.
+data Reader { stamp: List<Int>, rows: Set<List<Text>> = Set() }
+
+fn Reader.read(edit self, trace_text: Str, model: Model) {
+  var is_publishing = false
+  for line in trace_text.lines() {
+    words = line.words().map(word => copy word)
+    if line.starts_with(" ") {
+      if not is_publishing { continue }
+      row = copy words[1..]
+      expect if words[0] == "+" { @rows.add(row) } else { @rows.swap_remove(row) }
+      continue
+    }
+
+    if is_publishing { expect @rows == model.join_at(@stamp) }
+    stamp = words.filter_map(word => try word.cut(':').1?.to_int())
+    is_publishing = words[1] == "published"
+    if is_publishing {
+      moves = List.filled_by(stamp.size, source => stamp[source] - @stamp[source])
+      expect moves.all(move => move >= 0) and moves.count(move => move > 0) == 1
+      @stamp = stamp
+    } else if words[1] == "headquarters" {
+      expect stamp == @stamp
+    }
+  }
+
+  expect @rows == model.join_at(@stamp)
+}
+
+data Sitting { until: u8, commit_every: Int where 1 <= it <= 9, is_compacted: Bool }
+type Sittings = List<Sitting> where it.size <= 4
+
+test "every view that's printed is exact, and the last is the one that's saved" (
+  shape: Shape,
+  seed: u32,
+  sittings: Sittings,
+) with scenarios {
+  model = Model(shape, seed, 60)
+  files: List<(Str, [u8])> = [("schema", shape.declarations), ("script", model.script)]
+  scenarios.run(main.main, autostart: false, files: files, () => {
+    _ = output_of("init db schema")
+    var reader = Reader { stamp: model.names.map(_ => 0) }
+    for sitting in sittings {
+      options = "--until {sitting.until % 64} --commit-every {sitting.commit_every}"
+      reader.read(output_of("run db script --trace {options}"), model)
+      if sitting.is_compacted { _ = output_of("compact db") }
+
+      shown = output_of("show db").lines().map(line => line.words().map(word => copy word))
+      expect shown[0].filter_map(word => try word.cut(':').1?.to_int()) == reader.stamp
+      expect shown[2..] == reader.rows.keys().sorted()
+    }
+
+    reader.read(output_of("run db script --trace"), model)
+    expect reader.stamp == model.final_positions()
+  })
+}
