@@ -23,7 +23,13 @@ data Head {
 
 Head is Bytes { is_saved = true }
 
-pub type Log { folder: Path, head: Head, uncommitted: List<u8> = [] }
+// That the files give back the committed `records` is tested, and not proved.
+pub type Log<T> {
+  folder: Path,
+  head: Head,
+  uncommitted: List<u8> = [],
+  pub readonly records: ProofOnly<List<T>> = proof_only([]),  // all that were read, and then added
+}
 
 fn records_path(folder: Path, generation: Int) -> Path { "{folder}/records.{generation}" }
 
@@ -59,12 +65,12 @@ fn open_records(folder: Path) -> (Head, io.File) {
   }
 }
 
-// Passes on each committed record. `accept` returns false for one that can't follow the others.
-pub fn open<T: Bytes<Anywhere> + Owned>(
-  folder: Path,
-  label: Str,
-  accept: fn(take T) -> Bool,
-) -> Log {
+// Goes through a log's committed records, and then gives the log.
+pub type Reader<T> { pub readonly log: Log<T>, contents: List<u8>, at: Int = 0 }
+
+pub fn open<T>(folder: Path, label: Str) -> Reader<T> {
+  claim if succeeds { result.log.records.size == 0 }
+
   (head, file) = open_records(folder)
   if head.label != label {
     fail sealed.damaged(folder, "it belongs to another store or source")
@@ -73,17 +79,32 @@ pub fn open<T: Bytes<Anywhere> + Owned>(
   path = records_path(folder, head.generation)
   contents = file.read_exact(0, head.size) else fail sealed.damaged(path, "it's cut short")
   if crc.crc32c(0, contents) != head.checksum { fail sealed.damaged(path, "its checksum is wrong") }
+  Reader { log: Log { folder, head }, contents }
+}
 
-  var at = 0
-  while at < contents.size {
-    record = bytes.try_decode_at<T>(contents, edit at)
-      else fail sealed.damaged(path, "its format is unknown")
-    if not accept(record) {
-      fail sealed.damaged(path, "a record doesn't fit those before it")
-    }
+pub fn Reader.damaged<T>(self, take reason: Text) -> sealed.Damaged {
+  sealed.damaged(records_path(@log.folder, @log.head.generation), reason)
+}
+
+pub fn Reader.next<T: Bytes<Anywhere> + Owned>(edit self) -> T? {
+  claim if succeeds {
+    identical(
+      @log.records,
+      if result is some(record) { old @log.records + [record] } else { old @log.records },
+    )
   }
 
-  Log { folder, head }
+  if @at == @contents.size { return none }
+  record = bytes.try_decode_at<T>(@contents, edit @at) else fail @damaged("its format is unknown")
+  @log.records = proof_only(@log.records + [record])
+  record
+}
+
+pub fn Reader.finish<T>(take self) -> Log<T> {
+  require @at == @contents.size
+  claim identical(result.records, old @log.records)
+
+  take @log
 }
 
 // A writer has to call this before it builds on what it read. The last writer may have stopped
@@ -112,11 +133,16 @@ pub fn Log.set_basis(edit self, take marks: List<Mark>) { @head.basis = marks }
 
 // The record is only in memory until `commit`.
 pub fn Log.add<T: Bytes<Anywhere>>(edit self, record: T) {
+  claim identical(@records, old @records + [record])
+
   bytes.encode_to(record, edit @uncommitted)
+  @records = proof_only(@records + [record])
 }
 
 // Makes the added records durable. A crash or a failure keeps all of them or none.
 pub fn Log.commit(edit self) {
+  claim identical(@records, old @records)
+
   if @uncommitted.is_empty() { return }
 
   file = io.open_to_write(records_path(@folder, @head.generation), create: false)
@@ -144,6 +170,7 @@ pub fn Log.is_due_for_rewrite(self) -> Bool { @head.size > 2 * @head.first_size 
 // Replaces all the records with one that sums them up. A crash leaves the old ones or the new one.
 pub fn Log.rewrite<T: Bytes<Anywhere>>(edit self, summary: T) {
   require @uncommitted.is_empty()
+  claim if succeeds { identical(@records, [summary]) }
 
   contents = bytes.encode(summary)
   head = Head {
@@ -157,5 +184,6 @@ pub fn Log.rewrite<T: Bytes<Anywhere>>(edit self, summary: T) {
   io.save(records_path(@folder, head.generation), contents)
   sealed.save("{@folder}/head", head)
   @head = head
+  @records = proof_only([summary])
   io.remove(records_path(@folder, head.generation - 1))
 }

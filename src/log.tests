@@ -3,18 +3,18 @@ import system { FakeDisk }
 
 with Fs, Disk, FileInfo, FileControl = FakeDisk.new()
 
-fn read_all() -> List<Text> {
-  var records = List<Text>()
-  _ = open<Text>("log", "mine", record => {
-    records.push(record)
-    true
-  })
-
-  records
+fn read_to_end() -> (List<Text>, Log<Text>) {
+  var reader = open<Text>("log", "mine"), records = List<Text>()
+  while reader.next() is some(record) { records.push(record) }
+  (records, reader.finish())
 }
 
+fn read_all() -> List<Text> { read_to_end().0 }
+
+fn opened() -> Log<Text> { read_to_end().1 }
+
 fn append(records: [Text]) {
-  var log = open<Text>("log", "mine", _ => true)
+  var log = opened()
   log.recover()
   for record in records { log.add(record) }
   log.commit()
@@ -22,11 +22,11 @@ fn append(records: [Text]) {
 
 test "records read back once they're committed" {
   create("log", "mine")
-  var log = open<Text>("log", "mine", _ => true)
-  log.add<Text>("a")
+  var log = opened()
+  log.add("a")
   expect read_all().is_empty()
   log.commit()
-  log.add<Text>("b")
+  log.add("b")
   log.commit()
   expect create("log", "mine") fails io.Error { reason: :not_empty, .. }
   expect read_all() == ["a", "b"]
@@ -68,18 +68,12 @@ test "any changed byte, lost end or lost file is reported" {
   expect read_all() fails sealed.Damaged { reason: "it's missing", .. }
 }
 
-test "a record that its reader refuses is damage" {
-  create("log", "mine")
-  append(["a"])
-  expect open<Text>("log", "mine", _ => false) fails sealed.Damaged { file: "log/records.0", .. }
-}
-
 test "a power cut during a rewrite keeps the old records or the new, and no stray file" {
   create("log", "mine")
   append(["a", "b"])
-  var log = open<Text>("log", "mine", _ => true), is_acknowledged = true
+  var log = opened(), is_acknowledged = true
   Disk.power_loss_after = each(0..20)
-  log.rewrite<Text>("ab") catch _ { is_acknowledged = false }
+  log.rewrite("ab") catch _ { is_acknowledged = false }
   Disk.restart(each(0..10))
 
   append(["c"])
@@ -91,10 +85,10 @@ test "a power cut during a rewrite keeps the old records or the new, and no stra
 test "a log only opens under its own label, even after a rewrite" {
   create("log", "mine")
   append(["a"])
-  var log = open<Text>("log", "mine", _ => true)
-  if each(false, true) { log.rewrite<Text>("a") }
+  var log = opened()
+  if each(false, true) { log.rewrite("a") }
   expect read_all() == ["a"]
-  expect open<Text>("log", each("yours", ""), _ => true) fails sealed.Damaged { file: "log", .. }
+  expect open<Text>("log", each("yours", "")) fails sealed.Damaged { file: "log", .. }
 }
 
 test "a log has passed its own earlier marks, and no others" {
@@ -102,15 +96,15 @@ test "a log has passed its own earlier marks, and no others" {
   var marks = List<Mark>()
   for record in ["a", "b", "c"] {
     append([record])
-    marks.push(open<Text>("log", "mine", _ => true).mark())
+    marks.push(opened().mark())
   }
 
   Fs.files["log/records.0"].clear()
   create("log", "mine")
   append(["a", "x"])
-  log = open<Text>("log", "mine", _ => true)
+  log = opened()
   expect marks.map(mark => log.has_passed(mark)) == [true, false, false]
   append(["c", "d"])
-  longer = open<Text>("log", "mine", _ => true)
+  longer = opened()
   expect marks.map(mark => longer.has_passed(mark)) == [true, false, false]
 }

@@ -11,6 +11,7 @@ import io
 import uuid { Uuid }
 import ./audit
 import ./log { Log }
+import ./replay { ViewRecord, leaves }
 import ./rows { Delta }
 import ./schema { Schema }
 import ./sealed
@@ -43,8 +44,7 @@ fn Identity.source_label(self, source: Int) -> Text {
 data Change { delta: Delta }
 Change is Bytes { is_saved = true }
 
-type ViewRecord = snapshot(View) | publication(Publication)
-ViewRecord is Bytes { is_saved = true }
+claim every change: Change { bytes.try_decode<Change>(bytes.encode(change)) == change }
 
 pub data Contents { schema: Schema, sources: List<Source>, view: View }
 
@@ -92,37 +92,53 @@ fn create_logs(folder: Path, declared: Schema) -> Identity {
 
 pub fn read_identity(folder: Path) -> Identity { load_identity(folder) else fail Refusal.no_store }
 
-fn open_view(folder: Path, identity: Identity) -> (View, Log) {
+const misfit = "a record doesn't fit those before it"
+
+fn open_view(folder: Path, identity: Identity) -> (View, Log<ViewRecord>) {
+  claim if succeeds {
+    leaves(identity.schema.tables.size, result.1.records, result.0)
+  }
+
   declared = identity.schema
   var replayed = View.empty(declared.tables.size)
-  view_log = log.open<ViewRecord>(
-    "{folder}/view",
-    identity.view_label(),
-    record => match take record {
-      :snapshot(whole) => {
-        replayed = whole
-        replayed.stamp.size == declared.tables.size
-      }
-      :publication(publication) => replayed.apply(publication)
-    },
-  )
+  var reader = log.open<ViewRecord>("{folder}/view", identity.view_label())
+  loop {
+    invariant leaves(declared.tables.size, reader.log.records, replayed)
+
+    earlier = reader.log.records
+    record = reader.next() else break
+    if not replay.advance(edit replayed, declared.tables.size, earlier, record) {
+      fail reader.damaged(misfit)
+    }
+  }
 
   // A store with no id has no labels to catch this.
   if replayed.rows.any(row => row.size != declared.columns.size) {
     fail sealed.damaged("{folder}/view", "its rows don't have the schema's columns")
   }
 
-  (replayed, view_log)
+  (replayed, reader.finish())
 }
 
-fn open_source(folder: Path, identity: Identity, source: Int) -> (Source, Log) {
+// The records are the source's changes, in order.
+spec fn are_changes_of(records: [Change], source: Source) -> Bool {
+  records.size == source.changes.size
+    and every at in 0..records.size { identical(records[at].delta, source.changes[at]) }
+}
+
+fn open_source(folder: Path, identity: Identity, source: Int) -> (Source, Log<Change>) {
+  claim if succeeds { are_changes_of(result.1.records, result.0) }
+
   var replayed = Source(identity.schema.tables[source].columns.size)
-  source_log = log.open<Change>(
-    source_folder(folder, identity.schema, source),
-    identity.source_label(source),
-    change => replayed.change(take change.delta),
-  )
-  (replayed, source_log)
+  var reader =
+    log.open<Change>(source_folder(folder, identity.schema, source), identity.source_label(source))
+  while reader.next() is some(change) {
+    invariant are_changes_of(reader.log.records, replayed)
+
+    if not replayed.change(take change.delta) { fail reader.damaged(misfit) }
+  }
+
+  (replayed, reader.finish())
 }
 
 pub fn read_view(folder: Path, identity: Identity) -> View { open_view(folder, identity).0 }
@@ -132,7 +148,7 @@ pub fn read_source(folder: Path, identity: Identity, source: Int) -> Source {
 }
 
 // The sources' logs are in the schema's order.
-data Logs { sources: List<Log>, view: Log }
+data Logs { sources: List<Log<Change>>, view: Log<ViewRecord> }
 
 fn Logs.mark_sources(edit self) {
   @view.set_basis(@sources.map(source_log => source_log.mark()))
@@ -143,7 +159,7 @@ fn open_all(folder: Path, identity: Identity) -> (Contents, Logs) {
 
   // The view is read first, so that it can't seem ahead of a source while a writer is at work.
   (saved_view, view_log) = open_view(folder, identity)
-  var sources = List<Source>(), source_logs = List<Log>()
+  var sources = List<Source>(), source_logs = List<Log<Change>>()
   for index, applied in saved_view.stamp {
     (source, source_log) = open_source(folder, identity, index)
     if applied > source.position() {

@@ -10,6 +10,8 @@ pub data View { stamp: List<Int>, rows: Set<Row> }
 pub data Publication { source: Int, after: Int, through: Int, delta: Delta }
 
 pub fn View.empty(source_count: Size) -> View {
+  claim result.stamp == range_list(0, source_count).map(_ => 0) and result.rows.is_empty()
+
   // A new store's view is exact, since its sources start empty.
   claim every schema: Schema {
     every history: History {
@@ -30,11 +32,17 @@ pub spec fn View.is_exact(self, schema: Schema, history: History) -> Bool {
     and every row: Row { @rows.has(row) == is_in_join(schema, history, @stamp, row) }
 }
 
+// The publication carries on from just where the view is, and alters each row that it names.
+pub spec fn View.is_ready_for(self, publication: Publication) -> Bool {
+  @stamp.get(publication.source) == publication.after
+    and publication.after < publication.through
+    and every row, change in publication.delta { @rows.has(row) == (change is :delete) }
+}
+
 // The view is `before` with the publication applied. One source's position moves forward from just
 // where it was, so no notice is applied twice and none is skipped.
 pub spec fn View.follows(self, before: View, publication: Publication) -> Bool {
-  before.stamp.get(publication.source) == publication.after
-    and publication.after < publication.through
+  before.is_ready_for(publication)
     and @stamp == before.stamp.with_item_at(publication.source, publication.through)
     and every row: Row {
       @rows.has(row)
@@ -48,6 +56,7 @@ pub spec fn View.follows(self, before: View, publication: Publication) -> Bool {
 
 // Returns false, and changes nothing, unless the publication carries on exactly where the view is.
 pub fn View.apply(edit self, publication: Publication) -> Bool {
+  claim result == (old self).is_ready_for(publication)
   claim if result { @follows(old self, publication) } else { identical(self, old self) }
 
   is_next =
