@@ -14,6 +14,16 @@ part proofs/headquarters
 // another.
 pub data Correction { source: Int, from: Int, back_to: Int, intrusions: Delta }
 
+// All that it undoes happened after the view's position, and no later than the reply's.
+pub spec fn Correction.is_true_to(self, history: History, stamp: [Int]) -> Bool {
+  0 <= @source < history.size
+    and stamp.get(@source) == @back_to
+    and @back_to <= @from
+    and every row, change in @intrusions {
+      edit_between(history[@source], @back_to, @from, row) == change
+    }
+}
+
 pub type Action = ask(Question) | correct(Correction) | publish(Publication)
 
 type Stage = ready | asked(Question) | answered(Reply)
@@ -93,6 +103,12 @@ pub fn Headquarters.step(edit self) -> Action? {
     identical(@view, old @view)
   }
 
+  claim if result is some(:correct(correction)) {
+    every history: History {
+      if (old self).is_true_to(history) { correction.is_true_to(history, @view.stamp) }
+    }
+  }
+
   if @job is none { @start_job() }
   match (try @job).stage {
     :ready => @ask_or_publish()
@@ -126,6 +142,7 @@ fn Headquarters.ask_or_publish(edit self) -> Action {
     if (old self).is_true_to(history) { @is_true_to(history) }
   }
 
+  claim result is :ask(_) | :publish(_)
   claim if result is :publish(publication) {
     @view.follows(old @view, publication)
   } else {
@@ -186,6 +203,12 @@ fn Headquarters.join_reply(edit self) -> Action? {
             }
         }
       }
+    }
+  }
+
+  claim if result is some(:correct(correction)) {
+    every history: History {
+      if (old self).is_true_to(history) { correction.is_true_to(history, @view.stamp) }
     }
   }
 

@@ -3,6 +3,7 @@ import cli
 import io
 import ./report
 import ./script { Ticks }
+import ./sealed
 import ./store { Writer }
 import ./view { View }
 import ./world { World }
@@ -23,6 +24,15 @@ fn commit_and_print(edit writer: Writer, latest: View, edit unprinted: Text) {
   io.write_stdout(unprinted)
   unprinted.clear()
   if writer.is_due_for_compaction() { writer.compact(copy latest) }
+}
+
+fn restart(edit world: World, folder: Path, identity: store.Identity) {
+  saved = store.read_view(folder, identity)
+  if saved != world.headquarters.view {
+    fail sealed.damaged("{folder}/view", "it isn't the view that was just saved")
+  }
+
+  world.restart(saved)
 }
 
 pub fn play(folder: Path, script_text: Str, options: Options) {
@@ -46,7 +56,7 @@ pub fn play(folder: Path, script_text: Str, options: Options) {
         }
         :stopped => {
           commit_and_print(edit writer, world.headquarters.view, edit unprinted)
-          world.restart(store.read_view(folder, writer.identity))
+          restart(edit world, folder, writer.identity)
         }
         else => {}  // Messages in transit and work in progress aren't saved.
       }

@@ -1,7 +1,10 @@
 // Random scripts through the real main, a few ticks at a time, against the model.
+import system { FakeDisk }
 import server/scenarios { run_command }
 import ./main
 import ./model { Model, Shape }
+import ./schema
+import ./source { Source }
 
 fn output_of(arguments: Str) -> Text {
   result = run_command(arguments)
@@ -64,4 +67,15 @@ test "every view that's printed is exact, and the last is the one that's saved" 
     reader.read(output_of("run db script --trace"), model)
     expect reader.stamp == model.final_positions()
   })
+}
+
+test "headquarters only restarts from the view that it saved"
+    with Fs, Disk, FileInfo, FileControl = FakeDisk.new() {
+  declared = schema.parse("a x")
+  store.create("db", declared)
+  var world = World(declared, [Source(1)], View { stamp: [0], rows: Set.of([["k"]]) }, [])
+  expect restart(edit world, "db", store.read_identity("db")) fails sealed.Damaged {
+    file: "db/view",
+    ..,
+  }
 }

@@ -1,23 +1,51 @@
 // A subsidiary's table, with every change that it has made. It can only answer from the table as it
 // is now, which is why headquarters has to correct its replies.
-import ./messages { Question, Reply }
+import ./messages { Question, Reply, answers, describes }
 import ./rows { Delta, Edit, Index, Row, is_filed, is_index_of, values_in }
+import ./truth { History, Past, held }
 
 pub type Source {
   width: Int,
   pub readonly rows: Set<Row> = Set(),
   pub readonly changes: List<Delta> = [],  // Change number n is at n - 1.
   indexes: Map<List<Int>, Index> = Map(),  // One for each list of columns that was asked about.
+  pub readonly past: ProofOnly<Past> = proof_only(Past { tables: [[]] }),
 }
   claim every columns, index in @indexes { is_index_of(index, @rows, columns) }
+  claim @past.tables.size == @changes.size + 1 and tell_of(@changes, @past)
+  claim every past: Past {
+    if tell_of(@changes, past) {
+      every row: Row { @rows.has(row) == held(past, @changes.size, row) }
+    }
+  }
 
-pub fn Source.new(width: Int) -> Source { Source { width } }
+// The past begins with an empty table and these changes. It may go on in any way, so what's true to
+// every such past stays true when the source changes again.
+pub spec fn tell_of(changes: [Delta], past: Past) -> Bool {
+  (every row: Row { not held(past, 0, row) })
+    and every at in 0..changes.size { describes(changes[at], past, at, at + 1) }
+}
+
+pub spec fn have_lived(sources: [Source], history: History) -> Bool {
+  history.size == sources.size
+    and every source in 0..sources.size { tell_of(sources[source].changes, history[source]) }
+}
+
+pub fn Source.new(width: Int) -> Source {
+  claim result.changes.is_empty()
+
+  Source { width }
+}
 
 pub fn Source.position(self) -> Int { @changes.size }
 
 // Makes the next change. Returns false, and changes nothing, if it doesn't fit the table.
 pub fn Source.change(edit self, take delta: Delta) -> Bool {
   claim if not result { identical(self, old self) }
+
+  claim every past: Past {
+    if tell_of(@changes, past) { tell_of(old @changes, past) }
+  }
 
   // The change that's recorded, and so announced, is exactly what happened to the table.
   claim if result {
@@ -37,6 +65,16 @@ pub fn Source.change(edit self, take delta: Delta) -> Bool {
   rows.apply(edit @rows, delta)
   for columns, edit index in @indexes { update_index(edit index, columns, delta) }
   @changes.push(delta)
+  @past = proof_only(Past { tables: @past.tables + [@rows.keys()] })
+  prove every row: Row { held(@past, @changes.size, row) == @rows.has(row) }
+  prove every row: Row {
+    held(old @past, @changes.size - 1, row) == (old @rows).has(row)
+  }
+
+  prove every at in 0..@changes.size {
+    every row: Row { held(@past, at, row) == held(old @past, at, row) }
+  }
+
   true
 }
 
@@ -82,6 +120,10 @@ pub fn Source.answer(edit self, take question: Question) -> Reply {
   claim identical(result.question, old question) and result.position == @changes.size
   claim every row: Row {
     result.rows.has(row) == (result.question.asks_for(row) and @rows.has(row))
+  }
+
+  claim every past: Past {
+    if tell_of(@changes, past) { answers(result.rows, result.question, past, result.position) }
   }
 
   if not @indexes.has(question.columns) {

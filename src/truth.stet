@@ -4,13 +4,13 @@ import ./rows { Edit, Row, values_in }
 import ./schema { Schema }
 
 // One source's table at each of its positions, from 0.
-pub type Past = List<List<Row>>
+pub spec data Past { tables: List<List<Row>> }
 
 // The past of every source, in the schema's order.
 pub type History = List<Past>
 
 pub spec fn held(past: Past, position: Int, row: Row) -> Bool {
-  0 <= position < past.size and past[position].has(row)
+  0 <= position < past.tables.size and past.tables[position].has(row)
 }
 
 // What happened to a row, all told, between two positions.

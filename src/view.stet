@@ -1,7 +1,7 @@
 // The joined view, stamped with the position of each source that it reflects.
 import ./rows { Delta, Row }
 import ./schema { Schema }
-import ./truth { History, is_in_join }
+import ./truth { History, held, is_in_join }
 
 pub data View { stamp: List<Int>, rows: Set<Row> }
 
@@ -15,9 +15,9 @@ pub fn View.empty(source_count: Size) -> View {
   // A new store's view is exact, since its sources start empty.
   claim every schema: Schema {
     every history: History {
-      if schema.tables.size == source_count
-          and source_count > 0
-          and every past in history { past.size > 0 and past[0].size == 0 } {
+      if schema.tables.size == source_count and source_count > 0 and every past in history {
+        every row: Row { not held(past, 0, row) }
+      } {
         result.is_exact(schema, history)
       }
     }

@@ -5,7 +5,8 @@ import ./headquarters { Action, Headquarters }
 import ./messages { Notice, Question, Reply }
 import ./schema { Schema }
 import ./script { Instruction, MessageKind, Step, Ticks }
-import ./source { Source }
+import ./source { Source, have_lived }
+import ./truth { History }
 import ./view { View }
 
 // It's wider than a script's ticks, so that no sum of delays can overflow.
@@ -34,6 +35,62 @@ pub type World {
   delays: Map<(Int, MessageKind), Ticks> = Map(),
   in_transit: Heap<Delivery> = Heap(),
   sent_count: Int = 0,
+  pub readonly began_exact: ProofOnly<Bool>,  // Its first view was the join of its first sources.
+}
+  claim @sources.size == @headquarters.schema.tables.size
+
+  // Headquarters and every message in transit are true to what these sources really did.
+  claim every history: History {
+    if @began_exact and have_lived(@sources, history) {
+      @headquarters.is_true_to(history)
+        and every delivery in @in_transit.items() { delivery.message.is_from(history) }
+    }
+  }
+
+// A question states nothing, so it can't be false.
+spec fn Message.is_from(self, history: History) -> Bool {
+  match self {
+    :notice(notice) => notice.is_from(history)
+    :question(_) => true
+    :reply(reply) => reply.is_from(history)
+  }
+}
+
+// Nothing changes the schema, or what the world began from.
+pub spec fn World.carries_on(self, before: World) -> Bool {
+  identical(@headquarters.schema, before.headquarters.schema) and @began_exact == before.began_exact
+}
+
+spec fn World.has_only_sent_since(self, before: World) -> Bool {
+  identical(@sources, before.sources)
+    and identical(@headquarters, before.headquarters)
+    and @began_exact == before.began_exact
+}
+
+spec fn World.vouches_for(self, message: Message) -> Bool {
+  every history: History {
+    if @began_exact and have_lived(@sources, history) { message.is_from(history) }
+  }
+}
+
+// The view is the exact join, at its stamp, of the tables that the sources' changes made.
+pub spec fn is_join_of(view: View, schema: Schema, sources: [Source]) -> Bool {
+  every history: History {
+    if have_lived(sources, history) { view.is_exact(schema, history) }
+  }
+}
+
+// The same in terms of the tables that the sources really had, so there's always such a history.
+pub proof fn view_is_the_join(world: World) {
+  require world.began_exact
+  claim world.headquarters.view.is_exact(
+    world.headquarters.schema,
+    world.sources.map(source => source.past),
+  )
+
+  spec history = world.sources.map(source => source.past)
+  prove have_lived(world.sources, history)
+  prove world.headquarters.is_true_to(history)
 }
 
 // The steps must have passed `script.check`, and the view can't be ahead of a source.
@@ -43,20 +100,38 @@ pub fn World.new(
   take view: View,
   take steps: List<Step>,
 ) -> World {
+  require sources.size == schema.tables.size
+  claim identical(result.sources, old sources) and identical(result.headquarters.view, old view)
+  claim identical(result.headquarters.schema, old schema)
+  claim result.began_exact == is_join_of(old view, old schema, old sources)
+
+  spec is_exact = is_join_of(view, schema, sources)
   var queue = Deque<Step>()
   for step in take steps { queue.push_back(step) }
-  var world = World { sources, headquarters: Headquarters(schema, view), steps: queue }
+  var world = World {
+    sources,
+    headquarters: Headquarters(schema, view),
+    steps: queue,
+    began_exact: proof_only(is_exact),
+  }
+
   world.resend_unapplied()
   world
 }
 
 // Starts headquarters again from the view that was saved. Messages in transit still arrive.
 pub fn World.restart(edit self, take saved: View) {
+  proved require saved == @headquarters.view
+  claim @carries_on(old self) and identical(@sources, old @sources)
+  claim identical(@headquarters.view, old saved)
+
   @headquarters = Headquarters(@headquarters.schema, saved)
   @resend_unapplied()
 }
 
 fn World.resend_unapplied(edit self) {
+  claim @has_only_sent_since(old self)
+
   for source in 0..@sources.size {
     applied = @headquarters.view.stamp[source]
     for position in applied..@sources[source].position() { @announce(source, position + 1) }
@@ -64,10 +139,15 @@ fn World.resend_unapplied(edit self) {
 }
 
 fn World.announce(edit self, source: Int, number: Int) {
+  claim @has_only_sent_since(old self)
+
   @send(:notice(Notice { source, number, delta: @sources[source].changes[number - 1] }))
 }
 
 fn World.send(edit self, take message: Message) {
+  proved require @vouches_for(message)
+  claim @has_only_sent_since(old self)
+
   link: (Int, MessageKind) = match message {
     :notice(notice) => (notice.source, :notice)
     :question(question) => (question.source, :question)
@@ -122,6 +202,8 @@ fn World.follow(edit self, take instruction: Instruction) -> List<Event> {
 }
 
 fn World.deliver(edit self, take message: Message) -> Event {
+  proved require @vouches_for(message)
+
   match take message {
     :notice(notice) => {
       (source, number) = (notice.source, notice.number)
