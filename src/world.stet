@@ -67,6 +67,21 @@ spec fn World.has_only_sent_since(self, before: World) -> Bool {
     and @began_exact == before.began_exact
 }
 
+// The notice of this change is in transit.
+pub spec fn World.is_sending(self, source: Int, number: Int) -> Bool {
+  any delivery in @in_transit.items() { delivery.message.announces(source, number) }
+}
+
+spec fn Message.announces(self, source: Int, number: Int) -> Bool {
+  self is :notice(notice) and notice.source == source and notice.number == number
+}
+
+// The source has made this change, and it's after the view's stamp.
+pub spec fn World.is_unapplied(self, source: Int, number: Int) -> Bool {
+  0 <= source < @sources.size
+    and @headquarters.view.stamp[source] < number <= @sources[source].changes.size
+}
+
 spec fn World.vouches_for(self, message: Message) -> Bool {
   every history: History {
     if @began_exact and have_lived(@sources, history) { message.is_from(history) }
@@ -103,6 +118,12 @@ pub fn World.new(
   require sources.size == schema.tables.size
   claim identical(result.sources, old sources) and identical(result.headquarters.view, old view)
   claim identical(result.headquarters.schema, old schema)
+  claim every source: Int {
+    every number: Int {
+      result.is_sending(source, number) == result.is_unapplied(source, number)
+    }
+  }
+
   claim result.began_exact == is_join_of(old view, old schema, old sources)
 
   spec is_exact = is_join_of(view, schema, sources)
@@ -125,21 +146,61 @@ pub fn World.restart(edit self, take saved: View) {
   claim @carries_on(old self) and identical(@sources, old @sources)
   claim identical(@headquarters.view, old saved)
 
+  // The sources send just the notices after its stamp again.
+  claim every source: Int {
+    every number: Int {
+      @is_sending(source, number)
+        == ((old self).is_sending(source, number) or @is_unapplied(source, number))
+    }
+  }
+
   @headquarters = Headquarters(@headquarters.schema, saved)
   @resend_unapplied()
 }
 
 fn World.resend_unapplied(edit self) {
   claim @has_only_sent_since(old self)
+  claim every source: Int {
+    every number: Int {
+      @is_sending(source, number)
+        == ((old self).is_sending(source, number) or @is_unapplied(source, number))
+    }
+  }
 
   for source in 0..@sources.size {
+    invariant @has_only_sent_since(old self)
+    invariant every from: Int {
+      every sent: Int {
+        @is_sending(from, sent)
+          == ((old self).is_sending(from, sent) or (@is_unapplied(from, sent) and from < source))
+      }
+    }
+
     applied = @headquarters.view.stamp[source]
-    for position in applied..@sources[source].position() { @announce(source, position + 1) }
+    for position in applied..@sources[source].position() {
+      invariant @has_only_sent_since(old self)
+      invariant every from: Int {
+        every sent: Int {
+          @is_sending(from, sent)
+            == ((old self).is_sending(from, sent)
+              or (@is_unapplied(from, sent)
+                and (from < source or (from == source and sent <= position))))
+        }
+      }
+
+      @announce(source, position + 1)
+    }
   }
 }
 
 fn World.announce(edit self, source: Int, number: Int) {
   claim @has_only_sent_since(old self)
+  claim every from: Int {
+    every sent: Int {
+      @is_sending(from, sent)
+        == ((old self).is_sending(from, sent) or (from == source and sent == number))
+    }
+  }
 
   @send(:notice(Notice { source, number, delta: @sources[source].changes[number - 1] }))
 }
@@ -147,6 +208,12 @@ fn World.announce(edit self, source: Int, number: Int) {
 fn World.send(edit self, take message: Message) {
   proved require @vouches_for(message)
   claim @has_only_sent_since(old self)
+  claim every source: Int {
+    every number: Int {
+      @is_sending(source, number)
+        == ((old self).is_sending(source, number) or (old message).announces(source, number))
+    }
+  }
 
   link: (Int, MessageKind) = match message {
     :notice(notice) => (notice.source, :notice)
