@@ -20,6 +20,29 @@ pub type Event =
   | acted(Action)
   | stopped  // Headquarters has lost its memory, and the caller has to `restart` it.
 
+// Only a publication changes the view.
+pub spec fn Event.leads(self, before: View, after: View) -> Bool {
+  if self is :acted(:publish(publication)) {
+    after.follows(before, publication)
+  } else {
+    identical(after, before)
+  }
+}
+
+// A change or a stop comes with no other event.
+pub spec fn Event.is_scripted(self) -> Bool { self is :changed(_) | :stopped }
+
+// The sources have made the change that these events tell of, if there is one, and no other.
+pub spec fn tell_changes(events: [Event], before: [Source], after: [Source]) -> Bool {
+  after.size == before.size and every source in 0..after.size {
+    if events.size == 1 and events[0] is :changed(notice) and notice.source == source {
+      identical(after[source].changes, before[source].changes + [notice.delta])
+    } else {
+      identical(after[source].changes, before[source].changes)
+    }
+  }
+}
+
 type Message = notice(Notice) | question(Question) | reply(Reply)
 
 // `serial` counts the messages sent, so that those due at the same tick arrive in that order.
@@ -36,6 +59,9 @@ pub type World {
   in_transit: Heap<Delivery> = Heap(),
   sent_count: Int = 0,
   pub readonly began_exact: ProofOnly<Bool>,  // Its first view was the join of its first sources.
+
+  // The view before each event of the last `advance`, and then after them all.
+  pub readonly views: ProofOnly<List<View>> = proof_only([]),
 }
   claim @sources.size == @headquarters.schema.tables.size
 
@@ -233,25 +259,61 @@ pub fn World.next_time(self) -> Time? {
   min(Time(step.tick), due else step.tick)
 }
 
+// The event leads from one view to the next, which is exact. If it's a correction, it undoes
+// nothing that the view has applied, or that came after the reply.
+pub spec fn World.accounts_for(self, event: Event, before: View, after: View) -> Bool {
+  event.leads(before, after) and every history: History {
+    if @began_exact and have_lived(@sources, history) {
+      after.is_exact(@headquarters.schema, history)
+        and if event is :acted(:correct(correction)) {
+          correction.is_true_to(history, before.stamp)
+        }
+    }
+  }
+}
+
 // Makes the next thing happen. Within a tick, the script's steps come before any message arrives.
 pub fn World.advance(edit self) -> List<Event> {
+  claim @carries_on(old self) and tell_changes(result, old @sources, @sources)
+  claim result.size == 1 or every event in result { not event.is_scripted() }
+  claim @views.size == result.size + 1
+    and identical(@views[0], old @headquarters.view)
+    and identical(@views[result.size], @headquarters.view)
+    and every at in 0..result.size { @accounts_for(result[at], @views[at], @views[at + 1]) }
+
   @now = @next_time() else panic("nothing is left to happen")
   if @steps.first()?.tick is some(tick) and tick == @now {
     step = @steps.pop_front() else panic("the step was just seen")
-    return @follow(take step.instruction)
+    events = @follow(take step.instruction)
+    @views = proof_only(range_list(0, events.size + 1).map(_ => @headquarters.view))
+    return events
   }
 
   delivery = @in_transit.pop(is_sooner) else panic("a message is due")
   var events: List<Event> = [@deliver(take delivery.message)]
+  spec var views: List<View> = [@headquarters.view, @headquarters.view]
   while @headquarters.step() is some(action) {
+    invariant @carries_on(old self) and tell_changes([], old @sources, @sources)
+    invariant every event in events { not event.is_scripted() }
+    invariant views.size == events.size + 1
+      and identical(views[0], old @headquarters.view)
+      and identical(views[events.size], @headquarters.view)
+    invariant every at in 0..events.size { @accounts_for(events[at], views[at], views[at + 1]) }
+
     if action is :ask(question) { @send(:question(question)) }
     events.push(:acted(action))
+    spec views += [@headquarters.view]
   }
 
+  @views = proof_only(views)
   events
 }
 
 fn World.follow(edit self, take instruction: Instruction) -> List<Event> {
+  claim @carries_on(old self) and identical(@headquarters, old @headquarters)
+  claim tell_changes(result, old @sources, @sources)
+  claim result.size <= 1 and every event in result { event.is_scripted() }
+
   match take instruction {
     :change(notice) => {
       // An earlier run made it.
@@ -270,6 +332,9 @@ fn World.follow(edit self, take instruction: Instruction) -> List<Event> {
 
 fn World.deliver(edit self, take message: Message) -> Event {
   proved require @vouches_for(message)
+  claim @carries_on(old self) and identical(@headquarters.view, old @headquarters.view)
+  claim tell_changes([], old @sources, @sources)
+  claim not result.is_scripted() and result is not :acted(_)
 
   match take message {
     :notice(notice) => {
