@@ -170,7 +170,7 @@ pub fn Log.is_due_for_rewrite(self) -> Bool { @head.size > 2 * @head.first_size 
 // Replaces all the records with one that sums them up. A crash leaves the old ones or the new one.
 pub fn Log.rewrite<T: Bytes<Anywhere>>(edit self, summary: T) {
   require @uncommitted.is_empty()
-  claim if succeeds { identical(@records, [summary]) }
+  claim identical(@records, [summary]) or (fails and identical(@records, old @records))
 
   contents = bytes.encode(summary)
   head = Head {

@@ -4,6 +4,7 @@ import io
 import ./report
 import ./script { Ticks }
 import ./sealed
+import ./source { Source }
 import ./store { Writer }
 import ./view { View }
 import ./world { World }
@@ -20,6 +21,12 @@ pub Options is cli.Cli { until as "--until TICK" }
 
 // Nothing is printed until it's durable, so no crash takes back what the user was told.
 fn commit_and_print(edit writer: Writer, latest: View, edit unprinted: Text) {
+  proved require writer.holds_view(latest)
+  claim writer.carries_on(old writer) and writer.holds_view(latest)
+  claim every sources: List<Source> {
+    if (old writer).holds(latest, sources) { writer.holds(latest, sources) }
+  }
+
   writer.commit()
   io.write_stdout(unprinted)
   unprinted.clear()
@@ -27,12 +34,21 @@ fn commit_and_print(edit writer: Writer, latest: View, edit unprinted: Text) {
 }
 
 fn restart(edit world: World, folder: Path, identity: store.Identity) {
+  claim world.carries_on(old world) and identical(world.sources, old world.sources)
+  claim world.headquarters.view == old world.headquarters.view
+
   saved = store.read_view(folder, identity)
   if saved != world.headquarters.view {
     fail sealed.damaged("{folder}/view", "it isn't the view that was just saved")
   }
 
   world.restart(saved)
+}
+
+// The writer is for this world's store, and is exact if the world is.
+spec fn is_paired(writer: Writer, world: World) -> Bool {
+  identical(writer.identity.schema, world.headquarters.schema)
+    and writer.began_exact == world.began_exact
 }
 
 pub fn play(folder: Path, script_text: Str, options: Options) {
@@ -45,9 +61,20 @@ pub fn play(folder: Path, script_text: Str, options: Options) {
   var stamp = copy saved.stamp, unprinted = ""
   var world = World(schema, sources, saved, steps)
   while world.next_time() is some(time) {
+    // A restart would get back just the view that was published, and the sources as they are.
+    invariant is_paired(writer, world) and writer.holds(world.headquarters.view, world.sources)
+
     if options.until is some(last_tick) and time > last_tick { break }
 
-    for event in world.advance() {
+    spec before = world.sources
+    events = world.advance()
+    spec advanced = world
+    for at, event in events {
+      invariant is_paired(writer, world) and world.carries_on(advanced)
+      invariant identical(world.sources, advanced.sources)
+        and world.headquarters.view == advanced.headquarters.view
+      invariant writer.holds(advanced.views[at], if at == 0 { before } else { advanced.sources })
+
       match event {
         :changed(notice) => writer.add_change(notice.source, copy notice.delta)
         :acted(:publish(publication)) => {

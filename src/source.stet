@@ -2,7 +2,9 @@
 // is now, which is why headquarters has to correct its replies.
 import ./messages { Question, Reply, answers, describes }
 import ./rows { Delta, Edit, Index, Row, is_filed, is_index_of, values_in }
+import ./schema { Schema }
 import ./truth { History, Past, held }
+import ./view { View }
 
 pub type Source {
   width: Int,
@@ -29,6 +31,13 @@ pub spec fn tell_of(changes: [Delta], past: Past) -> Bool {
 pub spec fn have_lived(sources: [Source], history: History) -> Bool {
   history.size == sources.size
     and every source in 0..sources.size { tell_of(sources[source].changes, history[source]) }
+}
+
+// The view is the exact join, at its stamp, of the tables that the sources' changes made.
+pub spec fn is_join_of(view: View, schema: Schema, sources: [Source]) -> Bool {
+  every history: History {
+    if have_lived(sources, history) { view.is_exact(schema, history) }
+  }
 }
 
 pub fn Source.new(width: Int) -> Source {

@@ -11,11 +11,12 @@ import io
 import uuid { Uuid }
 import ./audit
 import ./log { Log }
-import ./replay { ViewRecord, leaves }
-import ./rows { Delta }
+import ./replay { ViewRecord, has_after, is_in_order, leaves, stamp_after }
+import ./rows { Delta, Row }
 import ./schema { Schema }
 import ./sealed
-import ./source { Source }
+import ./source { Source, is_join_of, tell_of }
+import ./truth { History, is_in_join }
 import ./view { Publication, View }
 
 pub type Refusal = no_store | other_schema
@@ -120,10 +121,11 @@ fn open_view(folder: Path, identity: Identity) -> (View, Log<ViewRecord>) {
   (replayed, reader.finish())
 }
 
+spec fn deltas_in(records: [Change]) -> [Delta] { records.map(change => change.delta) }
+
 // The records are the source's changes, in order.
 spec fn are_changes_of(records: [Change], source: Source) -> Bool {
-  records.size == source.changes.size
-    and every at in 0..records.size { identical(records[at].delta, source.changes[at]) }
+  identical(deltas_in(records), source.changes)
 }
 
 fn open_source(folder: Path, identity: Identity, source: Int) -> (Source, Log<Change>) {
@@ -150,17 +152,70 @@ pub fn read_source(folder: Path, identity: Identity, source: Int) -> Source {
 // The sources' logs are in the schema's order.
 data Logs { sources: List<Log<Change>>, view: Log<ViewRecord> }
 
+// Replaying the sources' logs gives just these sources.
+spec fn hold_changes(logs: [Log<Change>], sources: [Source]) -> Bool {
+  logs.size == sources.size
+    and every source in 0..logs.size { are_changes_of(logs[source].records, sources[source]) }
+}
+
+spec fn logs_tell_of(logs: [Log<Change>], history: History) -> Bool {
+  history.size == logs.size
+    and every source in 0..logs.size { tell_of(deltas_in(logs[source].records), history[source]) }
+}
+
+// The view that these records leave is the exact join, at its stamp, of the tables that the
+// sources' logs leave.
+spec fn leave_the_join(records: [ViewRecord], declared: Schema, logs: [Log<Change>]) -> Bool {
+  every history: History {
+    if logs_tell_of(logs, history) {
+      every row: Row {
+        has_after(records, row)
+          == is_in_join(declared, history, stamp_after(declared.tables.size, records), row)
+      }
+    }
+  }
+}
+
+// The logs have the same records, though more of them may be committed.
+spec fn Logs.are_as(self, before: Logs) -> Bool {
+  identical(@view.records, before.view.records)
+    and @sources.size == before.sources.size
+    and every source in 0..@sources.size {
+      identical(@sources[source].records, before.sources[source].records)
+    }
+}
+
 fn Logs.mark_sources(edit self) {
+  claim @are_as(old self)
+
   @view.set_basis(@sources.map(source_log => source_log.mark()))
 }
 
+// The view goes last, so that no crash can leave it with a change that a source has lost.
+fn Logs.commit(edit self) {
+  claim @are_as(old self)
+
+  for edit source_log in @sources { source_log.commit() }
+  @mark_sources()
+  @view.commit()
+}
+
 fn open_all(folder: Path, identity: Identity) -> (Contents, Logs) {
+  claim if succeeds {
+    identical(result.0.schema, identity.schema)
+      and result.0.sources.size == identity.schema.tables.size
+      and hold_changes(result.1.sources, result.0.sources)
+      and leaves(identity.schema.tables.size, result.1.view.records, result.0.view)
+  }
+
   declared = identity.schema
 
   // The view is read first, so that it can't seem ahead of a source while a writer is at work.
   (saved_view, view_log) = open_view(folder, identity)
   var sources = List<Source>(), source_logs = List<Log<Change>>()
   for index, applied in saved_view.stamp {
+    invariant sources.size == index and hold_changes(source_logs, sources)
+
     (source, source_log) = open_source(folder, identity, index)
     if applied > source.position() {
       fail sealed.damaged(
@@ -195,9 +250,42 @@ pub type Writer {
   pub readonly identity: Identity,
   logs: Logs,
   pub readonly uncommitted_count: Int = 0,
+  pub readonly began_exact: ProofOnly<Bool>,  // The view that it found was the join of the sources.
+}
+  claim @logs.sources.size == @identity.schema.tables.size
+
+  // Whatever is added, no notice is applied twice or skipped, and an exact view stays exact.
+  claim is_in_order(@identity.schema.tables.size, @logs.view.records)
+  claim if @began_exact {
+    leave_the_join(@logs.view.records, @identity.schema, @logs.sources)
+  }
+
+// Replaying the logs gives just this view, and just these sources.
+pub spec fn Writer.holds(self, latest: View, sources: [Source]) -> Bool {
+  @holds_view(latest) and hold_changes(@logs.sources, sources)
+}
+
+pub spec fn Writer.holds_view(self, latest: View) -> Bool {
+  leaves(@identity.schema.tables.size, @logs.view.records, latest)
+}
+
+pub spec fn Writer.carries_on(self, before: Writer) -> Bool {
+  identical(@identity, before.identity) and @began_exact == before.began_exact
 }
 
 pub fn open_to_write(folder: Path) -> (Contents, Writer) {
+  claim if succeeds {
+    (found, writer) = result
+    identical(found.schema, writer.identity.schema)
+      and writer.holds(found.view, found.sources)
+      and writer.began_exact == is_join_of(found.view, found.schema, found.sources)
+  }
+
+  // A new store is exact.
+  claim if succeeds and result.1.logs.view.records.size == 0 and result.0.schema.tables.size > 0 {
+    result.1.began_exact
+  }
+
   identity = read_identity(folder)  // It never changes, so this needs no lock.
   lock = io.lock("{folder}/")
   var (contents, logs) = open_all(folder, identity)
@@ -208,32 +296,50 @@ pub fn open_to_write(folder: Path) -> (Contents, Writer) {
   for source_log in logs.sources { source_log.recover() }
   logs.mark_sources()
   logs.view.recover()
-  (contents, Writer { lock, identity, logs })
+  spec is_exact = is_join_of(contents.view, contents.schema, contents.sources)
+  (contents, Writer { lock, identity, logs, began_exact: proof_only(is_exact) })
 }
 
 pub fn Writer.add_change(edit self, source: Int, take delta: Delta) {
+  claim @carries_on(old self) and identical(@logs.view, old @logs.view)
+  claim every other in 0..@logs.sources.size {
+    earlier = deltas_in((old @logs.sources)[other].records)
+    identical(
+      deltas_in(@logs.sources[other].records),
+      if other == source { earlier + [old delta] } else { earlier },
+    )
+  }
+
   @logs.sources[source].add(Change { delta })
   @uncommitted_count += 1
 }
 
 pub fn Writer.add_publication(edit self, take publication: Publication) {
+  spec extended = old @logs.view.records + [ViewRecord.publication(old publication)]
+  proved require is_in_order(@identity.schema.tables.size, extended)
+  proved require if @began_exact { leave_the_join(extended, @identity.schema, @logs.sources) }
+  claim @carries_on(old self) and identical(@logs.sources, old @logs.sources)
+  claim identical(@logs.view.records, extended)
+
   @logs.view.add(ViewRecord.publication(publication))
   @uncommitted_count += 1
 }
 
-// The view goes last, so that no crash can leave it with a change that a source has lost.
 pub fn Writer.commit(edit self) {
-  for edit source_log in @logs.sources { source_log.commit() }
-  @logs.mark_sources()
-  @logs.view.commit()
+  claim @carries_on(old self) and @logs.are_as(old @logs)
+
+  @logs.commit()
   @uncommitted_count = 0
 }
 
 pub fn Writer.is_due_for_compaction(self) -> Bool { @logs.view.is_due_for_rewrite() }
 
-// Replaces the view's log with a snapshot. `committed` has to be the view that the log holds.
+// Replaces the view's log with a snapshot.
 pub fn Writer.compact(edit self, take committed: View) {
   require @uncommitted_count == 0
+  proved require @holds_view(committed)
+  claim @carries_on(old self) and identical(@logs.sources, old @logs.sources)
+  claim @holds_view(old committed)
 
   @logs.view.rewrite(ViewRecord.snapshot(committed))
 }

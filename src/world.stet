@@ -5,7 +5,7 @@ import ./headquarters { Action, Headquarters }
 import ./messages { Notice, Question, Reply }
 import ./schema { Schema }
 import ./script { Instruction, MessageKind, Step, Ticks }
-import ./source { Source, have_lived }
+import ./source { Source, have_lived, is_join_of }
 import ./truth { History }
 import ./view { View }
 
@@ -114,14 +114,7 @@ spec fn World.vouches_for(self, message: Message) -> Bool {
   }
 }
 
-// The view is the exact join, at its stamp, of the tables that the sources' changes made.
-pub spec fn is_join_of(view: View, schema: Schema, sources: [Source]) -> Bool {
-  every history: History {
-    if have_lived(sources, history) { view.is_exact(schema, history) }
-  }
-}
-
-// The same in terms of the tables that the sources really had, so there's always such a history.
+// The tables that the sources really had are one such history, so the view is their join.
 pub proof fn view_is_the_join(world: World) {
   require world.began_exact
   claim world.headquarters.view.is_exact(
