@@ -22,6 +22,7 @@ pub Options is cli.Cli { until as "--until TICK" }
 // Nothing is printed until it's durable, so no crash takes back what the user was told.
 fn commit_and_print(edit writer: Writer, latest: View, edit unprinted: Text) {
   proved require writer.holds_view(latest)
+  claim before io.write_stdout(_) { Writer.commit returned _ }
   claim writer.carries_on(old writer) and writer.holds_view(latest)
   claim every sources: List<Source> {
     if (old writer).holds(latest, sources) { writer.holds(latest, sources) }
@@ -52,6 +53,8 @@ spec fn is_paired(writer: Writer, world: World) -> Bool {
 }
 
 pub fn play(folder: Path, script_text: Str, options: Options) {
+  claim never uses Stdout except [commit_and_print]
+
   var (contents, writer) = store.open_to_write(folder)
   store.Contents { schema, sources, view: saved } = take contents
   steps = script.parse(script_text, schema)
