@@ -175,3 +175,11 @@ test "a reader isn't upset by a compaction" with scenarios {
     check_concurrent("show db", "compact db", reads: ["show db"])
   })
 }
+
+test "a run at the same time doesn't make the sources look damaged" with scenarios {
+  set_time_limit(120s)
+  with_store("0 insert p:1 a b\n0 insert q:1 b c\n1 insert r:1 c d\n1 insert p:2 x b", () => {
+    _ = output_of("run db script --until 0")
+    check_concurrent("verify db", "run db script", reads: ["status db"])
+  })
+}
