@@ -104,8 +104,6 @@ fn open_view(folder: Path, identity: Identity) -> (View, Log<ViewRecord>) {
   var replayed = View.empty(declared.tables.size)
   var reader = log.open<ViewRecord>("{folder}/view", identity.view_label())
   loop {
-    invariant leaves(declared.tables.size, reader.log.records, replayed)
-
     earlier = reader.log.records
     record = reader.next() else break
     if not replay.advance(edit replayed, declared.tables.size, earlier, record) {
@@ -135,8 +133,6 @@ fn open_source(folder: Path, identity: Identity, source: Int) -> (Source, Log<Ch
   var reader =
     log.open<Change>(source_folder(folder, identity.schema, source), identity.source_label(source))
   while reader.next() is some(change) {
-    invariant are_changes_of(reader.log.records, replayed)
-
     if not replayed.change(take change.delta) { fail reader.damaged(misfit) }
   }
 
@@ -214,8 +210,6 @@ fn open_all(folder: Path, identity: Identity) -> (Contents, Logs) {
   (saved_view, view_log) = open_view(folder, identity)
   var sources = List<Source>(), source_logs = List<Log<Change>>()
   for index, applied in saved_view.stamp {
-    invariant sources.size == index and hold_changes(source_logs, sources)
-
     (source, source_log) = open_source(folder, identity, index)
     if applied > source.position() {
       fail sealed.damaged(

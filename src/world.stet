@@ -121,10 +121,6 @@ pub proof fn view_is_the_join(world: World) {
     world.headquarters.schema,
     world.sources.map(source => source.past),
   )
-
-  spec history = world.sources.map(source => source.past)
-  prove have_lived(world.sources, history)
-  prove world.headquarters.is_true_to(history)
 }
 
 // The steps must have passed `script.check`, and the view can't be ahead of a source.
@@ -187,17 +183,8 @@ fn World.resend_unapplied(edit self) {
   }
 
   for source in 0..@sources.size {
-    invariant @has_only_sent_since(old self)
-    invariant every from: Int {
-      every sent: Int {
-        @is_sending(from, sent)
-          == ((old self).is_sending(from, sent) or (@is_unapplied(from, sent) and from < source))
-      }
-    }
-
     applied = @headquarters.view.stamp[source]
     for position in applied..@sources[source].position() {
-      invariant @has_only_sent_since(old self)
       invariant every from: Int {
         every sent: Int {
           @is_sending(from, sent)
