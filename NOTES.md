@@ -13,7 +13,7 @@ SPEC.md is a brief, so these were decided here. Each is the owner's to change.
 3. No notice is applied twice or skipped, however often it arrives and whenever headquarters restarts.
 4. Once I'm told that a view is published, no crash takes it back, and no crash leaves a view that's ahead of a source.
 5. When the sources go quiet, the view catches up with all of them.
-6. A damaged file is reported, and never read as an older or a different view.
+6. A damaged file is reported, and never read as an older or a different view. That includes one that's lost, or that belongs to another store.
 
 ## Other rules
 - Values are text, and match only if they're the same bytes. An empty value is a value like any other, and no value can hold a NUL.
@@ -27,5 +27,5 @@ SPEC.md is a brief, so these were decided here. Each is the owner's to change.
 - A store that has lost its `schema` file is damaged, and `init` won't replace the file. If its logs are all empty, it counts as an `init` that didn't finish, and so as no store.
 - Each store has a random id, and a log only counts in the store and the place that it was made for. A store can be copied or moved whole.
 - Copies of a store share its id. A source is damaged if it doesn't begin with the changes that it had when the view was last saved. `show` reads one log, so it can't tell that it came from a copy.
-- A store from before there were ids never gets one. Its first `run` or `compact` joins the sources afresh and refuses a view that differs, and from then on its sources are checked as a copy's are.
+- A store from before there were ids never gets one, so `show` can't tell its view from that of another such store of the same shape. Its first `run` or `compact` joins the sources afresh and refuses a view that differs, and from then on its sources are checked as a copy's are.
 - A command only reports damage in the files that it reads, so `show` still prints the view if a source is damaged. Nothing is repaired.

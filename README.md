@@ -46,18 +46,26 @@ Both are lines of words, with a shell's quotes and `#` comments. A schema has a 
 Each source numbers its changes from 1, and a later script carries on from there. Changes that were already made are skipped, so **after a crash, run the same script again.**
 
 ## What's proved
-These hold for any schema, and for true messages that arrive in any order and any number of times. src/truth.stet defines the terms.
-- If headquarters starts from an exact view, as a new store's is, every view that it publishes is the exact join at its stamp.
-- Of the rows that a question asked for, a correction undoes just what happened between the view's position and the reply's.
-- A publication moves one source's position forward from just where it was, and any other leaves the view as it is. So no notice is applied twice, provided that a restart gets back the view that was saved. That part is only tested.
-- The change that a source records is exactly what happened to its table, and its reply has exactly the matching rows at the position that it gives.
+These hold for any schema, script and delays, and for messages that arrive in any order and any number of times. src/truth.stet defines the terms.
+- **Exact views.** If a run finds an exact view, every view that it publishes or adds to the log is the exact join at its stamp. A new store's view is exact. This goes from the sources' tables, through their notices and replies and the links that carry them, to the log's records.
+- **Corrections.** In such a run, of the rows that a question asked for, a correction undoes just what happened between the view's position and the reply's.
+- **No notice twice.** A publication moves one source's position forward from just where it was. Replaying the view's records accepts them only in that order.
+- **Restarts.** The records that a run adds, snapshots included, replay to just the view that it published and the changes that the sources made. At a start or a restart, the sources send just the notices after the view's stamp.
+- A run prints only after a commit has returned.
 
-The proofs cover calls that return. They don't say that anything is ever published.
+The proofs stop at a log's list of records. Each record is proved to decode as it was encoded, but that the files give the list back is only tested, and with it that one run finds what the last one left. The proofs cover calls that return, and don't say that anything is ever published.
 
-## What's only tested or checked
-- Random scripts on seven shapes of join are compared with a slow model at every correction and publication. That's what checks that messages are carried unaltered, and that the view catches up.
-- The files: a kill, a power cut or a disk fault at the file operations of `init`, `run` and `compact`, commands at the same time, and damage to each byte of a small log. Checksums, and that each publication's rows fit the view, are checked at run time.
-- Reading schemas and scripts, printing, and `verify`.
+## What's checked at run time
+- Each file's checksum, that each log is this store's and in its own place, that each record fits those before it, and that the view's rows have the schema's width.
+- `run`, `compact`, `status` and `verify` check that no source is behind the view, and that each begins with the changes that it had when the view was saved. That's by size and CRC-32C, which catches a mix-up but not a forgery.
+- A script's `restart` checks that it read back the view that was just saved.
+
+## What's only tested
+- That the view catches up, and that what's printed is what was published. Random scripts on seven shapes of join are compared with a slow model at every correction and publication, and so is what the commands print for them.
+- That a commit is durable, and that no crash leaves the view ahead of a source. There's a kill, a power cut or a disk fault at the file operations of `init`, `run` and `compact`. The runs commit at several intervals, start from an empty, a lagging or a compacted store, and compact on their own.
+- Commands at the same time.
+- That damage is reported: each byte of a small log, each file of a store lost, cut or changed, and files from another store, another source or a copy.
+- Reading schemas and scripts, and `verify`.
 - test/large.sh kills a long run of the built program, and compares what's left with a join by awk.
 
 A run holds its script, the view and the sources' whole history in memory, and sources' logs are never trimmed. A script of 1.2 million lines took 14 seconds and 1 GB.
