@@ -1,7 +1,8 @@
 // The real main, on stores that are moved, replaced or copied.
+import file_details
 import io
 import sim
-import server/scenarios { run_command, write_file }
+import server/scenarios { CommandResult, run_command, write_file }
 import ./main
 
 fn output_of(arguments: Str, input: Str = "") -> Text {
@@ -36,5 +37,68 @@ test "a run leaves alone a store that's moved into its place" with scenarios {
 
     expect swapped is not none
     expect output_of("show db") == "# a:1 b:1\nx y\nm theirs\n"
+  })
+}
+
+// Makes a store whose view is behind, and whose rows hold this value.
+fn make_store(name: Str, value: Str) {
+  _ = output_of("init {name} pair")
+  _ = output_of("run {name} - --until 0", input: """
+    0 insert a:1 k
+    0 insert b:1 k {value}
+    0 delay b notice 1
+    0 insert b:2 k more_{value}
+    """)
+}
+
+fn state_of(name: Str) -> Text { output_of("status {name}") + output_of("show {name}") }
+
+// What a command printed, and the stores that it left.
+data Outcome { result: CommandResult, original: Text, newcomer: Text }
+
+const commands: List<Text> = [
+  "run STORE script", "compact STORE", "init STORE pair", "verify STORE", "show STORE",
+]
+
+test "whenever stores change places, a command works on one of them, whole" with scenarios {
+  set_time_limit(120s)
+  files: List<(Str, [u8])> = [("pair", "a x\nb x y"), ("script", "1 restart\n2 insert b:3 k new")]
+  scenarios.run(main.main, autostart: false, files: files, () => {
+    command = each(commands)
+    for name in ["original", "twin1"] { make_store(name, "ours") }
+    for name in ["newcomer", "twin2"] { make_store(name, "theirs") }
+    on_original = Outcome {
+      result: run_command(command.replace("STORE", "twin1")),
+      original: state_of("twin1"),
+      newcomer: state_of("newcomer"),
+    }
+
+    on_newcomer = Outcome {
+      result: run_command(command.replace("STORE", "twin2")),
+      original: state_of("original"),
+      newcomer: state_of("twin2"),
+    }
+
+    is_link = each(false, true)
+    if is_link { file_details.make_symlink("original", "db") } else { io.rename("original", "db") }
+    operation = each(1..=400)
+    (result, swapped) = sim.pause_at_file_operation(
+      operation,
+      1m,
+      () => run_command(command.replace("STORE", "db")),
+      _ => if is_link {
+        io.remove("db")
+        file_details.make_symlink("newcomer", "db")
+      } else {
+        io.rename("db", "original")
+        io.rename("newcomer", "db")
+      },
+    )
+
+    if operation == 400 { expect swapped is none }  // So no operation was left out.
+    if swapped is none { return }
+
+    outcome = Outcome { result, original: state_of("original"), newcomer: state_of("db") }
+    expect outcome == on_original or outcome == on_newcomer
   })
 }

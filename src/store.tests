@@ -40,3 +40,30 @@ test "a source's record that doesn't fit is damage" {
   logs.sources[0].commit()
   expect read("db") fails Damaged { file: "db/sources/a/records.0", .. }
 }
+
+test "a writer stops, and writes nothing, once any of its logs is overwritten or removed" {
+  _ = logs_after_one_change()
+  backup = copy Fs.files
+  var (contents, writer) = open_to_write("db")
+  writer.add_change(0, delta_of(["+m"]))
+  writer.commit()
+  writer.compact(copy contents.view)
+
+  place = each("db/", "db/view/", "db/sources/a/")
+  Fs.files.retain((path, _) => not path.starts_with(place))
+  if each(false, true) {
+    for path, saved in backup {
+      if path.starts_with(place) { Fs.files[path] = saved }
+    }
+  }
+
+  before = copy Fs.files
+  if each(false, true) {
+    expect writer.compact(copy contents.view) fails io.Error { reason: :changed, .. }
+  } else {
+    writer.add_change(0, delta_of(["+n"]))
+    expect writer.commit() fails io.Error { reason: :changed, .. }
+  }
+
+  expect Fs.files == before
+}
