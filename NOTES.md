@@ -14,6 +14,7 @@ SPEC.md is a brief, so these were decided here. Each is the owner's to change.
 4. Once I'm told that a view is published, no crash takes it back, and no crash leaves a view that's ahead of a source.
 5. When the sources go quiet, the view catches up with all of them.
 6. A damaged file is reported, and never read as an older or a different view. That includes one that's lost, or that belongs to another store.
+7. A command changes no store but the one that it opened.
 
 ## Other rules
 - Values are text, and match only if they're the same bytes. An empty value is a value like any other, and no value can hold a NUL.
@@ -26,6 +27,8 @@ SPEC.md is a brief, so these were decided here. Each is the owner's to change.
 - `init`, `run` and `compact` wait for each other. The other commands never wait, and see what has been committed.
 - A store that has lost its `schema` file is damaged, and `init` won't replace the file. If its logs are all empty, it counts as an `init` that didn't finish, and so as no store.
 - Each store has a random id, and a log only counts in the store and the place that it was made for. A store can be copied or moved whole.
+- A command stays with the store that it opened, even if that's moved or another takes its name. A writer whose logs are removed or overwritten stops at its next commit, with exit 2.
+- A store's own path may be a symbolic link, but a file or folder inside it may not.
 - Copies of a store share its id. A source is damaged if it doesn't begin with the changes that it had when the view was last saved. `show` reads one log, so it can't tell that it came from a copy.
 - A store from before there were ids never gets one, so `show` can't tell its view from that of another such store of the same shape. Its first `run` or `compact` joins the sources afresh and refuses a view that differs, and from then on its sources are checked as a copy's are.
 - A command only reports damage in the files that it reads, so `show` still prints the view if a source is damaged. Nothing is repaired.

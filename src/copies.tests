@@ -60,45 +60,60 @@ const commands: List<Text> = [
   "run STORE script", "compact STORE", "init STORE pair", "verify STORE", "show STORE",
 ]
 
+// Runs a command on db, which is the original until just before this file operation, and then the
+// newcomer. Returns none if the command ended first.
+fn outcome_of_swap(command: Str, is_link: Bool, operation: Int) -> Outcome? {
+  make_store("original", "ours")
+  make_store("newcomer", "theirs")
+  if is_link { file_details.make_symlink("original", "db") } else { io.rename("original", "db") }
+  (result, swapped) = sim.pause_at_file_operation(
+    operation,
+    1m,
+    () => run_command(command.replace("STORE", "db")),
+    _ => {
+      if is_link { io.remove("db") } else { io.rename("db", "original") }
+      if is_link {
+        file_details.make_symlink("newcomer", "db")
+      } else {
+        io.rename("newcomer", "db")
+      }
+    },
+  )
+
+  if swapped is none { return none }
+  outcome = Outcome { result, original: state_of("original"), newcomer: state_of("db") }
+  if is_link { io.remove("db") }
+  io.remove_tree(if is_link { "newcomer" } else { "db" })
+  io.remove_tree("original")
+  outcome
+}
+
 test "whenever stores change places, a command works on one of them, whole" with scenarios {
   set_time_limit(120s)
   files: List<(Str, [u8])> = [("pair", "a x\nb x y"), ("script", "1 restart\n2 insert b:3 k new")]
   scenarios.run(main.main, autostart: false, files: files, () => {
-    command = each(commands)
-    for name in ["original", "twin1"] { make_store(name, "ours") }
-    for name in ["newcomer", "twin2"] { make_store(name, "theirs") }
+    (command, is_link) = (each(commands), each(false, true))
+    make_store("ours", "ours")
+    make_store("theirs", "theirs")
+    (ours, theirs) = (state_of("ours"), state_of("theirs"))
     on_original = Outcome {
-      result: run_command(command.replace("STORE", "twin1")),
-      original: state_of("twin1"),
-      newcomer: state_of("newcomer"),
+      result: run_command(command.replace("STORE", "ours")),
+      original: state_of("ours"),
+      newcomer: theirs,
     }
 
     on_newcomer = Outcome {
-      result: run_command(command.replace("STORE", "twin2")),
-      original: state_of("original"),
-      newcomer: state_of("twin2"),
+      result: run_command(command.replace("STORE", "theirs")),
+      original: ours,
+      newcomer: state_of("theirs"),
     }
 
-    is_link = each(false, true)
-    if is_link { file_details.make_symlink("original", "db") } else { io.rename("original", "db") }
-    operation = each(1..=400)
-    (result, swapped) = sim.pause_at_file_operation(
-      operation,
-      1m,
-      () => run_command(command.replace("STORE", "db")),
-      _ => if is_link {
-        io.remove("db")
-        file_details.make_symlink("newcomer", "db")
-      } else {
-        io.rename("db", "original")
-        io.rename("newcomer", "db")
-      },
-    )
+    var operation = 1
+    while outcome_of_swap(command, is_link, operation) is some(outcome) {
+      expect outcome == on_original or outcome == on_newcomer
+      operation += 1
+    }
 
-    if operation == 400 { expect swapped is none }  // So no operation was left out.
-    if swapped is none { return }
-
-    outcome = Outcome { result, original: state_of("original"), newcomer: state_of("db") }
-    expect outcome == on_original or outcome == on_newcomer
+    expect operation > 5
   })
 }

@@ -4,6 +4,8 @@
 // committed, and their checksum, so replacing `head` is what commits. Anything past that size was
 // left by a crash, and any fault before it is damage. A reader needs no lock, but there can only be
 // one writer.
+//
+// A log's `place` is the path of its folder below `top`, the open folder of its store.
 import bytes { Anywhere, Bytes }
 import crc
 import io
@@ -25,40 +27,45 @@ Head is Bytes { is_saved = true }
 
 // That the files give back the committed `records` is tested, and not proved.
 pub type Log<T> {
-  folder: Path,
-  head: Head,
+  place: Text,
+  head: Head,                      // as it was last read or saved
+  pub readonly basis: List<Mark>,  // for the next head
   uncommitted: List<u8> = [],
   pub readonly records: ProofOnly<List<T>> = proof_only([]),  // all that were read, and then added
 }
 
-fn records_path(folder: Path, generation: Int) -> Path { "{folder}/records.{generation}" }
+fn head_path(place: Str) -> Text { "{place}/head" }
+
+fn records_path(place: Str, generation: Int) -> Text { "{place}/records.{generation}" }
 
 // Returns whether there's a log here that any record was ever written to.
-pub fn has_records(folder: Path) -> Bool {
-  entries = io.list(folder) catch io.Error { reason: :missing | :not_folder, .. } { return false }
+pub fn has_records(top: io.Folder, place: Str) -> Bool {
+  entries = top.list(place) catch io.Error { reason: :missing | :not_folder, .. } { return false }
   entries.any(entry => entry.name.starts_with("records.") and entry.stat.size > 0)
 }
 
 // Makes an empty log. It's safe to repeat after a crash, and never discards a record.
-pub fn create(folder: Path, take label: Text) {
-  io.make_folders(folder)
-  if has_records(folder) { fail io.error(folder, :not_empty) }
+pub fn create(top: io.Folder, place: Str, take label: Text) {
+  top.make_folders(place)
+  if has_records(top, place) { fail top.error(place, :not_empty) }
 
-  _ = io.open_to_write(records_path(folder, 0))
-  sealed.save("{folder}/head", Head { generation: 0, first_size: 0, size: 0, checksum: 0, label })
+  _ = top.open_to_write(records_path(place, 0))
+  head = Head { generation: 0, first_size: 0, size: 0, checksum: 0, label }
+  sealed.save(top, head_path(place), head)
 }
 
-fn read_head(folder: Path) -> Head {
-  sealed.load<Head>("{folder}/head") else fail sealed.damaged("{folder}/head", "it's missing")
+fn read_head(top: io.Folder, place: Str) -> Head {
+  path = head_path(place)
+  sealed.load<Head>(top, path) else fail sealed.damaged(top, path, "it's missing")
 }
 
-fn open_records(folder: Path) -> (Head, io.File) {
+fn open_records(top: io.Folder, place: Str) -> (Head, io.File) {
   loop {
-    head = read_head(folder)
-    path = records_path(folder, head.generation)
-    file = io.open(path) catch io.Error { reason: :missing, .. } {
-      if read_head(folder).generation != head.generation { continue }  // It was just rewritten.
-      fail sealed.damaged(path, "it's missing")
+    head = read_head(top, place)
+    path = records_path(place, head.generation)
+    file = top.open(path) catch io.Error { reason: :missing, .. } {
+      if read_head(top, place).generation != head.generation { continue }  // It was just rewritten.
+      fail sealed.damaged(top, path, "it's missing")
     }
 
     return (head, file)
@@ -66,24 +73,27 @@ fn open_records(folder: Path) -> (Head, io.File) {
 }
 
 // Goes through a log's committed records, and then gives the log.
-pub type Reader<T> { pub readonly log: Log<T>, contents: List<u8>, at: Int = 0 }
+pub type Reader<T> { pub readonly log: Log<T>, file_name: Text, contents: List<u8>, at: Int = 0 }
 
-pub fn open<T>(folder: Path, label: Str) -> Reader<T> {
+pub fn open<T>(top: io.Folder, place: Str, label: Str) -> Reader<T> {
   claim if succeeds { result.log.records.size == 0 }
 
-  (head, file) = open_records(folder)
+  (head, file) = open_records(top, place)
   if head.label != label {
-    fail sealed.damaged(folder, "it belongs to another store or source")
+    fail sealed.damaged(top, place, "it belongs to another store or source")
   }
 
-  path = records_path(folder, head.generation)
-  contents = file.read_exact(0, head.size) else fail sealed.damaged(path, "it's cut short")
-  if crc.crc32c(0, contents) != head.checksum { fail sealed.damaged(path, "its checksum is wrong") }
-  Reader { log: Log { folder, head }, contents }
+  path = records_path(place, head.generation)
+  contents = file.read_exact(0, head.size) else fail sealed.damaged(top, path, "it's cut short")
+  if crc.crc32c(0, contents) != head.checksum {
+    fail sealed.damaged(top, path, "its checksum is wrong")
+  }
+
+  Reader { log: Log { place, basis: head.basis, head }, file_name: top.name_of(path), contents }
 }
 
 pub fn Reader.damaged<T>(self, take reason: Text) -> sealed.Damaged {
-  sealed.damaged(records_path(@log.folder, @log.head.generation), reason)
+  sealed.Damaged { file: @file_name, reason }
 }
 
 pub fn Reader.next<T: Bytes<Anywhere> + Owned>(edit self) -> T? {
@@ -107,29 +117,41 @@ pub fn Reader.finish<T>(take self) -> Log<T> {
   take @log
 }
 
+fn Log.save_head(edit self, top: io.Folder, take head: Head) {
+  head.basis = @basis
+  sealed.save(top, head_path(@place), head)
+  @head = head
+}
+
 // A writer has to call this before it builds on what it read. The last writer may have stopped
 // after it replaced the head and before that was durable, or in the middle of a rewrite.
-pub fn Log.recover(self) {
-  sealed.save("{@folder}/head", @head)
-  io.remove(records_path(@folder, @head.generation - 1))
-  io.remove(records_path(@folder, @head.generation + 1))
+pub fn Log.recover(edit self, top: io.Folder) {
+  claim identical(@records, old @records)
+
+  @save_head(top, @head)
+  top.remove(records_path(@place, @head.generation - 1))
+  top.remove(records_path(@place, @head.generation + 1))
+}
+
+// Fails if something other than this writer has replaced or removed the log, as a restore would.
+pub fn Log.check_unchanged(self, top: io.Folder) {
+  if sealed.load<Head>(top, head_path(@place)) != @head { fail top.error(@place, :changed) }
 }
 
 pub fn Log.mark(self) -> Mark { Mark { size: @head.size, checksum: @head.checksum } }
 
 // Returns whether the log begins with what it held at this mark. A rewrite forgets every mark.
-pub fn Log.has_passed(self, mark: Mark) -> Bool {
+pub fn Log.has_passed(self, top: io.Folder, mark: Mark) -> Bool {
   if mark.size >= @head.size { return mark == @mark() }
 
-  path = records_path(@folder, @head.generation)
-  begun = io.open(path).read_exact(0, mark.size) else fail sealed.damaged(path, "it's cut short")
+  path = records_path(@place, @head.generation)
+  begun =
+    top.open(path).read_exact(0, mark.size) else fail sealed.damaged(top, path, "it's cut short")
   crc.crc32c(0, begun) == mark.checksum
 }
 
-pub fn Log.basis(self) -> [Mark] { @head.basis }
-
 // The marks have to be durable already. They're saved with the next head.
-pub fn Log.set_basis(edit self, take marks: List<Mark>) { @head.basis = marks }
+pub fn Log.set_basis(edit self, take marks: List<Mark>) { @basis = marks }
 
 // The record is only in memory until `commit`.
 pub fn Log.add<T: Bytes<Anywhere>>(edit self, record: T) {
@@ -140,12 +162,12 @@ pub fn Log.add<T: Bytes<Anywhere>>(edit self, record: T) {
 }
 
 // Makes the added records durable. A crash or a failure keeps all of them or none.
-pub fn Log.commit(edit self) {
+pub fn Log.commit(edit self, top: io.Folder) {
   claim identical(@records, old @records)
 
   if @uncommitted.is_empty() { return }
 
-  file = io.open_to_write(records_path(@folder, @head.generation), create: false)
+  file = top.open_to_write(records_path(@place, @head.generation), create: false)
   file.resize(@head.size)
   file.write_at(@head.size, @uncommitted)
   file.sync()
@@ -156,8 +178,7 @@ pub fn Log.commit(edit self) {
     checksum: crc.crc32c(@head.checksum, @uncommitted),
   }
 
-  sealed.save("{@folder}/head", head)
-  @head = head
+  @save_head(top, head)
   @uncommitted.clear()
 }
 
@@ -168,7 +189,7 @@ const rewrite_slack = 64 * 1024
 pub fn Log.is_due_for_rewrite(self) -> Bool { @head.size > 2 * @head.first_size + rewrite_slack }
 
 // Replaces all the records with one that sums them up. A crash leaves the old ones or the new one.
-pub fn Log.rewrite<T: Bytes<Anywhere>>(edit self, summary: T) {
+pub fn Log.rewrite<T: Bytes<Anywhere>>(edit self, top: io.Folder, summary: T) {
   require @uncommitted.is_empty()
   claim identical(@records, [summary]) or (fails and identical(@records, old @records))
 
@@ -181,9 +202,8 @@ pub fn Log.rewrite<T: Bytes<Anywhere>>(edit self, summary: T) {
     checksum: crc.crc32c(0, contents),
   }
 
-  io.save(records_path(@folder, head.generation), contents)
-  sealed.save("{@folder}/head", head)
-  @head = head
+  top.save(records_path(@place, head.generation), contents)
+  @save_head(top, head)
   @records = proof_only([summary])
-  io.remove(records_path(@folder, head.generation - 1))
+  top.remove(records_path(@place, @head.generation - 1))
 }

@@ -3,8 +3,10 @@ import system { FakeDisk }
 
 with Fs, Disk, FileInfo, FileControl = FakeDisk.new()
 
+fn top() -> io.Folder { io.Folder.open_to_edit(".") }
+
 fn read_to_end() -> (List<Text>, Log<Text>) {
-  var reader = open<Text>("log", "mine"), records = List<Text>()
+  var reader = open<Text>(top(), "log", "mine"), records = List<Text>()
   while reader.next() is some(record) { records.push(record) }
   (records, reader.finish())
 }
@@ -15,25 +17,25 @@ fn opened() -> Log<Text> { read_to_end().1 }
 
 fn append(records: [Text]) {
   var log = opened()
-  log.recover()
+  log.recover(top())
   for record in records { log.add(record) }
-  log.commit()
+  log.commit(top())
 }
 
 test "records read back once they're committed" {
-  create("log", "mine")
+  create(top(), "log", "mine")
   var log = opened()
   log.add("a")
   expect read_all().is_empty()
-  log.commit()
+  log.commit(top())
   log.add("b")
-  log.commit()
-  expect create("log", "mine") fails io.Error { reason: :not_empty, .. }
+  log.commit(top())
+  expect create(top(), "log", "mine") fails io.Error { reason: :not_empty, .. }
   expect read_all() == ["a", "b"]
 }
 
 test "what a crash left past the head is ignored, and then written over" {
-  create("log", "mine")
+  create(top(), "log", "mine")
   append(["a"])
   Fs.files["log/records.0"].extend("half of a record")
   expect read_all() == ["a"]
@@ -42,7 +44,7 @@ test "what a crash left past the head is ignored, and then written over" {
 }
 
 test "a power cut keeps all of a commit or none" {
-  create("log", "mine")
+  create(top(), "log", "mine")
   append(["a"])
   Disk.power_loss_after = each(0..20)
   var is_acknowledged = true
@@ -52,7 +54,7 @@ test "a power cut keeps all of a commit or none" {
 }
 
 test "any changed byte, lost end or lost file is reported" {
-  create("log", "mine")
+  create(top(), "log", "mine")
   append(["first", "last"])
   name = each("log/head", "log/records.0")
   intact = copy Fs.files[name]
@@ -69,30 +71,30 @@ test "any changed byte, lost end or lost file is reported" {
 }
 
 test "a power cut during a rewrite keeps the old records or the new, and no stray file" {
-  create("log", "mine")
+  create(top(), "log", "mine")
   append(["a", "b"])
   var log = opened(), is_acknowledged = true
   Disk.power_loss_after = each(0..20)
-  log.rewrite("ab") catch _ { is_acknowledged = false }
+  log.rewrite(top(), "ab") catch _ { is_acknowledged = false }
   Disk.restart(each(0..10))
 
   append(["c"])
   expect read_all() == ["ab", "c"] or (read_all() == ["a", "b", "c"] and not is_acknowledged)
   expect io.list_names("log").count(name => name.starts_with("records.")) == 1
-  expect create("log", "mine") fails io.Error { reason: :not_empty, .. }
+  expect create(top(), "log", "mine") fails io.Error { reason: :not_empty, .. }
 }
 
 test "a log only opens under its own label, even after a rewrite" {
-  create("log", "mine")
+  create(top(), "log", "mine")
   append(["a"])
   var log = opened()
-  if each(false, true) { log.rewrite("a") }
+  if each(false, true) { log.rewrite(top(), "a") }
   expect read_all() == ["a"]
-  expect open<Text>("log", each("yours", "")) fails sealed.Damaged { file: "log", .. }
+  expect open<Text>(top(), "log", each("yours", "")) fails sealed.Damaged { file: "log", .. }
 }
 
 test "a log has passed its own earlier marks, and no others" {
-  create("log", "mine")
+  create(top(), "log", "mine")
   var marks = List<Mark>()
   for record in ["a", "b", "c"] {
     append([record])
@@ -100,11 +102,11 @@ test "a log has passed its own earlier marks, and no others" {
   }
 
   Fs.files["log/records.0"].clear()
-  create("log", "mine")
+  create(top(), "log", "mine")
   append(["a", "x"])
   log = opened()
-  expect marks.map(mark => log.has_passed(mark)) == [true, false, false]
+  expect marks.map(mark => log.has_passed(top(), mark)) == [true, false, false]
   append(["c", "d"])
   longer = opened()
-  expect marks.map(mark => longer.has_passed(mark)) == [true, false, false]
+  expect marks.map(mark => longer.has_passed(top(), mark)) == [true, false, false]
 }

@@ -32,16 +32,17 @@ Show is cli.Cli { source as "--source NAME" }
 data NoSuchSource { name: Text }
 
 fn show(folder: Path, options: Show) {
-  identity = store.read_identity(folder)
+  top = store.open_to_read(folder)
+  identity = store.read_identity(top)
   declared = identity.schema
   name = options.source else {
-    saved = store.read_view(folder, identity)
+    saved = store.read_view(top, identity)
     stamp = report.stamp(declared, saved.stamp)
     return io.write_stdout(report.listing(stamp, declared.columns, take saved.rows))
   }
 
   index = declared.find(name) else fail NoSuchSource { name }
-  source = store.read_source(folder, identity, index)
+  source = store.read_source(top, identity, index)
   stamp = report.position(declared, index, source.position())
   io.write_stdout(report.listing(stamp, declared.column_names(index), source.rows))
 }

@@ -34,13 +34,13 @@ fn commit_and_print(edit writer: Writer, latest: View, edit unprinted: Text) {
   if writer.is_due_for_compaction() { writer.compact(copy latest) }
 }
 
-fn restart(edit world: World, folder: Path, identity: store.Identity) {
+fn restart(edit world: World, top: io.Folder, identity: store.Identity) {
   claim world.carries_on(old world) and identical(world.sources, old world.sources)
   claim world.headquarters.view == old world.headquarters.view
 
-  saved = store.read_view(folder, identity)
+  saved = store.read_view(top, identity)
   if saved != world.headquarters.view {
-    fail sealed.damaged("{folder}/view", "it isn't the view that was just saved")
+    fail sealed.damaged(top, store.view_place, "it isn't the view that was just saved")
   }
 
   world.restart(saved)
@@ -86,7 +86,7 @@ pub fn play(folder: Path, script_text: Str, options: Options) {
         }
         :stopped => {
           commit_and_print(edit writer, world.headquarters.view, edit unprinted)
-          restart(edit world, folder, writer.identity)
+          restart(edit world, writer.top, writer.identity)
         }
         else => {}  // Messages in transit and work in progress aren't saved.
       }

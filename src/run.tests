@@ -74,7 +74,8 @@ test "headquarters only restarts from the view that it saved"
   declared = schema.parse("a x")
   store.create("db", declared)
   var world = World(declared, [Source(1)], View { stamp: [0], rows: Set.of([["k"]]) }, [])
-  expect restart(edit world, "db", store.read_identity("db")) fails sealed.Damaged {
+  top = store.open_to_read("db")
+  expect restart(edit world, top, store.read_identity(top)) fails sealed.Damaged {
     file: "db/view",
     ..,
   }

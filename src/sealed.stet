@@ -6,20 +6,20 @@ import io
 // A file doesn't hold what was saved in it.
 pub data Damaged { file: Text, reason: Text }
 
-pub fn damaged(path: Path, take reason: Text) -> Damaged {
-  Damaged { file: path.display(), reason }
+pub fn damaged(top: io.Folder, path: Str, take reason: Text) -> Damaged {
+  Damaged { file: top.name_of(path), reason }
 }
 
 // The file is durable when this returns, and a crash leaves the old one or the new one.
-pub fn save<T: Bytes<Anywhere>>(path: Path, value: T) {
+pub fn save<T: Bytes<Anywhere>>(top: io.Folder, path: Str, value: T) {
   payload = bytes.encode(value)
-  io.save(path, concat([crc.crc32c(0, payload).le_bytes(), payload]))
+  top.save(path, concat([crc.crc32c(0, payload).le_bytes(), payload]))
 }
 
 // Returns none if there's no such file.
-pub fn load<T: Bytes<Anywhere> + Owned>(path: Path) -> T? {
-  contents = io.read(path) catch io.Error { reason: :missing, .. } { return none }
-  checksum = contents.le32(0) else fail damaged(path, "it's cut short")
-  if checksum != crc.crc32c(0, contents[4..]) { fail damaged(path, "its checksum is wrong") }
-  bytes.try_decode<T>(contents[4..]) else fail damaged(path, "its format is unknown")
+pub fn load<T: Bytes<Anywhere> + Owned>(top: io.Folder, path: Str) -> T? {
+  contents = top.read(path) catch io.Error { reason: :missing, .. } { return none }
+  checksum = contents.le32(0) else fail damaged(top, path, "it's cut short")
+  if checksum != crc.crc32c(0, contents[4..]) { fail damaged(top, path, "its checksum is wrong") }
+  bytes.try_decode<T>(contents[4..]) else fail damaged(top, path, "its format is unknown")
 }

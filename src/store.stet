@@ -6,6 +6,9 @@
 //
 // The logs commit separately, as they would at separate sites. So that they can't be mixed up, each
 // is labeled with the store's id, and the view's has a mark of how far each source's had got.
+//
+// A command opens the store's folder once, as `top`, and reaches every file through that. So it
+// stays with the store that it locked and read, whatever its path comes to name.
 import bytes { Bytes }
 import io
 import uuid { Uuid }
@@ -35,12 +38,6 @@ fn Identity.label(self, place: Str) -> Text {
   if @id is some(id) { "{id}/{place}" } else { "" }
 }
 
-fn Identity.view_label(self) -> Text { @label("view") }
-
-fn Identity.source_label(self, source: Int) -> Text {
-  @label("sources/{@schema.tables[source].name}")
-}
-
 // A record of a source's log. Its number is its place there.
 data Change { delta: Delta }
 Change is Bytes { is_saved = true }
@@ -49,60 +46,68 @@ claim every change: Change { bytes.try_decode<Change>(bytes.encode(change)) == c
 
 pub data Contents { schema: Schema, sources: List<Source>, view: View }
 
-fn source_folder(folder: Path, declared: Schema, source: Int) -> Path {
-  "{folder}/sources/{declared.tables[source].name}"
-}
+const identity_path = "schema"
+pub const view_place = "view"
 
-fn has_records(folder: Path) -> Bool {
-  names = io.list_names("{folder}/sources") catch io.Error { reason: :missing | :not_folder, .. } {
-    []
-  }
+fn source_place(declared: Schema, source: Int) -> Text { "sources/{declared.tables[source].name}" }
 
-  log.has_records("{folder}/view") or names.any(name => log.has_records("{folder}/sources/{name}"))
+fn has_records(top: io.Folder) -> Bool {
+  names = top.list_names("sources") catch io.Error { reason: :missing | :not_folder, .. } { [] }
+
+  log.has_records(top, view_place) or names.any(name => log.has_records(top, "sources/{name}"))
 }
 
 // Returns none if there's no store, or only the empty logs of an `init` that didn't finish.
-fn load_identity(folder: Path) -> Identity? {
-  path: Path = "{folder}/schema"
-  if sealed.load<Identity>(path) is some(saved) { return saved }
-  if not has_records(folder) { return none }
+fn load_identity(top: io.Folder) -> Identity? {
+  if sealed.load<Identity>(top, identity_path) is some(saved) { return saved }
+  if not has_records(top) { return none }
 
   // The store may have been made and written to since the first look.
-  sealed.load<Identity>(path) else fail sealed.damaged(path, "it's missing")
+  sealed.load<Identity>(top, identity_path)
+    else fail sealed.damaged(top, identity_path, "it's missing")
 }
 
 // Makes an empty store, unless there's one with this schema. The schema is saved last, so a store
 // that has one is whole.
 pub fn create(folder: Path, declared: Schema) {
-  io.make_folders(folder)
-  _lock = io.lock("{folder}/")
-  identity = load_identity(folder) else create_logs(folder, declared)
+  top = io.Folder.open_or_create(folder)
+  _lock = top.lock()
+  identity = load_identity(top) else create_logs(top, declared)
   if identity.schema != declared { fail Refusal.other_schema }
-  sealed.save("{folder}/schema", identity)
+  sealed.save(top, identity_path, identity)
 }
 
-fn create_logs(folder: Path, declared: Schema) -> Identity {
+fn create_logs(top: io.Folder, declared: Schema) -> Identity {
   identity = Identity { id: uuid.v4(Random.bytes(16)), schema: declared }
-  log.create("{folder}/view", identity.view_label())
+  log.create(top, view_place, identity.label(view_place))
   for source in 0..declared.tables.size {
-    log.create(source_folder(folder, declared, source), identity.source_label(source))
+    place = source_place(declared, source)
+    log.create(top, place, identity.label(place))
   }
 
   identity
 }
 
-pub fn read_identity(folder: Path) -> Identity { load_identity(folder) else fail Refusal.no_store }
+pub fn open_to_read(folder: Path) -> io.Folder {
+  io.Folder.open_to_read(folder) catch io.Error { reason: :missing, .. } { fail Refusal.no_store }
+}
+
+fn open_to_edit(folder: Path) -> io.Folder {
+  io.Folder.open_to_edit(folder) catch io.Error { reason: :missing, .. } { fail Refusal.no_store }
+}
+
+pub fn read_identity(top: io.Folder) -> Identity { load_identity(top) else fail Refusal.no_store }
 
 const misfit = "a record doesn't fit those before it"
 
-fn open_view(folder: Path, identity: Identity) -> (View, Log<ViewRecord>) {
+fn open_view(top: io.Folder, identity: Identity) -> (View, Log<ViewRecord>) {
   claim if succeeds {
     leaves(identity.schema.tables.size, result.1.records, result.0)
   }
 
   declared = identity.schema
   var replayed = View.empty(declared.tables.size)
-  var reader = log.open<ViewRecord>("{folder}/view", identity.view_label())
+  var reader = log.open<ViewRecord>(top, view_place, identity.label(view_place))
   loop {
     earlier = reader.log.records
     record = reader.next() else break
@@ -113,7 +118,7 @@ fn open_view(folder: Path, identity: Identity) -> (View, Log<ViewRecord>) {
 
   // A store with no id has no labels to catch this.
   if replayed.rows.any(row => row.size != declared.columns.size) {
-    fail sealed.damaged("{folder}/view", "its rows don't have the schema's columns")
+    fail sealed.damaged(top, view_place, "its rows don't have the schema's columns")
   }
 
   (replayed, reader.finish())
@@ -126,12 +131,12 @@ spec fn are_changes_of(records: [Change], source: Source) -> Bool {
   identical(deltas_in(records), source.changes)
 }
 
-fn open_source(folder: Path, identity: Identity, source: Int) -> (Source, Log<Change>) {
+fn open_source(top: io.Folder, identity: Identity, source: Int) -> (Source, Log<Change>) {
   claim if succeeds { are_changes_of(result.1.records, result.0) }
 
   var replayed = Source(identity.schema.tables[source].columns.size)
-  var reader =
-    log.open<Change>(source_folder(folder, identity.schema, source), identity.source_label(source))
+  place = source_place(identity.schema, source)
+  var reader = log.open<Change>(top, place, identity.label(place))
   while reader.next() is some(change) {
     if not replayed.change(take change.delta) { fail reader.damaged(misfit) }
   }
@@ -139,10 +144,10 @@ fn open_source(folder: Path, identity: Identity, source: Int) -> (Source, Log<Ch
   (replayed, reader.finish())
 }
 
-pub fn read_view(folder: Path, identity: Identity) -> View { open_view(folder, identity).0 }
+pub fn read_view(top: io.Folder, identity: Identity) -> View { open_view(top, identity).0 }
 
-pub fn read_source(folder: Path, identity: Identity, source: Int) -> Source {
-  open_source(folder, identity, source).0
+pub fn read_source(top: io.Folder, identity: Identity, source: Int) -> Source {
+  open_source(top, identity, source).0
 }
 
 // The sources' logs are in the schema's order.
@@ -187,16 +192,23 @@ fn Logs.mark_sources(edit self) {
   @view.set_basis(@sources.map(source_log => source_log.mark()))
 }
 
-// The view goes last, so that no crash can leave it with a change that a source has lost.
-fn Logs.commit(edit self) {
-  claim @are_as(old self)
-
-  for edit source_log in @sources { source_log.commit() }
-  @mark_sources()
-  @view.commit()
+// A restore doesn't take the lock, so a writer looks for one before it writes to any of the logs.
+fn Logs.check_unchanged(self, top: io.Folder) {
+  for source_log in @sources { source_log.check_unchanged(top) }
+  @view.check_unchanged(top)
 }
 
-fn open_all(folder: Path, identity: Identity) -> (Contents, Logs) {
+// The view goes last, so that no crash can leave it with a change that a source has lost.
+fn Logs.commit(edit self, top: io.Folder) {
+  claim @are_as(old self)
+
+  @check_unchanged(top)
+  for edit source_log in @sources { source_log.commit(top) }
+  @mark_sources()
+  @view.commit(top)
+}
+
+fn open_all(top: io.Folder, identity: Identity) -> (Contents, Logs) {
   claim if succeeds {
     identical(result.0.schema, identity.schema)
       and result.0.sources.size == identity.schema.tables.size
@@ -207,23 +219,18 @@ fn open_all(folder: Path, identity: Identity) -> (Contents, Logs) {
   declared = identity.schema
 
   // The view is read first, so that it can't seem ahead of a source while a writer is at work.
-  (saved_view, view_log) = open_view(folder, identity)
+  (saved_view, view_log) = open_view(top, identity)
   var sources = List<Source>(), source_logs = List<Log<Change>>()
   for index, applied in saved_view.stamp {
-    (source, source_log) = open_source(folder, identity, index)
+    (source, source_log) = open_source(top, identity, index)
+    place = source_place(declared, index)
     if applied > source.position() {
-      fail sealed.damaged(
-        source_folder(folder, declared, index),
-        "it lacks changes that the view has applied",
-      )
+      fail sealed.damaged(top, place, "it lacks changes that the view has applied")
     }
 
     // A copy of this store has the same labels, but may have gone on to other changes.
-    if view_log.basis().get(index) is some(mark) and not source_log.has_passed(mark) {
-      fail sealed.damaged(
-        source_folder(folder, declared, index),
-        "its changes aren't those that the view was saved with",
-      )
+    if view_log.basis.get(index) is some(mark) and not source_log.has_passed(top, mark) {
+      fail sealed.damaged(top, place, "its changes aren't those that the view was saved with")
     }
 
     sources.push(source)
@@ -236,10 +243,14 @@ fn open_all(folder: Path, identity: Identity) -> (Contents, Logs) {
   )
 }
 
-pub fn read(folder: Path) -> Contents { open_all(folder, read_identity(folder)).0 }
+pub fn read(folder: Path) -> Contents {
+  top = open_to_read(folder)
+  open_all(top, read_identity(top)).0
+}
 
 // The right to add to a store. Other writers wait until it's dropped, and readers don't.
 pub type Writer {
+  pub readonly top: io.Folder,
   lock: io.Lock,
   pub readonly identity: Identity,
   logs: Logs,
@@ -280,18 +291,19 @@ pub fn open_to_write(folder: Path) -> (Contents, Writer) {
     result.1.began_exact
   }
 
-  identity = read_identity(folder)  // It never changes, so this needs no lock.
-  lock = io.lock("{folder}/")
-  var (contents, logs) = open_all(folder, identity)
+  top = open_to_edit(folder)
+  identity = read_identity(top)  // It never changes, so this needs no lock.
+  lock = top.lock()
+  var (contents, logs) = open_all(top, identity)
 
   // With no marks to tie the view to these sources, only a fresh join can. That's needed once.
-  if logs.view.basis().size != logs.sources.size { audit.check(contents) }
+  if logs.view.basis.size != logs.sources.size { audit.check(contents) }
 
-  for source_log in logs.sources { source_log.recover() }
+  for edit source_log in logs.sources { source_log.recover(top) }
   logs.mark_sources()
-  logs.view.recover()
+  logs.view.recover(top)
   spec is_exact = is_join_of(contents.view, contents.schema, contents.sources)
-  (contents, Writer { lock, identity, logs, began_exact: proof_only(is_exact) })
+  (contents, Writer { top, lock, identity, logs, began_exact: proof_only(is_exact) })
 }
 
 pub fn Writer.add_change(edit self, source: Int, take delta: Delta) {
@@ -322,7 +334,7 @@ pub fn Writer.add_publication(edit self, take publication: Publication) {
 pub fn Writer.commit(edit self) {
   claim @carries_on(old self) and @logs.are_as(old @logs)
 
-  @logs.commit()
+  @logs.commit(@top)
   @uncommitted_count = 0
 }
 
@@ -335,5 +347,6 @@ pub fn Writer.compact(edit self, take committed: View) {
   claim @carries_on(old self) and identical(@logs.sources, old @logs.sources)
   claim @holds_view(old committed)
 
-  @logs.view.rewrite(ViewRecord.snapshot(committed))
+  @logs.check_unchanged(@top)
+  @logs.view.rewrite(@top, ViewRecord.snapshot(committed))
 }

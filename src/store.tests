@@ -4,14 +4,16 @@ import ./sealed { Damaged }
 
 with Fs, Disk, FileInfo, FileControl = FakeDisk.new()
 
+fn top() -> io.Folder { open_to_edit("db") }
+
 // Makes a store whose one source has made one change, which the view has applied.
 fn logs_after_one_change() -> Logs {
   create("db", schema.parse("a x"))
-  var logs = open_all("db", read_identity("db")).1
+  var logs = open_all(top(), read_identity(top())).1
   logs.sources[0].add(Change { delta: delta_of(["+k"]) })
   logs.view.add(publication(0, 1, ["+k"]))
-  logs.sources[0].commit()
-  logs.view.commit()
+  logs.sources[0].commit(top())
+  logs.view.commit(top())
   expect read("db").view == View { stamp: [1], rows: rows_of(["k"]) }
   logs
 }
@@ -30,14 +32,14 @@ test "a view's record that repeats or skips a notice, or doesn't fit, is damage"
       ViewRecord.snapshot(View.empty(2)),
     )
   )
-  logs.view.commit()
+  logs.view.commit(top())
   expect read("db") fails Damaged { file: "db/view/records.0", .. }
 }
 
 test "a source's record that doesn't fit is damage" {
   var logs = logs_after_one_change()
   logs.sources[0].add(Change { delta: delta_of([each("+k", "-m", "+m n")]) })
-  logs.sources[0].commit()
+  logs.sources[0].commit(top())
   expect read("db") fails Damaged { file: "db/sources/a/records.0", .. }
 }
 
