@@ -117,3 +117,26 @@ test "whenever stores change places, a command works on one of them, whole" with
     expect operation > 5
   })
 }
+
+// Copies a store as `cp -al` or `rsync --link-dest` does, so that the two share their files.
+fn copy_by_links(from: Str, to: Str) {
+  io.make_folders("./{to}")
+  for entry in io.walk("./{from}", _ => true) {
+    origin = Path.inside("./{from}", entry.name) else panic("it was just listed")
+    target = Path.inside("./{to}", entry.name) else panic("it was just listed")
+    if entry.stat.kind is :folder {
+      io.make_folders(target)
+    } else {
+      file_details.make_hard_link(origin, target)
+    }
+  }
+}
+
+test "a run on a copy made of hard links leaves the original alone" with scenarios {
+  with_store(() => {
+    copy_by_links("db", "backup")
+    _ = output_of("run db -", input: "0 insert b:2 k York")
+    _ = output_of("run backup -", input: "0 insert b:2 k Bath")
+    expect output_of("show db") == "# a:1 b:2\nx y\nk York\nk first\n"
+  })
+}
