@@ -3,7 +3,9 @@ import file_details
 import io
 import sim
 import server/scenarios { CommandResult, run_command, write_file }
+import ./fixtures { delta_of }
 import ./main
+import ./store
 
 fn output_of(arguments: Str, input: Str = "") -> Text {
   result = run_command(arguments, input: input)
@@ -138,5 +140,54 @@ test "a run on a copy made of hard links leaves the original alone" with scenari
     _ = output_of("run db -", input: "0 insert b:2 k York")
     _ = output_of("run backup -", input: "0 insert b:2 k Bath")
     expect output_of("show db") == "# a:1 b:2\nx y\nk York\nk first\n"
+  })
+}
+
+type Deed = copy_by_links | change | change_and_lag | catch_up | compact
+type Deeds = List<(u8, Deed)> where it.size <= 10
+
+test "whatever is done to a store, its copies stay as they were" (deeds: Deeds) with scenarios {
+  with_store(() => {
+    copy_by_links("db", "db1")
+    var names: List<Text> = ["db", "db1"], positions: List<Int> = [1, 1]
+    for turn, (choice, deed) in deeds {
+      chosen = Int(choice) % names.size
+      name = copy names[chosen]
+      others = names.filter(other => other != name)
+      before = others.map(other => state_of(other))
+      match deed {
+        :copy_by_links => {
+          copy_by_links(name, "db{names.size}")
+          names.push("db{names.size}")
+          positions.push(positions[chosen])
+        }
+        :change | :change_and_lag => {
+          positions[chosen] += 1
+          _ = output_of("run {name} - --until 0", input: """
+            0 delay b notice {if deed is :change { 0 } else { 1 }}
+            0 insert b:{positions[chosen]} k v{turn}
+            """)
+        }
+        :catch_up => _ = output_of("run {name}")
+        :compact => _ = output_of("compact {name}")
+      }
+
+      expect others.map(other => state_of(other)) == before
+      _ = output_of("verify {name}")
+    }
+  })
+}
+
+test "a copy that's linked while a writer is at work is a store of its own" with scenarios {
+  with_store(() => {
+    var (_, writer) = store.open_to_write("db")
+    copy_by_links("db", "backup")
+    writer.add_change(1, delta_of(["+k York"]))
+    is_first = each(false, true)
+    if is_first { writer.commit() }
+    _ = output_of("run backup -", input: "0 insert b:2 k Bath")
+    if not is_first { writer.commit() }
+    expect output_of("show db --source b") == "# b:2\nx y\nk York\nk first\n"
+    expect output_of("show backup --source b") == "# b:2\nx y\nk Bath\nk first\n"
   })
 }
