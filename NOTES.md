@@ -26,7 +26,7 @@ SPEC.md is a brief, so these were decided here. Each is the owner's to change.
 - Only the latest view can be read. Earlier ones are only seen in what a run prints.
 - `init`, `run` and `compact` wait for each other. The other commands never wait, and see what has been committed.
 - A store that has lost its `schema` file is damaged, and `init` won't replace the file. If its logs are all empty, it counts as an `init` that didn't finish, and so as no store.
-- Each store has a random id, and a log only counts in the store and the place that it was made for. A store can be copied or moved whole.
+- Each store has a random id, and a log only counts in the store and the place that it was made for. A store can be copied or moved whole, and a copy may be made of hard links.
 - A command stays with the store that it opened, even if that's moved or another takes its name. A writer whose logs are removed or overwritten stops at its next commit, with exit 2.
 - A store's own path may be a symbolic link, but a file or folder inside it may not.
 - Copies of a store share its id. A source is damaged if it doesn't begin with the changes that it had when the view was last saved. `show` reads one log, so it can't tell that it came from a copy.

@@ -2,7 +2,7 @@
 import file_details
 import io
 import sim
-import server/scenarios { CommandResult, run_command, write_file }
+import server/scenarios { CommandResult, power_loss, run_command, write_file }
 import ./fixtures { delta_of }
 import ./main
 import ./store
@@ -189,5 +189,21 @@ test "a copy that's linked while a writer is at work is a store of its own" with
     if not is_first { writer.commit() }
     expect output_of("show db --source b") == "# b:2\nx y\nk York\nk first\n"
     expect output_of("show backup --source b") == "# b:2\nx y\nk Bath\nk first\n"
+  })
+}
+
+test "a fault in a run on a linked copy loses nothing from either store" with scenarios {
+  set_time_limit(120s)
+  with_store(() => {
+    copy_by_links("db", "backup")
+    _ = output_of("run db -", input: "0 insert b:2 k York")
+    io.sync_tree(".")
+    before = state_of("db")
+    write_file("script", "0 insert b:2 k Bath")
+    simulate(() => { _ = run_command("run backup script") })
+    power_loss()
+    _ = output_of("run backup script")
+    expect output_of("show backup") == "# a:1 b:2\nx y\nk Bath\nk first\n"
+    expect state_of("db") == before
   })
 }

@@ -8,6 +8,7 @@
 // A log's `place` is the path of its folder below `top`, the open folder of its store.
 import bytes { Anywhere, Bytes }
 import crc
+import file_details
 import io
 import ./sealed
 
@@ -123,11 +124,23 @@ fn Log.save_head(edit self, top: io.Folder, take head: Head) {
   @head = head
 }
 
+// Records are written in place, so a file that a copy of the store has a hard link to is replaced
+// with one of this log's own. A link that's made later is safe, since its own writer will do this.
+fn Log.unshare(self, top: io.Folder) {
+  path = records_path(@place, @head.generation)
+  file = top.open(path)
+  if file_details.metadata_of(file).links == 1 { return }
+
+  contents = file.read_exact(0, @head.size) else fail sealed.damaged(top, path, "it's cut short")
+  top.save(path, contents)
+}
+
 // A writer has to call this before it builds on what it read. The last writer may have stopped
 // after it replaced the head and before that was durable, or in the middle of a rewrite.
 pub fn Log.recover(edit self, top: io.Folder) {
   claim identical(@records, old @records)
 
+  @unshare(top)
   @save_head(top, @head)
   top.remove(records_path(@place, @head.generation - 1))
   top.remove(records_path(@place, @head.generation + 1))
