@@ -183,3 +183,13 @@ test "a run at the same time doesn't make the sources look damaged" with scenari
     check_concurrent("verify db", "run db script", reads: ["status db"])
   })
 }
+
+test "a power cut doesn't take back a view that was shown after a run was killed" with scenarios {
+  set_time_limit(120s)
+  with_store("0 insert p:1 a b", () => {
+    simulate(only: [:crash], () => { _ = run_command("run db script") })
+    shown = output_of("show db")
+    power_loss()
+    expect output_of("show db") == shown
+  })
+}
