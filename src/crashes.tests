@@ -193,3 +193,35 @@ test "a power cut doesn't take back a view that was shown after a run was killed
     expect output_of("show db") == shown
   })
 }
+
+test "whatever a command finds after a fault in another, it survives a power cut" with scenarios {
+  set_time_limit(120s)
+  files: List<(Str, [u8])> = [("schema", "p a"), ("script", "0 insert p:1 k")]
+  scenarios.run(main.main, autostart: false, files: files, () => {
+    writers: List<Text> = ["init db schema", "run db script", "compact db"]
+    faulty = each(0..writers.size)
+    for earlier in writers[..faulty] { _ = output_of(earlier) }
+    simulate(() => { _ = run_command(writers[faulty]) })
+
+    // If the next command writes, it's `status` that says what it left.
+    next = each("show db", "show db --source p", "status db", "verify db", "run db script")
+    if next.starts_with("run") { _ = run_command(next) }
+    reader = if next.starts_with("run") { "status db" } else { next }
+    found = run_command(reader)
+    power_loss()
+    if found.exit_code == 1 and faulty == 0 { return }  // It was told that there's no store yet.
+    expect found.exit_code == 0 and run_command(reader) == found
+  })
+}
+
+test "a run on a store whose init was killed survives a power cut" with scenarios {
+  set_time_limit(120s)
+  files: List<(Str, [u8])> = [("schema", "p a"), ("script", "0 insert p:1 k")]
+  scenarios.run(main.main, autostart: false, files: files, () => {
+    simulate(only: [:crash], () => { _ = run_command("init db schema") })
+    if each(false, true) { _ = output_of("init db schema") }
+    if run_command("run db script").exit_code == 1 { return }  // There's no store yet.
+    power_loss()
+    expect output_of("show db") == "# p:1\na\nk\n"
+  })
+}
