@@ -11,7 +11,7 @@ SPEC.md is a brief, so these were decided here. Each is the owner's to change.
 1. Every published view is the exact join of the sources at the positions in its stamp.
 2. A reply is corrected for the changes that it includes and the view hasn't applied, and for no others.
 3. No notice is applied twice or skipped, however often it arrives and whenever headquarters restarts.
-4. Once I'm told that a view is published, no crash takes it back, and no crash leaves a view that's ahead of a source.
+4. Once I'm told of a view, by any command, no crash takes it back, and no crash leaves a view that's ahead of a source.
 5. When the sources go quiet, the view catches up with all of them.
 6. A damaged file is reported, and never read as an older or a different view. That includes one that's lost, or that belongs to another store.
 7. A command changes no store but the one that it opened.
@@ -24,7 +24,7 @@ SPEC.md is a brief, so these were decided here. Each is the owner's to change.
 - Ticks aren't real time. Each run begins at tick 0 with no delays, and within a tick the script's lines come before any message arrives.
 - A run prints its lines only after the commit that makes them durable. A crash may leave more saved than was printed, and never less.
 - Only the latest view can be read. Earlier ones are only seen in what a run prints.
-- `init`, `run` and `compact` wait for each other. The other commands never wait, and see what has been committed.
+- `init`, `run` and `compact` wait for each other. The other commands never wait for them, and see what has been committed.
 - A store that has lost its `schema` file is damaged, and `init` won't replace the file. If its logs are all empty, it counts as an `init` that didn't finish, and so as no store.
 - Each store has a random id, and a log only counts in the store and the place that it was made for. A store can be copied or moved whole, and a copy may be made of hard links.
 - A command stays with the store that it opened, even if that's moved or another takes its name. A writer whose logs are removed or overwritten stops at its next commit, with exit 2.

@@ -62,7 +62,7 @@ The proofs stop at a log's list of records. Each record is proved to decode as i
 
 ## What's only tested
 - That the view catches up, and that what's printed is what was published. Random scripts on seven shapes of join are compared with a slow model at every correction and publication, and so is what the commands print for them.
-- That a commit is durable, and that no crash leaves the view ahead of a source. There's a kill, a power cut or a disk fault at the file operations of `init`, `run` and `compact`. The runs commit at several intervals, start from an empty, a lagging or a compacted store, and compact on their own.
+- That a commit is durable, as is whatever a command finds, and that no crash leaves the view ahead of a source. There's a kill, a power cut or a disk fault at the file operations of `init`, `run` and `compact`. The runs commit at several intervals, start from an empty, a lagging or a compacted store, and compact on their own.
 - Commands at the same time, and a store that's moved or replaced during a command, or copied by hard links.
 - That damage is reported: each byte of a small log, each file of a store lost, cut or changed, and files from another store, another source or a copy.
 - Reading schemas and scripts, and `verify`.

@@ -148,7 +148,7 @@ pub fn Log.recover(edit self, top: io.Folder) {
 
 // Fails if something other than this writer has replaced or removed the log, as a restore would.
 pub fn Log.check_unchanged(self, top: io.Folder) {
-  if sealed.load<Head>(top, head_path(@place)) != @head { fail top.error(@place, :changed) }
+  if sealed.peek<Head>(top, head_path(@place)) != @head { fail top.error(@place, :changed) }
 }
 
 pub fn Log.mark(self) -> Mark { Mark { size: @head.size, checksum: @head.checksum } }

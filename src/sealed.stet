@@ -16,8 +16,16 @@ pub fn save<T: Bytes<Anywhere>>(top: io.Folder, path: Str, value: T) {
   top.save(path, concat([crc.crc32c(0, payload).le_bytes(), payload]))
 }
 
-// Returns none if there's no such file.
+// Returns none if there's no such file. What it returns is durable, even if the save that it came
+// from is still under way, or was killed after its rename.
 pub fn load<T: Bytes<Anywhere> + Owned>(top: io.Folder, path: Str) -> T? {
+  value = try peek<T>(top, path)
+  top.sync(if path.cut_last('/') is (parent, some(_)) { parent } else { "" })
+  value
+}
+
+// Like `load`, but a power cut may still take the value back.
+pub fn peek<T: Bytes<Anywhere> + Owned>(top: io.Folder, path: Str) -> T? {
   contents = top.read(path) catch io.Error { reason: :missing, .. } { return none }
   checksum = contents.le32(0) else fail damaged(top, path, "it's cut short")
   if checksum != crc.crc32c(0, contents[4..]) { fail damaged(top, path, "its checksum is wrong") }
