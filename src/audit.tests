@@ -20,3 +20,21 @@ test "orders that many depots could ship don't fill the memory" {
   declarations = "orders order item\nstock item depot\nshipments order depot"
   expect size_of_join(declarations, [orders, stock, shipments]) == 2000
 }
+
+test "in any shape, a small join takes little memory, whichever table makes it small" {
+  shape = each(Shape.all)
+  declared = schema.parse(shape.declarations)
+
+  // Any two of these tables join in a million rows or more.
+  var crowded = Set<Row>()
+  for number in 0..1000 { crowded.extend([["hub", "v{number}"], ["v{number}", "hub"]]) }
+
+  var tables = List.filled(declared.tables.size, crowded)
+  tables[each(0..tables.size)].clear()
+  expect size_of_join(shape.declarations, tables) == 0
+
+  // No three of these rows make a triangle, though no table is small.
+  if shape is :cycle {
+    expect size_of_join(shape.declarations, [crowded, crowded, crowded]) == 0
+  }
+}
