@@ -14,37 +14,63 @@ fn table_at(source: Source, position: Int) -> Set<Row> {
   replayed
 }
 
-// A hash join. Each table appends its new columns, and the last step puts them in the view's order.
-fn join(declared: Schema, tables: [Set<Row>]) -> Set<Row> {
-  var joined = List<Int>(), columns = List<Int>(), so_far: List<Row> = [[]]
-  while declared.next_to_join(joined) is some(source) {
-    var left_key = List<Int>(), right_key = List<Int>(), added = List<Int>()
-    for at, column in declared.tables[source].columns {
-      if columns.find(column) is some(position) {
-        left_key.push(position)
-        right_key.push(at)
-      } else {
-        columns.push(column)
-        added.push(at)
-      }
-    }
+// A row of the view that's being built. A column is none until a joined table gives it a value.
+type Partial = List<Text?>
 
-    by_key = tables[source].keys().group_by(row => rows.project(row, right_key))
-    var wider = List<Row>()
-    for left in so_far {
-      partners = by_key.get(rows.project(left, left_key)) else continue
-      for right in partners { wider.push(left + rows.project(right, added)) }
-    }
+// A table's rows, by their values in some of its columns.
+type Lookup = Map<Row, List<Int>>
 
-    so_far = wider
-    joined.push(source)
+// Builds the join's rows one at a time, so that it never holds the join of just some of the tables,
+// which can be far larger.
+type Search {
+  declared: read Schema,
+  tables: List<List<Row>>,
+  lookups: Map<(Int, List<Int>), Lookup> = Map(),  // by source, and the columns that are known
+  found: Set<Row> = Set(),
+}
+
+// Returns the positions of the rows in this source's table that agree with a partial row.
+fn Search.partners(edit self, source: Int, partial: Partial) -> edit List<Int>? {
+  var known = List<Int>(), key = Row()
+  for at, column in @declared.tables[source].columns {
+    value = partial[column] else continue
+    known.push(at)
+    key.push(value)
   }
 
-  view_order = List.filled_by(
-    declared.columns.size,
-    column => columns.find(column) else panic("no table has the column"),
-  )
-  Set.of(so_far.map(row => rows.project(row, view_order)))
+  if not @lookups.has((source, known)) {
+    var lookup = Lookup()
+    for position, row in @tables[source] {
+      lookup.get_or_insert(rows.project(row, known), []).push(position)
+    }
+
+    @lookups[(source, known)] = lookup
+  }
+
+  @lookups[(source, known)].get(key)
+}
+
+// Finds every way to finish a row. The table with the fewest partners goes next, so that a dead end
+// is met early.
+fn Search.finish(edit self, partial: Partial, unjoined: [Int]) {
+  next = unjoined.min_by(source => @partners(source, partial)?.size else 0) else {
+    @found.add(partial.map(value => value else panic("no table has the column")))
+    return
+  }
+
+  positions = copy @partners(next, partial) else return
+  rest = unjoined.filter(source => source != next)
+  var wider = copy partial
+  for position in positions {
+    for at, column in @declared.tables[next].columns { wider[column] = @tables[next][position][at] }
+    @finish(wider, rest)
+  }
+}
+
+fn join(declared: Schema, tables: [Set<Row>]) -> Set<Row> {
+  var search = Search { declared, tables: tables.map(table_rows => table_rows.keys()) }
+  search.finish(List.filled(declared.columns.size, none), List.filled_by(tables.size, at => at))
+  take search.found
 }
 
 pub fn check(contents: Contents) {
