@@ -1,3 +1,4 @@
+import tasks
 import ./model { Model, Shape }
 import ./rows { Delta }
 
@@ -73,4 +74,24 @@ test "the longest delays at the last tick don't overflow" {
   )
   while world.next_time() is not none { _ = world.advance() }
   expect world.now == 4 * Time(last) and world.headquarters.view.rows.size == 1
+}
+
+// A thousand orders for bolts, which 500 depots stock, are held up and then announced together.
+// Returns the size of the view, having used far less memory than orders times depots would take.
+fn rows_after_backlog(declarations: Str) -> Int {
+  var text = ""
+  for depot in 0..500 { text.add("0 insert stock:1 bolt d{depot}\n") }
+  for order in 1..=1000 { text.add("1 insert shipments:1 o{order} d{order % 500}\n") }
+  text.add("2 delay orders notice 5\n")
+  for order in 1..=1000 { text.add("2 insert orders:{order} o{order} bolt\n") }
+
+  tasks.isolated(limits: tasks.Limits { memory: 16 << 20 }, () => {
+    var world = world_of(declarations, text)
+    while world.next_time() is not none { _ = world.advance() }
+    world.headquarters.view.rows.size
+  })
+}
+
+test "a backlog of orders that many depots could ship doesn't fill the memory" {
+  expect rows_after_backlog("orders order item\nstock item depot\nshipments order depot") == 1000
 }
