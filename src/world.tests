@@ -95,3 +95,10 @@ fn rows_after_backlog(declarations: Str) -> Int {
 test "a backlog of orders that many depots could ship doesn't fill the memory" {
   expect rows_after_backlog("orders order item\nstock item depot\nshipments order depot") == 1000
 }
+
+test "nor does it in any other order of the schema's lines" {
+  var declared: List<Text> = ["orders order item", "stock item depot", "shipments order depot"]
+  declared.swap(0, each(0..3))
+  declared.swap(1, each(1..3))
+  expect rows_after_backlog(declared.join("\n")) == 1000
+}
