@@ -116,7 +116,26 @@ pub fn Sweep.next_question(self, schema: Schema) -> Question? {
   }
 
   if @delta.is_empty() { return none }  // Nothing can join with no rows.
-  source = try schema.next_to_join(@joined)
+  var best = @question_for(schema, try schema.next_to_join(@joined))
+
+  // A reply's row is joined with each of the delta's rows that has its key. So the more keys those
+  // are spread over, the smaller the result is likely to be.
+  for source in best.source + 1..schema.tables.size {
+    invariant @is_served_by(schema, best)
+
+    if best.keys.size == @delta.size { break }
+    if @joined.has(source) { continue }
+    other = @question_for(schema, source)
+    if other.keys.size > best.keys.size { best = other }
+  }
+
+  best
+}
+
+fn Sweep.question_for(self, schema: Schema, source: Int) -> Question {
+  require 0 <= source < schema.tables.size and not @joined.has(source)
+  claim @is_served_by(schema, result)
+
   link = link_between(schema, @joined, source)
   var keys = Set<Row>()
   for partial, _ in @delta { keys.put(rows.project(partial, link.in_view)) }

@@ -1,4 +1,6 @@
-import ./fixtures { delta_of, rows_of, trading_schema }
+import ./fixtures { delta_of, row_of, rows_of, trading_schema }
+import ./model { Shape }
+import ./rows { Edit }
 
 test "a change to stock is joined with orders, and then with shipments" {
   schema = trading_schema()
@@ -38,4 +40,22 @@ test "an empty value only matches an empty value" {
   var sweep = Sweep(pair, 0, Map.of_pairs([([""], :insert)]))
   sweep.join(pair, 1, Set.of([["", "1"], ["k", "2"]]))
   expect sweep.delta.keys() == [["", "1"]]
+}
+
+test "no source's link tells more of the delta's rows apart than the one that's asked" (
+  shape: Shape,
+  source: u8,
+  values: List<(u8, u8)>,
+) {
+  declared = schema.parse(shape.declarations)
+  changed = Int(source) % declared.tables.size
+  delta = Map.of(values, ((left, right)) => (row_of("{left % 4} {right % 4}"), Edit.insert))
+  question = Sweep(declared, changed, delta).next_question(declared) else return
+  for other, linked in declared.tables {
+    if other == changed { continue }
+    own = declared.tables[changed].columns
+    shared_at = linked.columns.filter_map(column => own.find(column))
+    keys = Set.of(delta.map((row, _) => shared_at.map(at => row[at])))
+    expect question.keys.size >= keys.size
+  }
 }
