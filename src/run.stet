@@ -38,6 +38,16 @@ fn restart(edit world: World, top: io.Folder, identity: store.Identity) {
   claim world.carries_on(old world) and identical(world.sources, old world.sources)
   claim world.headquarters.view == old world.headquarters.view
 
+  // The sources send just the notices after the view's stamp again.
+  claim if succeeds {
+    every source: Int {
+      every number: Int {
+        world.is_sending(source, number)
+          == ((old world).is_sending(source, number) or world.is_unapplied(source, number))
+      }
+    }
+  }
+
   saved = store.read_view(top, identity)
   if saved != world.headquarters.view {
     fail sealed.damaged(top, store.view_place, "it isn't the view that was just saved")
