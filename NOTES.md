@@ -5,7 +5,11 @@ SPEC.md is a brief, so these were decided here. Each is the owner's to change.
 - **Can a table hold the same row twice?** Taken as no. Tables and the view are sets, so two shipments that are otherwise alike need a column that tells them apart.
 - **Which join?** Taken as the natural inner join of any number of sources, keeping every column. Orders, stock and shipments are one schema among others.
 - **Is a view published for every notice?** Taken as no. Notices of one source that are waiting together are applied together, so a stamp may skip numbers. Otherwise a busy source would build a backlog that every reply had to be corrected for.
-- **Is a whole log that's put back from the store's own backup damage?** Taken as no, if the rest still agrees with it, since it can't be told from a run that stopped early. An older view is exact at its stamp, and the next run catches it up.
+- **Is a whole log that's put back from the store's own backup damage?** Taken as no, if the rest still agrees with it, since it can't be told from a run that stopped early. An older view is exact at its stamp, and the next run catches it up. But a source that's put back loses, with no warning, the changes that it committed after the view was last saved. Saving the view's head at every commit would report that.
+- **Should `show` check the view against the sources?** Taken as no, so that it works when a source is damaged. So if the view's log came from a copy that went another way, it prints rows that these sources never had, with exit 0. `status` and `verify` report it.
+- **Should a store from before ids be given one?** Taken as no. Until its first `run` or `compact`, `status` and `show` accept a source from another such store.
+- **Should a script have to end with a newline?** Taken as no. So one that's cut short within its last value makes that change for good, and the whole script is then refused.
+- **Does a run's memory have to be bounded by its data?** Taken as no, though two cases are costly. Loading stock for 20 items in 500 depots as one change, after 50,000 unshipped orders, takes 4.8 GB for an empty view. And each restart resends notices that are still in transit, so 500 restarts with up to 50,000 held up take 3.7 GB. The cures are to apply a change in pieces, and to drop the notices in transit at a restart.
 
 ## Rules that must always hold
 1. Every published view is the exact join of the sources at the positions in its stamp.

@@ -53,19 +53,21 @@ These hold for any schema, script and delays, and for messages that arrive in an
 - **Restarts.** The records that a run adds, snapshots included, replay to just the view that it published and the changes that the sources made. At a start or a restart, the sources send just the notices after the view's stamp.
 - A run prints only after a commit has returned.
 
-The proofs stop at a log's list of records. Each record is proved to decode as it was encoded, but that the files give the list back is only tested, and with it that one run finds what the last one left. The proofs cover calls that return, and don't say that anything is ever published.
+The proofs stop at a log's list of records. Each record is proved to decode as it was encoded, but that the files give the list back is only tested, and with it that one run finds what the last one left. The proofs cover calls that return. They don't say that a script's lines are carried out, or that anything is ever published or committed.
 
 ## What's checked at run time
 - Each file's checksum, that each log is this store's and in its own place, that each record fits those before it, and that the view's rows have the schema's width.
 - `run`, `compact`, `status` and `verify` check that no source is behind the view, and that each begins with the changes that it had when the view was saved. That's by size and CRC-32C, which catches a mix-up but not a forgery.
+- Before each commit or compaction, a writer checks that its logs weren't removed or overwritten. That can miss a copy over the store in the middle of a commit.
 - A script's `restart` checks that it read back the view that was just saved.
 
 ## What's only tested
-- That the view catches up, and that what's printed is what was published. Random scripts on seven shapes of join are compared with a slow model at every correction and publication, and so is what the commands print for them.
+- That a script's changes and restarts happen, that the view catches up, and that what's printed is what was published. Random scripts on seven shapes of join are compared with a slow model at every correction and publication, and so is what the commands print for them.
 - That a commit is durable, as is whatever a command finds, and that no crash leaves the view ahead of a source. There's a kill, a power cut or a disk fault at the file operations of `init`, `run` and `compact`. The runs commit at several intervals, start from an empty, a lagging or a compacted store, and compact on their own.
 - Commands at the same time, and a store that's moved or replaced during a command, or copied by hard links.
 - That damage is reported: each byte of a small log, each file of a store lost, cut or changed, and files from another store, another source or a copy.
 - Reading schemas and scripts, and `verify`.
+- That `verify`, and a backlog of orders, fit in little memory when two of the tables match in many ways.
 - test/large.sh kills a long run of the built program, and compares what's left with a join by awk.
 
-A run holds its script, the view and the sources' whole history in memory, and sources' logs are never trimmed. A script of 1.2 million lines took 14 seconds and 1 GB.
+A run holds its script, the view and the sources' whole history in memory, and sources' logs are never trimmed. A script of 1.2 million lines took 14 seconds and 1 GB. A run also holds a change's join with the sources that it has asked so far, which can be far larger than the view.
