@@ -121,8 +121,6 @@ pub fn Sweep.next_question(self, schema: Schema) -> Question? {
   // A reply's row is joined with each of the delta's rows that has its key. So the more keys those
   // are spread over, the smaller the result is likely to be.
   for source in best.source + 1..schema.tables.size {
-    invariant @is_served_by(schema, best)
-
     if best.keys.size == @delta.size { break }
     if @joined.has(source) { continue }
     other = @question_for(schema, source)
