@@ -2,12 +2,7 @@
 
 ## Open questions
 SPEC.md is a brief, so these were decided here. Each is the owner's to change.
-- **Can a table hold the same row twice?** Taken as no. Tables and the view are sets, so two shipments that are otherwise alike need a column that tells them apart.
-- **Which join?** Taken as the natural inner join of any number of sources, keeping every column. Orders, stock and shipments are one schema among others.
-- **Is a view published for every notice?** Taken as no. Notices of one source that are waiting together are applied together, so a stamp may skip numbers. Otherwise a busy source would build a backlog that every reply had to be corrected for.
 - **Is a whole log that's put back from the store's own backup damage?** Taken as no, if the rest still agrees with it, since it can't be told from a run that stopped early. An older view is exact at its stamp, and the next run catches it up. But a source that's put back loses, with no warning, the changes that it committed after the view was last saved. Saving the view's head at every commit would report that.
-- **Should `show` check the view against the sources?** Taken as no, so that it works when a source is damaged. So if the view's log came from a copy that went another way, it prints rows that these sources never had, with exit 0. `status` and `verify` report it.
-- **Should a store from before ids be given one?** Taken as no. Until its first `run` or `compact`, `status` and `show` accept a source from another such store.
 - **Should a script have to end with a newline?** Taken as no. So one that's cut short within its last value makes that change for good, and the whole script is then refused.
 - **Does a run's memory have to be bounded by its data?** Taken as no, though two cases are costly. Loading stock for 20 items in 500 depots as one change, after 50,000 unshipped orders, takes 4.8 GB for an empty view. And each restart resends notices that are still in transit, so 500 restarts with up to 50,000 held up take 3.7 GB. The cures are to apply a change in pieces, and to drop the notices in transit at a restart.
 
@@ -21,6 +16,9 @@ SPEC.md is a brief, so these were decided here. Each is the owner's to change.
 7. A command changes no store but the one that it opened.
 
 ## Other rules
+- Tables and the view are sets, so two shipments that are otherwise alike need a column that tells them apart.
+- The view is the natural inner join of any number of sources, and keeps every column.
+- Notices of one source that are waiting together are applied together, so a stamp may skip numbers.
 - Values are text, and match only if they're the same bytes. An empty value is a value like any other, and no value can hold a NUL.
 - A source's name has only a to z, 0 to 9 and _. Sources that share no column are joined as a cross product.
 - A schema can't be changed. `init` with the same one again succeeds and keeps the data.
@@ -34,6 +32,7 @@ SPEC.md is a brief, so these were decided here. Each is the owner's to change.
 - Each store has a random id, and a log only counts in the store and the place that it was made for. A store can be copied or moved whole, and a copy may be made of hard links.
 - A command stays with the store that it opened, even if that's moved or another takes its name. A writer whose logs are removed or overwritten stops at its next commit, with exit 2.
 - A store's own path may be a symbolic link, but a file or folder inside it may not.
-- Copies of a store share its id. A source is damaged if it doesn't begin with the changes that it had when the view was last saved. `show` reads one log, so it can't tell that it came from a copy.
-- A store from before there were ids never gets one, so `show` can't tell its view from that of another such store of the same shape. Its first `run` or `compact` joins the sources afresh and refuses a view that differs, and from then on its sources are checked as a copy's are.
+- Copies of a store share its id. A source is damaged if it doesn't begin with the changes that it had when the view was last saved.
+- `show` doesn't check the view against the sources. So if the view's log came from a copy that went another way, it prints rows that these sources never had, with exit 0. `status` and `verify` report it.
+- A store from before there were ids never gets one, so `show` can't tell its view from that of another such store of the same shape. Until its first `run` or `compact`, `status` and `show` also accept a source from such a store. That first one joins the sources afresh and refuses a view that differs, and from then on its sources are checked as a copy's are.
 - A command only reports damage in the files that it reads, so `show` still prints the view if a source is damaged. Nothing is repaired.
