@@ -164,6 +164,31 @@ test "a script with a mistake changes nothing" with scenarios {
   })
 }
 
+test "a script that's cut short in its last value is refused, and the whole one then runs"
+    with scenarios {
+  script = """
+    0 insert orders:1 o1 bolt
+    1 insert stock:1 bolt Hull
+    2 insert shipments:1 s1 o1
+    3 insert stock:2 bolt Leeds
+
+    """
+  with_store(() => {
+    expect run_command("run db -", input: script.trim_suffix("eds\n"))
+      == failure(1, "line 4: it doesn't end with a newline, so the script may be cut short")
+    expect output_of("run db -", input: script) == """
+      0 published orders:1 stock:0 shipments:0 (+0 -0)
+      1 published orders:1 stock:1 shipments:0 (+0 -0)
+      2 published orders:1 stock:1 shipments:1 (+1 -0)
+      3 published orders:1 stock:2 shipments:1 (+1 -0)
+
+      """
+    expect run_command("run db -", input: "# York opens\r0 insert stock:3 bolt York\r")
+      == failure(1, "line 1: it doesn't end with a newline, so the script may be cut short")
+    expect output_of("run db -", input: "") == ""
+  })
+}
+
 test "a source that's put back to before the view is reported" with scenarios {
   with_store(() => {
     empty_head = read_file_bytes("db/sources/stock/head") else panic("init makes it")
