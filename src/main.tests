@@ -189,6 +189,31 @@ test "a script that's cut short in its last value is refused, and the whole one 
   })
 }
 
+test "wherever a script is cut, only whole lines are played" with scenarios {
+  script: [u8] = "\u{feff}0 insert stock:1 nut Köln\r\n \n# pins\n1 insert stock:2 pin 'St Ives'\n"
+  arguments = each("run db -", "run db script")
+  with_store(() => {
+    var line = 1
+    for size in 1..=script.size {
+      write_file("script", script[..size])
+      before = output_of("show db --source stock")
+      result = run_command(arguments, input: script[..size])
+      if script[size - 1] == '\n' {
+        expect result.exit_code == 0
+        line += 1
+      } else {
+        expect result == failure(
+          1,
+          "line {line}: it doesn't end with a newline, so the script may be cut short",
+        )
+        expect output_of("show db --source stock") == before
+      }
+    }
+
+    expect output_of("show db --source stock") == "# stock:2\nitem depot\nnut Köln\npin 'St Ives'\n"
+  })
+}
+
 test "a source that's put back to before the view is reported" with scenarios {
   with_store(() => {
     empty_head = read_file_bytes("db/sources/stock/head") else panic("init makes it")
