@@ -3,7 +3,6 @@
 ## Open questions
 SPEC.md is a brief, so these were decided here. Each is the owner's to change.
 - **Is a whole log that's put back from the store's own backup damage?** Taken as no, if the rest still agrees with it, since it can't be told from a run that stopped early. An older view is exact at its stamp, and the next run catches it up. But a source that's put back loses, with no warning, the changes that it committed after the view was last saved. Saving the view's head at every commit would report that.
-- **Should a script have to end with a newline?** Taken as no. So one that's cut short within its last value makes that change for good, and the whole script is then refused.
 - **Does a run's memory have to be bounded by its data?** Taken as no, though two cases are costly. Loading stock for 20 items in 500 depots as one change, after 50,000 unshipped orders, takes 4.8 GB for an empty view. And each restart resends notices that are still in transit, so 500 restarts with up to 50,000 held up take 3.7 GB. The cures are to apply a change in pieces, and to drop the notices in transit at a restart.
 
 ## Rules that must always hold

@@ -43,6 +43,8 @@ Both are lines of words, with a shell's quotes and `#` comments. A schema has a 
 | `20 resend stock:2` | Sends a notice again |
 | `30 restart` | Headquarters forgets everything, and reads the view from disk. The sources send the notices after its stamp again |
 
+A script that isn't empty has to end with a newline, whatever its last line holds, so that one that's cut short is refused. **A cut just after a newline can't be seen.** The lines before it are played, and if it falls among the rows of one change, that change is made with just the earlier rows.
+
 Each source numbers its changes from 1, and a later script carries on from there. Changes that were already made are skipped, so **after a crash, run the same script again.**
 
 ## What's proved
@@ -66,7 +68,7 @@ The proofs stop at a log's list of records. Each record is proved to decode as i
 - That a commit is durable, as is whatever a command finds, and that no crash leaves the view ahead of a source. There's a kill, a power cut or a disk fault at the file operations of `init`, `run` and `compact`. The runs commit at several intervals, start from an empty, a lagging or a compacted store, and compact on their own.
 - Commands at the same time, and a store that's moved or replaced during a command, or copied by hard links.
 - That damage is reported: each byte of a small log, each file of a store lost, cut or changed, and files from another store, another source or a copy.
-- Reading schemas and scripts, and `verify`.
+- Reading schemas and scripts, including a script that's cut at each byte, and `verify`.
 - That `verify`, and a backlog of orders, fit in little memory when two of the tables match in many ways.
 - test/large.sh kills a long run of the built program, and compares what's left with a join by awk.
 

@@ -17,7 +17,7 @@ fn output_of(arguments: Str, input: Str = "") -> Text {
 fn with_store(scene: fn()) {
   scenarios.run(main.main, autostart: false, files: [("pair", "a x\nb x y")], () => {
     _ = output_of("init db pair")
-    _ = output_of("run db -", input: "0 insert a:1 k\n0 insert b:1 k first")
+    _ = output_of("run db -", input: "0 insert a:1 k\n0 insert b:1 k first\n")
     scene()
   })
 }
@@ -25,7 +25,7 @@ fn with_store(scene: fn()) {
 test "a run leaves alone a store that's moved into its place" with scenarios {
   with_store(() => {
     _ = output_of("init other pair")
-    _ = output_of("run other -", input: "0 insert a:1 m\n0 insert b:1 m theirs")
+    _ = output_of("run other -", input: "0 insert a:1 m\n0 insert b:1 m theirs\n")
     write_file("script", List.filled_by(20, at => "{at} insert b:{at + 2} k v{at}\n").join(""))
     (_, swapped) = sim.pause_at_file_operation(
       200,
@@ -50,6 +50,7 @@ fn make_store(name: Str, value: Str) {
     0 insert b:1 k {value}
     0 delay b notice 1
     0 insert b:2 k more_{value}
+
     """)
 }
 
@@ -92,7 +93,7 @@ fn outcome_of_swap(command: Str, is_link: Bool, operation: Int) -> Outcome? {
 
 test "whenever stores change places, a command works on one of them, whole" with scenarios {
   set_time_limit(120s)
-  files: List<(Str, [u8])> = [("pair", "a x\nb x y"), ("script", "1 restart\n2 insert b:3 k new")]
+  files: List<(Str, [u8])> = [("pair", "a x\nb x y"), ("script", "1 restart\n2 insert b:3 k new\n")]
   scenarios.run(main.main, autostart: false, files: files, () => {
     (command, is_link) = (each(commands), each(false, true))
     make_store("ours", "ours")
@@ -137,8 +138,8 @@ fn copy_by_links(from: Str, to: Str) {
 test "a run on a copy made of hard links leaves the original alone" with scenarios {
   with_store(() => {
     copy_by_links("db", "backup")
-    _ = output_of("run db -", input: "0 insert b:2 k York")
-    _ = output_of("run backup -", input: "0 insert b:2 k Bath")
+    _ = output_of("run db -", input: "0 insert b:2 k York\n")
+    _ = output_of("run backup -", input: "0 insert b:2 k Bath\n")
     expect output_of("show db") == "# a:1 b:2\nx y\nk York\nk first\n"
   })
 }
@@ -166,6 +167,7 @@ test "whatever is done to a store, its copies stay as they were" (deeds: Deeds) 
           _ = output_of("run {name} - --until 0", input: """
             0 delay b notice {if deed is :change { 0 } else { 1 }}
             0 insert b:{positions[chosen]} k v{turn}
+
             """)
         }
         :catch_up => _ = output_of("run {name}")
@@ -185,7 +187,7 @@ test "a copy that's linked while a writer is at work is a store of its own" with
     writer.add_change(1, delta_of(["+k York"]))
     is_first = each(false, true)
     if is_first { writer.commit() }
-    _ = output_of("run backup -", input: "0 insert b:2 k Bath")
+    _ = output_of("run backup -", input: "0 insert b:2 k Bath\n")
     if not is_first { writer.commit() }
     expect output_of("show db --source b") == "# b:2\nx y\nk York\nk first\n"
     expect output_of("show backup --source b") == "# b:2\nx y\nk Bath\nk first\n"
@@ -196,10 +198,10 @@ test "a fault in a run on a linked copy loses nothing from either store" with sc
   set_time_limit(120s)
   with_store(() => {
     copy_by_links("db", "backup")
-    _ = output_of("run db -", input: "0 insert b:2 k York")
+    _ = output_of("run db -", input: "0 insert b:2 k York\n")
     io.sync_tree(".")
     before = state_of("db")
-    write_file("script", "0 insert b:2 k Bath")
+    write_file("script", "0 insert b:2 k Bath\n")
     simulate(() => { _ = run_command("run backup script") })
     power_loss()
     _ = output_of("run backup script")

@@ -93,6 +93,7 @@ const growing_script = """
   6 delete p:3 a b
   6 restart
   7 delete r:4 c d3
+
   """
 
 fn view_logs() -> List<Text> {
@@ -148,8 +149,8 @@ test "a run that builds on a failed one survives a power cut" with scenarios {
 
 test "commands at the same time act as if one ran after the other" with scenarios {
   set_time_limit(120s)
-  with_store("0 insert p:1 a b\n0 insert q:1 b c\n0 insert r:1 c d", () => {
-    write_file("rival", "0 insert q:1 b x")
+  with_store("0 insert p:1 a b\n0 insert q:1 b c\n0 insert r:1 c d\n", () => {
+    write_file("rival", "0 insert q:1 b x\n")
     check_concurrent("run db script", each("run db script", "run db rival", "show db"), reads: [
       "show db", "status db",
     ])
@@ -158,7 +159,7 @@ test "commands at the same time act as if one ran after the other" with scenario
 
 test "whatever fails, compaction leaves the view as it was" with scenarios {
   set_time_limit(120s)
-  with_store("0 insert p:1 a b\n0 insert q:1 b c\n0 insert r:1 c d", () => {
+  with_store("0 insert p:1 a b\n0 insert q:1 b c\n0 insert r:1 c d\n", () => {
     _ = output_of("run db script")
     before = output_of("show db")
     simulate(() => { _ = run_command("compact db") })
@@ -170,7 +171,7 @@ test "whatever fails, compaction leaves the view as it was" with scenarios {
 }
 
 test "a reader isn't upset by a compaction" with scenarios {
-  with_store("0 insert p:1 a b\n0 insert q:1 b c\n0 insert r:1 c d", () => {
+  with_store("0 insert p:1 a b\n0 insert q:1 b c\n0 insert r:1 c d\n", () => {
     _ = output_of("run db script")
     check_concurrent("show db", "compact db", reads: ["show db"])
   })
@@ -178,7 +179,7 @@ test "a reader isn't upset by a compaction" with scenarios {
 
 test "a run at the same time doesn't make the sources look damaged" with scenarios {
   set_time_limit(120s)
-  with_store("0 insert p:1 a b\n0 insert q:1 b c\n1 insert r:1 c d\n1 insert p:2 x b", () => {
+  with_store("0 insert p:1 a b\n0 insert q:1 b c\n1 insert r:1 c d\n1 insert p:2 x b\n", () => {
     _ = output_of("run db script --until 0")
     check_concurrent("verify db", "run db script", reads: ["status db"])
   })
@@ -186,7 +187,7 @@ test "a run at the same time doesn't make the sources look damaged" with scenari
 
 test "a power cut doesn't take back a view that was shown after a run was killed" with scenarios {
   set_time_limit(120s)
-  with_store("0 insert p:1 a b", () => {
+  with_store("0 insert p:1 a b\n", () => {
     simulate(only: [:crash], () => { _ = run_command("run db script") })
     shown = output_of("show db")
     power_loss()
@@ -196,7 +197,7 @@ test "a power cut doesn't take back a view that was shown after a run was killed
 
 test "whatever a command finds after a fault in another, it survives a power cut" with scenarios {
   set_time_limit(120s)
-  files: List<(Str, [u8])> = [("schema", "p a"), ("script", "0 insert p:1 k")]
+  files: List<(Str, [u8])> = [("schema", "p a"), ("script", "0 insert p:1 k\n")]
   scenarios.run(main.main, autostart: false, files: files, () => {
     writers: List<Text> = ["init db schema", "run db script", "compact db"]
     faulty = each(0..writers.size)
@@ -216,7 +217,7 @@ test "whatever a command finds after a fault in another, it survives a power cut
 
 test "a run on a store whose init was killed survives a power cut" with scenarios {
   set_time_limit(120s)
-  files: List<(Str, [u8])> = [("schema", "p a"), ("script", "0 insert p:1 k")]
+  files: List<(Str, [u8])> = [("schema", "p a"), ("script", "0 insert p:1 k\n")]
   scenarios.run(main.main, autostart: false, files: files, () => {
     simulate(only: [:crash], () => { _ = run_command("init db schema") })
     if each(false, true) { _ = output_of("init db schema") }

@@ -39,7 +39,7 @@ test "a lost schema is damage, and init doesn't hide it" with scenarios {
   with_store(() => {
     // With the second script only a source's log has a record, and the view's is empty.
     write_file("both", intrusion)
-    write_file("source", "0 delay stock notice 5\n0 insert stock:1 a b")
+    write_file("source", "0 delay stock notice 5\n0 insert stock:1 a b\n")
     _ = output_of(each("run db both", "run db source --until 0", "compact db"))
     remove_file("db/schema")
     for command in full_readers + ["show db", "init db trading", "init db narrow"] {
@@ -74,6 +74,7 @@ fn with_rival(scene: fn()) {
       0 insert stock:2 bolt B
       0 insert orders:1 o2 nut
       0 insert shipments:1 s2 o2
+
       """)
     scene()
   })
@@ -82,7 +83,7 @@ fn with_rival(scene: fn()) {
 test "a source from another store, or another source of this one, is damage" with scenarios {
   with_rival(() => {
     replace_folder("db/sources/stock", each("rival/sources/stock", "db/sources/orders"))
-    write_file("more", each("0 insert shipments:2 s2 o1", "0 delete orders:2 o1 bolt"))
+    write_file("more", each("0 insert shipments:2 s2 o1\n", "0 delete orders:2 o1 bolt\n"))
     for command in full_readers + ["run db more", "show db --source stock"] {
       expect_damage(command, "db/sources/stock", foreign)
     }
@@ -94,7 +95,7 @@ test "a source from another store, or another source of this one, is damage" wit
 test "a view or a schema from another store is damage" with scenarios {
   with_rival(() => {
     _ = output_of("init small narrow")
-    _ = output_of("run small -", input: "0 insert a:1 p\n0 insert b:1 q\n0 insert c:1 r")
+    _ = output_of("run small -", input: "0 insert a:1 p\n0 insert b:1 q\n0 insert c:1 r\n")
     other = each("rival", "small")
     if each(false, true) { _ = output_of("compact {other}") }
     if each(false, true) {
@@ -122,15 +123,15 @@ test "a log from a copy that went another way is damage" with scenarios {
   with_store(() => {
     _ = output_of("run db -", input: intrusion)
     replace_folder("copy", "db")
-    _ = output_of("run db -", input: "0 insert stock:3 bolt York")
-    _ = output_of("run copy -", input: "0 insert stock:3 bolt Bath")
+    _ = output_of("run db -", input: "0 insert stock:3 bolt York\n")
+    _ = output_of("run copy -", input: "0 insert stock:3 bolt Bath\n")
     if each(false, true) { _ = output_of("compact db") + output_of("compact copy") }
 
     place = each("sources/stock", "view")
     if each(false, true) {
       _ = output_of(
         "run {if place == "view" { "db" } else { "copy" }} -",
-        input: "0 insert stock:4 a b",
+        input: "0 insert stock:4 a b\n",
       )
     }
 
@@ -143,7 +144,7 @@ test "a view that's put back from a backup is exact, and catches up" with scenar
   with_store(() => {
     _ = output_of("run db - --until 12", input: intrusion)
     replace_folder("backup", "db")
-    _ = output_of("run db -", input: concat([intrusion, "20 insert stock:3 bolt York"]))
+    _ = output_of("run db -", input: concat([intrusion, "20 insert stock:3 bolt York\n"]))
     shown = output_of("show db")
     replace_folder("db/view", "backup/view")
     expect output_of("verify db") == "the view is the exact join at orders:0 stock:1 shipments:1\n"
@@ -182,7 +183,7 @@ fn with_unlabeled_stores(scene: fn()) {
 
 test "a store from before ids still works" with scenarios {
   with_unlabeled_stores(() => {
-    expect output_of("run db -", input: "0 insert shipments:2 s2 o1")
+    expect output_of("run db -", input: "0 insert shipments:2 s2 o1\n")
       == "0 published orders:1 stock:2 shipments:2 (+1 -0)\n"
     _ = output_of("compact db")
     expect output_of("show db")
@@ -214,7 +215,7 @@ test "no run builds on a swapped source, even with no id" with scenarios {
     has_marks = each(false, true)
     if has_marks { _ = output_of("run db") }
     replace_folder("db/sources/stock", "rival/sources/stock")
-    write_file("more", each("0 insert shipments:2 s2 o1", "0 delete orders:2 o1 bolt"))
+    write_file("more", each("0 insert shipments:2 s2 o1\n", "0 delete orders:2 o1 bolt\n"))
     if has_marks {
       return expect_damage("run db more", "db/sources/stock", diverged)
     }

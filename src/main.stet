@@ -7,6 +7,7 @@ import ./lines { Mistake }
 import ./report
 import ./run
 import ./schema
+import ./script
 import ./sealed { Damaged }
 import ./store
 
@@ -61,8 +62,10 @@ fn compact(folder: Path) {
 }
 
 fn read_script(file: cli.FileOrDash) -> Text {
-  if file.path() is some(path) { return io.read_text(path) }
-  io.read_stdin().into_text() else fail io.Error { path: "standard input", reason: :not_utf8 }
+  contents = if file.path() is some(path) { io.read(path) } else { io.read_stdin() }
+  script.check_ending(contents)
+  name = if file.path() is some(path) { "{path}" } else { "standard input" }
+  contents.into_text() else fail io.Error { path: name, reason: :not_utf8 }
 }
 
 fn carry_out(command: Command) {

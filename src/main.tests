@@ -116,6 +116,7 @@ test "a trace shows a correction, a restart and what's ignored after it" with sc
     0 insert a:1 'New York'
     1 insert b:1 'New York'
     1 restart
+
     """
   with_machine(() => {
     write_file("pair", "a x\nb x")
@@ -155,9 +156,9 @@ test "a script with a mistake changes nothing" with scenarios {
     before = output_of("status db")
     expect run_command(
       "run db - --commit-every 1",
-      input: "0 insert stock:1 a b\n1 delete stock:2 c d",
+      input: "0 insert stock:1 a b\n1 delete stock:2 c d\n",
     ) == failure(1, "line 2: stock:2 deletes a row that isn't there: c d")
-    expect run_command("run db -", input: [255])
+    expect run_command("run db -", input: [255, '\n'])
       == failure(2, "standard input: it isn't UTF-8 text")
     expect run_command("run none") == failure(1, "there's no store there, so make one with init")
     expect output_of("status db") == before
@@ -210,14 +211,15 @@ test "wherever a script is cut, only whole lines are played" with scenarios {
       }
     }
 
-    expect output_of("show db --source stock") == "# stock:2\nitem depot\nnut Köln\npin 'St Ives'\n"
+    expect output_of("show db --source stock")
+      == "# stock:2\nitem depot\nnut 'Köln'\npin 'St Ives'\n"
   })
 }
 
 test "a source that's put back to before the view is reported" with scenarios {
   with_store(() => {
     empty_head = read_file_bytes("db/sources/stock/head") else panic("init makes it")
-    _ = output_of("run db -", input: "0 insert stock:1 a b")
+    _ = output_of("run db -", input: "0 insert stock:1 a b\n")
     write_file("db/sources/stock/head", empty_head)
     expect run_command(each("run db", "status db"))
       == failure(3, "db/sources/stock is damaged: it lacks changes that the view has applied")
@@ -228,7 +230,7 @@ test "verify joins the sources at the stamp, and not as they are now" with scena
   with_store(() => {
     write_file("script", concat([
       intrusion,
-      "20 delay stock notice 9\n20 delete stock:3 bolt Hull",
+      "20 delay stock notice 9\n20 delete stock:3 bolt Hull\n",
     ]))
     _ = output_of("run db script --until 20")
     expect output_of("show db") == final_view

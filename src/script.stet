@@ -96,6 +96,17 @@ fn add_step(edit steps: List<Step>, take step: Step) {
   steps.push(step)
 }
 
+// What's left of a line that was cut short may read as another change. This takes bytes, since the
+// cut may be inside a character.
+pub fn check_ending(contents: [u8]) {
+  if contents.is_empty() or contents.ends_with("\n") { return }
+
+  fail Mistake {
+    line: contents.count(byte => byte == '\n') + 1,
+    message: "it doesn't end with a newline, so the script may be cut short",
+  }
+}
+
 pub fn parse(text: Str, schema: Schema) -> List<Step> {
   var steps = List<Step>()
   lines.each_line(text, (line, words) => {
