@@ -153,6 +153,18 @@ test "a view that's put back from a backup is exact, and catches up" with scenar
   })
 }
 
+test "a refused script doesn't spoil a store that's being put back a log at a time" with scenarios {
+  with_store(() => {
+    _ = output_of("run db -", input: "0 insert stock:1 bolt Hull\n")
+    replace_folder("backup", "db")
+    _ = output_of("run db -", input: "0 insert stock:2 bolt Leeds\n")
+    replace_folder("db/view", "backup/view")
+    expect run_command("run db -", input: "0 fly\n").exit_code == 1
+    replace_folder("db/sources/stock", "backup/sources/stock")
+    expect output_of("status db") == output_of("status backup")
+  })
+}
+
 test "any file that's lost, cut short or changed is reported" with scenarios {
   with_store(() => {
     _ = output_of("run db -", input: intrusion)
