@@ -241,3 +241,26 @@ test "no run builds on a swapped source, even with no id" with scenarios {
     expect files_in("db") == before
   })
 }
+
+type Condition = sound | no_id | older_view | stray_records
+
+test "whatever a store has to recover from, a refused script changes no file" with scenarios {
+  with_store(() => {
+    replace_folder("backup", "db")
+    _ = output_of("run db -", input: intrusion)
+    match each(Condition.all) {
+      :sound => {}
+      :no_id => for (name, contents) in unlabeled {
+        if name.starts_with("db/") { write_file(name, contents) }
+      }
+      :older_view => replace_folder("db/view", "backup/view")
+      :stray_records => write_file("db/view/records.1", "half of a snapshot")
+    }
+
+    before = files_in("db")
+    mistake = each("1 restart", "1 fly\n", "1 delete stock:4 nut Hull\n")
+    script = "0 insert stock:3 bolt York\n{mistake}"
+    expect run_command("run db - --commit-every 1", input: script).exit_code == 1
+    expect files_in("db") == before
+  })
+}
