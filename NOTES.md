@@ -13,6 +13,7 @@ SPEC.md is a brief, so these were decided here. Each is the owner's to change.
 5. When the sources go quiet, the view catches up with all of them.
 6. A damaged file is reported, and never read as an older or a different view. That includes one that's lost, or that belongs to another store.
 7. A command changes no store but the one that it opened.
+8. A script that's refused changes nothing.
 
 ## Other rules
 - Tables and the view are sets, so two shipments that are otherwise alike need a column that tells them apart.
@@ -21,7 +22,7 @@ SPEC.md is a brief, so these were decided here. Each is the owner's to change.
 - Values are text, and match only if they're the same bytes. An empty value is a value like any other, and no value can hold a NUL.
 - A source's name has only a to z, 0 to 9 and _. Sources that share no column are joined as a cross product.
 - A schema can't be changed. `init` with the same one again succeeds and keeps the data.
-- A script is checked whole before it's played, so one with a mistake changes nothing. Inserting a row that's there, deleting one that isn't, naming a row twice in a change, skipping a number, and repeating a number with other rows are all mistakes.
+- A script is checked whole before it's played, and before the store is tidied up after a crash. Inserting a row that's there, deleting one that isn't, naming a row twice in a change, skipping a number, and repeating a number with other rows are all mistakes.
 - Headquarters next asks the source whose question has the most keys, and the schema's order breaks ties. A source that shares no column with those already joined comes last.
 - Ticks aren't real time. Each run begins at tick 0 with no delays, and within a tick the script's lines come before any message arrives.
 - A run prints its lines only after the commit that makes them durable. A crash may leave more saved than was printed, and never less.

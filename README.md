@@ -68,7 +68,7 @@ The proofs stop at a log's list of records. Each record is proved to decode as i
 - That a commit is durable, as is whatever a command finds, and that no crash leaves the view ahead of a source. There's a kill, a power cut or a disk fault at the file operations of `init`, `run` and `compact`. The runs commit at several intervals, start from an empty, a lagging or a compacted store, and compact on their own.
 - Commands at the same time, and a store that's moved or replaced during a command, or copied by hard links.
 - That damage is reported: each byte of a small log, each file of a store lost, cut or changed, and files from another store, another source or a copy.
-- Reading schemas and scripts, including a script that's cut at each byte, and `verify`.
+- Reading schemas and scripts, including a script that's cut at each byte, and `verify`. That a refused script changes no file.
 - That `verify`, and a backlog of orders, fit in little memory when two of the tables match in many ways.
 - test/large.sh kills a long run of the built program, and compares what's left with a join by awk.
 

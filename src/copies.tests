@@ -182,7 +182,7 @@ test "whatever is done to a store, its copies stay as they were" (deeds: Deeds) 
 
 test "a copy that's linked while a writer is at work is a store of its own" with scenarios {
   with_store(() => {
-    var (_, writer) = store.open_to_write("db")
+    var (_, writer) = store.open_to_write("db", _ => {})
     copy_by_links("db", "backup")
     writer.add_change(1, delta_of(["+k York"]))
     is_first = each(false, true)

@@ -57,7 +57,7 @@ fn verify(folder: Path) {
 }
 
 fn compact(folder: Path) {
-  var (contents, writer) = store.open_to_write(folder)
+  var (contents, writer) = store.open_to_write(folder, _ => {})
   writer.compact(take contents.view)
 }
 

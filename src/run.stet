@@ -2,7 +2,7 @@
 import cli
 import io
 import ./report
-import ./script { Ticks }
+import ./script { Step, Ticks }
 import ./sealed
 import ./source { Source }
 import ./store { Writer }
@@ -65,10 +65,13 @@ spec fn is_paired(writer: Writer, world: World) -> Bool {
 pub fn play(folder: Path, script_text: Str, options: Options) {
   claim never uses Stdout except [commit_and_print]
 
-  var (contents, writer) = store.open_to_write(folder)
+  var steps = List<Step>()
+  var (contents, writer) = store.open_to_write(folder, found => {
+    steps = script.parse(script_text, found.schema)
+    script.check(steps, found.schema, found.sources)
+  })
+
   store.Contents { schema, sources, view: saved } = take contents
-  steps = script.parse(script_text, schema)
-  script.check(steps, schema, sources)
 
   // One message can lead to several publications, so the world's own stamp may be further on.
   var stamp = copy saved.stamp, unprinted = ""

@@ -278,7 +278,8 @@ pub spec fn Writer.carries_on(self, before: Writer) -> Bool {
   identical(@identity, before.identity) and @began_exact == before.began_exact
 }
 
-pub fn open_to_write(folder: Path) -> (Contents, Writer) {
+// No file is changed until `check` has accepted what's in the store.
+pub fn open_to_write<E>(folder: Path, check: fn(Contents) fails E) -> (Contents, Writer) {
   claim if succeeds {
     (found, writer) = result
     identical(found.schema, writer.identity.schema)
@@ -298,6 +299,7 @@ pub fn open_to_write(folder: Path) -> (Contents, Writer) {
 
   // With no marks to tie the view to these sources, only a fresh join can. That's needed once.
   if logs.view.basis.size != logs.sources.size { audit.check(contents) }
+  check(contents)
 
   for edit source_log in logs.sources { source_log.recover(top) }
   logs.mark_sources()

@@ -46,7 +46,7 @@ test "a source's record that doesn't fit is damage" {
 test "a writer stops, and writes nothing, once any of its logs is overwritten or removed" {
   _ = logs_after_one_change()
   backup = copy Fs.files
-  var (contents, writer) = open_to_write("db")
+  var (contents, writer) = open_to_write("db", _ => {})
   writer.add_change(0, delta_of(["+m"]))
   writer.commit()
   writer.compact(copy contents.view)
