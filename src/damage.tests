@@ -153,6 +153,18 @@ test "a view that's put back from a backup is exact, and catches up" with scenar
   })
 }
 
+test "a source that's put back is damage, though the view hadn't applied what it lost"
+    with scenarios {
+  with_store(() => {
+    _ = output_of("run db -", input: "0 insert stock:1 bolt Hull\n")
+    replace_folder("backup", "db")
+    late = "0 delay stock notice 100\n0 insert stock:2 bolt Leeds\n"
+    _ = output_of("run db - --until 5", input: late)
+    replace_folder("db/sources/stock", "backup/sources/stock")
+    for command in full_readers { expect_damage(command, "db/sources/stock", diverged) }
+  })
+}
+
 test "a refused script doesn't spoil a store that's being put back a log at a time" with scenarios {
   with_store(() => {
     _ = output_of("run db -", input: "0 insert stock:1 bolt Hull\n")
