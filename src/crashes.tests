@@ -226,3 +226,19 @@ test "a run on a store whose init was killed survives a power cut" with scenario
     expect output_of("show db") == "# p:1\na\nk\n"
   })
 }
+
+test "a fault while the view lags is no damage, and losing a change that was printed is"
+    with scenarios {
+  set_time_limit(120s)
+  with_store("0 delay p notice 9\n0 insert p:1 a b\n1 insert p:2 c d\n", () => {
+    empty_head = read_file_bytes("db/sources/p/head") else panic("init makes it")
+    printed = simulate(() => run_command("run db script --until 1 --commit-every 1 --trace").stdout)
+    power_loss()
+    _ = output_of("verify db")
+
+    // A run that skips the changes, since the faulty one made them, answers for them too.
+    if not printed.contains("change p:1") { _ = output_of("run db script --until 1") }
+    write_file("db/sources/p/head", empty_head)
+    expect run_command("status db").exit_code == 3
+  })
+}

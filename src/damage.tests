@@ -165,6 +165,63 @@ test "a source that's put back is damage, though the view hadn't applied what it
   })
 }
 
+const source_names: List<Text> = ["orders", "stock", "shipments"]
+
+type Deed = change | change_and_lag | catch_up | compact
+type Deeds = List<(u8, Deed)> where it.size <= 4
+
+// Does these to db, and counts each source's changes in `positions`.
+fn carry_out(deeds: Deeds, edit positions: List<Int>) {
+  for (choice, deed) in deeds {
+    source = Int(choice) % source_names.size
+    name = source_names[source]
+    match deed {
+      :change | :change_and_lag => {
+        positions[source] += 1
+        _ = output_of("run db - --until 0", input: """
+          0 delay {name} notice {if deed is :change { 0 } else { 1 }}
+          0 insert {name}:{positions[source]} k v{positions[source]}
+
+          """)
+      }
+      :catch_up => _ = output_of("run db")
+      :compact => _ = output_of("compact db")
+    }
+  }
+}
+
+test "logs that are put back are damage just when a change is lost and the view is kept" (
+  earlier: Deeds,
+  later: Deeds,
+  is_source_put_back: [Bool; 3],
+  is_view_put_back: Bool,
+) with scenarios {
+  with_store(() => {
+    var positions: List<Int> = [0, 0, 0]
+    carry_out(earlier, edit positions)
+    replace_folder("backup", "db")
+    backed_up = copy positions
+    carry_out(later, edit positions)
+
+    var losers = List<Text>()
+    for source, name in source_names {
+      if not is_source_put_back[source] { continue }
+      replace_folder("db/sources/{name}", "backup/sources/{name}")
+      if backed_up[source] < positions[source] { losers.push(name) }
+    }
+
+    if is_view_put_back { replace_folder("db/view", "backup/view") }
+    for command in full_readers {
+      result = run_command(command)
+      if losers.first() is some(name) and not is_view_put_back {
+        expect result.exit_code == 3 and result.stderr.contains("db/sources/{name} is damaged")
+      } else {
+        expect result.exit_code == 0
+      }
+    }
+  })
+}
+
 test "a refused script doesn't spoil a store that's being put back a log at a time" with scenarios {
   with_store(() => {
     _ = output_of("run db -", input: "0 insert stock:1 bolt Hull\n")

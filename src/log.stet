@@ -153,6 +153,9 @@ pub fn Log.check_unchanged(self, top: io.Folder) {
 
 pub fn Log.mark(self) -> Mark { Mark { size: @head.size, checksum: @head.checksum } }
 
+// The marks in the head that was last read or saved.
+pub spec fn Log.saved_basis(self) -> [Mark] { @head.basis }
+
 // Returns whether the log begins with what it held at this mark. A rewrite forgets every mark.
 pub fn Log.has_passed(self, top: io.Folder, mark: Mark) -> Bool {
   if mark.size >= @head.size { return mark == @mark() }

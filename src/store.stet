@@ -202,6 +202,11 @@ fn Logs.check_unchanged(self, top: io.Folder) {
 fn Logs.commit(edit self, top: io.Folder) {
   claim @are_as(old self)
 
+  // The view's head shows how far each source has got, so that none can lose a change unnoticed.
+  claim if succeeds {
+    @view.saved_basis() == @sources.map(source_log => source_log.mark())
+  }
+
   @check_unchanged(top)
   for edit source_log in @sources { source_log.commit(top) }
   @mark_sources()
