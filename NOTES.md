@@ -2,7 +2,6 @@
 
 ## Open questions
 SPEC.md is a brief, so these were decided here. Each is the owner's to change.
-- **Is a whole log that's put back from the store's own backup damage?** Taken as no, if the rest still agrees with it, since it can't be told from a run that stopped early. An older view is exact at its stamp, and the next run catches it up. But a source that's put back loses, with no warning, the changes that it committed after the view was last saved. Saving the view's head at every commit would report that.
 - **Does a run's memory have to be bounded by its data?** Taken as no, though two cases are costly. Loading stock for 20 items in 500 depots as one change, after 50,000 unshipped orders, takes 4.8 GB for an empty view. And each restart resends notices that are still in transit, so 500 restarts with up to 50,000 held up take 3.7 GB. The cures are to apply a change in pieces, and to drop the notices in transit at a restart.
 
 ## Rules that must always hold
@@ -14,6 +13,7 @@ SPEC.md is a brief, so these were decided here. Each is the owner's to change.
 6. A damaged file is reported, and never read as an older or a different view. That includes one that's lost, or that belongs to another store.
 7. A command changes no store but the one that it opened.
 8. A script that's refused changes nothing.
+9. A source never loses a change from a finished commit without my being told, unless I put back the view as well.
 
 ## Other rules
 - Tables and the view are sets, so two shipments that are otherwise alike need a column that tells them apart.
@@ -32,7 +32,9 @@ SPEC.md is a brief, so these were decided here. Each is the owner's to change.
 - Each store has a random id, and a log only counts in the store and the place that it was made for. A store can be copied or moved whole, and a copy may be made of hard links.
 - A command stays with the store that it opened, even if that's moved or another takes its name. A writer whose logs are removed or overwritten stops at its next commit, with exit 2.
 - A store's own path may be a symbolic link, but a file or folder inside it may not.
-- Copies of a store share its id. A source is damaged if it doesn't begin with the changes that it had when the view was last saved.
+- Copies of a store share its id. A source is damaged if it doesn't begin with the changes that it had at the last finished commit, whether or not the view has applied them.
+- What a crash leaves is never damage. Nor is a whole store, or just its view, put back from its own backup. An older view is exact at its stamp, and the next run catches it up.
+- A source's changes that the view's head doesn't show are only guarded from the next `run` or `compact` on. That's after a crash in a commit, after the view is put back, and in a store last written by a version that only saved that head with a publication.
 - `show` doesn't check the view against the sources. So if the view's log came from a copy that went another way, it prints rows that these sources never had, with exit 0. `status` and `verify` report it.
 - A store from before there were ids never gets one, so `show` can't tell its view from that of another such store of the same shape. Until its first `run` or `compact`, `status` and `show` also accept a source from such a store. That first one joins the sources afresh and refuses a view that differs, and from then on its sources are checked as a copy's are.
 - A command only reports damage in the files that it reads, so `show` still prints the view if a source is damaged. Nothing is repaired.

@@ -54,12 +54,13 @@ These hold for any schema, script and delays, and for messages that arrive in an
 - **No notice twice.** A publication moves one source's position forward from just where it was. Replaying the view's records accepts them only in that order.
 - **Restarts.** The records that a run adds, snapshots included, replay to just the view that it published and the changes that the sources made. At a start or a restart, the sources send just the notices after the view's stamp.
 - A run prints only after a commit has returned.
+- A commit that returns has put in the view's head how far each source's log has got. Noticing from that that a source lost a change is only tested.
 
 The proofs stop at a log's list of records. Each record is proved to decode as it was encoded, but that the files give the list back is only tested, and with it that one run finds what the last one left. The proofs cover calls that return. They don't say that a script's lines are carried out, or that anything is ever published or committed.
 
 ## What's checked at run time
 - Each file's checksum, that each log is this store's and in its own place, that each record fits those before it, and that the view's rows have the schema's width.
-- `run`, `compact`, `status` and `verify` check that no source is behind the view, and that each begins with the changes that it had when the view was saved. That's by size and CRC-32C, which catches a mix-up but not a forgery.
+- `run`, `compact`, `status` and `verify` check that no source is behind the view, and that each begins with the changes that it had at the last finished commit, applied or not. So a source that's put back from a backup is reported if it lost a change, unless the view is put back too. That's by size and CRC-32C, which catches a mix-up but not a forgery.
 - Before each commit or compaction, a writer checks that its logs weren't removed or overwritten. That can miss a copy over the store in the middle of a commit.
 - A script's `restart` checks that it read back the view that was just saved.
 
@@ -67,7 +68,7 @@ The proofs stop at a log's list of records. Each record is proved to decode as i
 - That a script's changes and restarts happen, that the view catches up, and that what's printed is what was published. Random scripts on seven shapes of join are compared with a slow model at every correction and publication, and so is what the commands print for them.
 - That a commit is durable, as is whatever a command finds, and that no crash leaves the view ahead of a source. There's a kill, a power cut or a disk fault at the file operations of `init`, `run` and `compact`. The runs commit at several intervals, start from an empty, a lagging or a compacted store, and compact on their own.
 - Commands at the same time, and a store that's moved or replaced during a command, or copied by hard links.
-- That damage is reported: each byte of a small log, each file of a store lost, cut or changed, and files from another store, another source or a copy.
+- That damage is reported: each byte of a small log, each file of a store lost, cut or changed, files from another store, another source or a copy, and any set of logs put back from a backup.
 - Reading schemas and scripts, including a script that's cut at each byte, and `verify`. That a refused script changes no file.
 - That `verify`, and a backlog of orders, fit in little memory when two of the tables match in many ways.
 - test/large.sh kills a long run of the built program, and compares what's left with a join by awk.

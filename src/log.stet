@@ -166,7 +166,7 @@ pub fn Log.has_passed(self, top: io.Folder, mark: Mark) -> Bool {
   crc.crc32c(0, begun) == mark.checksum
 }
 
-// The marks have to be durable already. They're saved with the next head.
+// The marks have to be durable already. They're saved with the next commit.
 pub fn Log.set_basis(edit self, take marks: List<Mark>) { @basis = marks }
 
 // The record is only in memory until `commit`.
@@ -177,11 +177,14 @@ pub fn Log.add<T: Bytes<Anywhere>>(edit self, record: T) {
   @records = proof_only(@records + [record])
 }
 
-// Makes the added records durable. A crash or a failure keeps all of them or none.
+// Makes the added records and the basis durable. A crash or a failure keeps all of them or none.
 pub fn Log.commit(edit self, top: io.Folder) {
   claim identical(@records, old @records)
 
-  if @uncommitted.is_empty() { return }
+  if @uncommitted.is_empty() {
+    if @basis != @head.basis { @save_head(top, @head) }
+    return
+  }
 
   file = top.open_to_write(records_path(@place, @head.generation), create: false)
   file.resize(@head.size)
