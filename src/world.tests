@@ -1,4 +1,5 @@
 import tasks
+import ./fixtures { trading_schema_text }
 import ./model { Model, Shape }
 import ./rows { Delta }
 
@@ -76,6 +77,27 @@ test "the longest delays at the last tick don't overflow" {
   expect world.now == 4 * Time(last) and world.headquarters.view.rows.size == 1
 }
 
+// Plays a script in far less memory than a million rows would take. Returns the view's size after
+// each publication.
+fn view_sizes_in_little_memory(declarations: Str, script_text: Str) -> List<Int> {
+  tasks.isolated(limits: tasks.Limits { memory: 16 << 20 }, () => {
+    var world = world_of(declarations, script_text), sizes = List<Int>()
+    var saved = View.empty(world.sources.size)
+    while world.next_time() is not none {
+      for event in world.advance() {
+        if event is :stopped { world.restart(saved) }
+        if event is :acted(:publish(publication)) {
+          expect saved.apply(publication)
+          sizes.push(saved.rows.size)
+        }
+      }
+    }
+
+    expect saved.stamp == world.sources.map(source => source.position())
+    sizes
+  })
+}
+
 // A thousand orders for bolts, which 500 depots stock, are held up and then announced together.
 // Returns the size of the view, having used far less memory than orders times depots would take.
 fn rows_after_backlog(declarations: Str) -> Int {
@@ -85,11 +107,7 @@ fn rows_after_backlog(declarations: Str) -> Int {
   text.add("2 delay orders notice 5\n")
   for order in 1..=1000 { text.add("2 insert orders:{order} o{order} bolt\n") }
 
-  tasks.isolated(limits: tasks.Limits { memory: 16 << 20 }, () => {
-    var world = world_of(declarations, text)
-    while world.next_time() is not none { _ = world.advance() }
-    world.headquarters.view.rows.size
-  })
+  view_sizes_in_little_memory(declarations, text).last() else panic("nothing was published")
 }
 
 test "a backlog of orders that many depots could ship doesn't fill the memory" {
@@ -101,4 +119,14 @@ test "nor does it in any other order of the schema's lines" {
   declared.swap(0, each(0..3))
   declared.swap(1, each(1..3))
   expect rows_after_backlog(declared.join("\n")) == 1000
+}
+
+test "stock that comes and goes after many unshipped orders doesn't fill the memory" {
+  shipped = each(0, 3)
+  var text = ""
+  for order in 0..2000 { text.add("0 insert orders:1 o{order} bolt\n") }
+  for order in 0..shipped { text.add("0 insert shipments:1 s{order} o{order}\n") }
+  for depot in 0..500 { text.add("10 insert stock:1 bolt d{depot}\n") }
+  for depot in 0..500 { text.add("20 delete stock:2 bolt d{depot}\n") }
+  expect view_sizes_in_little_memory(trading_schema_text, text).last_items(2) == [500 * shipped, 0]
 }
