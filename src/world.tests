@@ -130,3 +130,35 @@ test "stock that comes and goes after many unshipped orders doesn't fill the mem
   for depot in 0..500 { text.add("20 delete stock:2 bolt d{depot}\n") }
   expect view_sizes_in_little_memory(trading_schema_text, text).last_items(2) == [500 * shipped, 0]
 }
+
+test "in any shape, a change takes little memory, whichever table rules out its matches" {
+  set_time_limit(120s)
+  shape = each(Shape.all)
+  names = Model.of(shape, "").names
+
+  // Any two crowded tables join in half a million rows. No three of their rows make a triangle.
+  var crowded = List<Text>()
+  for number in 0..700 { crowded.extend(["hub v{number}", "v{number} hub"]) }
+  var tables = List.filled(names.size, crowded)
+  if shape is not :cycle or each(false, true) { tables[each(0..names.size)] = ["left right"] }
+  if shape is :apart and tables[0].size == 1 { return }  // The view itself is large.
+
+  last = each(0..names.size)
+  var text = ""
+  for source, name in names {
+    if source == last { continue }
+    for row in tables[source] { text.add("0 insert {name}:1 {row}\n") }
+  }
+
+  for row in tables[last] { text.add("1 insert {names[last]}:1 {row}\n") }
+  for row in tables[last] { text.add("2 delete {names[last]}:2 {row}\n") }
+  expect view_sizes_in_little_memory(shape.declarations, text).last_items(2)
+    == [if shape is :alone { 1 } else { 0 }, 0]
+}
+
+test "a long value isn't held once for each match that's ruled out" {
+  var text = ""
+  for order in 0..1000 { text.add("0 insert orders:1 o{order} bolt\n") }
+  text.add("1 insert shipments:1 s1 o1\n2 insert stock:1 bolt {"d".repeat(100_000)}\n")
+  expect view_sizes_in_little_memory(trading_schema_text, text) == [0, 0, 1]
+}
