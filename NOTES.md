@@ -23,7 +23,7 @@ SPEC.md is a brief, so these were decided here. Each is the owner's to change.
 - A source's name has only a to z, 0 to 9 and _. Sources that share no column are joined as a cross product.
 - A schema can't be changed. `init` with the same one again succeeds and keeps the data.
 - A script is checked whole before it's played, and before the store is tidied up after a crash. Inserting a row that's there, deleting one that isn't, naming a row twice in a change, skipping a number, and repeating a number with other rows are all mistakes.
-- Headquarters next asks the source whose question has the most keys, and the schema's order breaks ties. A source that shares no column with those already joined comes last.
+- Headquarters next asks the source whose question has the most keys, and the schema's order breaks ties. A source that shares no column with those already asked comes last. Once a change's join passes about 2 MB, a question's keys come from the join so far or from one reply, and not from all of them together.
 - Ticks aren't real time. Each run begins at tick 0 with no delays, and within a tick the script's lines come before any message arrives.
 - A run prints its lines only after the commit that makes them durable. A crash may leave more saved than was printed, and never less.
 - Only the latest view can be read. Earlier ones are only seen in what a run prints.

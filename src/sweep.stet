@@ -1,9 +1,12 @@
 // Works out what one source's change does to the view, by joining it with one other source at a
 // time. The name is from the SWEEP algorithm of Agrawal, El Abbadi, Singh and Yurek.
 //
-// The claims follow one `whole` row of the view at a time, and say when its part is in the delta.
+// Two tables can match in far more ways than the view has rows. So a join that would be large is
+// put off until every source has answered, and its rows are then finished one at a time.
+//
+// The claims follow one `whole` row of the view at a time, and say what the change does to it.
 import ./messages { Question }
-import ./rows { Delta, Row, is_filed, values_in }
+import ./rows { Delta, Edit, Index, Row, is_filed, values_in }
 import ./schema { Schema, Table }
 
 part proofs/sweep
@@ -15,6 +18,33 @@ pub type Sweep {
   // The change to their join. Its rows are as wide as the view's, with "" in the columns that no
   // joined source holds. Only `joined` says which those are, since "" is a value too.
   pub readonly delta: Delta,
+
+  // The first answer that was too large to join, and all those after it.
+  pub readonly deferred: List<Answer> = [],
+}
+
+// A source's rows at the view's stamp, or at least those that could join with the change.
+pub data Answer { source: Int, rows: Set<Row> }
+
+pub spec fn Answer.backs(self, schema: Schema, whole: Row) -> Bool {
+  0 <= @source < schema.tables.size and @rows.has(values_in(whole, schema.tables[@source].columns))
+}
+
+// What the change does to a row of the view, if the sources that haven't answered yet back it.
+pub spec fn Sweep.edit_to(self, schema: Schema, whole: Row) -> Edit? {
+  if not every answer in @deferred { answer.backs(schema, whole) } { return none }
+  @delta.get(part_of(whole, schema, @joined))
+}
+
+pub spec fn Sweep.has_heard(self, source: Int) -> Bool {
+  @joined.has(source) or any answer in @deferred { answer.source == source }
+}
+
+// The source that changed, and those that have answered.
+fn Sweep.heard(self) -> List<Int> {
+  claim every source: Int { result.has(source) == @has_heard(source) }
+
+  @joined + @deferred.map(answer => answer.source)
 }
 
 // As much of a row of the view as these sources hold.
@@ -36,7 +66,8 @@ pub spec fn is_partial(row: Row, schema: Schema, sources: [Int]) -> Bool {
 }
 
 pub spec fn Sweep.is_well_formed(self, schema: Schema) -> Bool {
-  every row, _ in @delta { is_partial(row, schema, @joined) }
+  (every row, _ in @delta { is_partial(row, schema, @joined) })
+    and (@deferred.is_empty() or any source in 0..schema.tables.size { not @has_heard(source) })
 }
 
 // Returns a row of the view with a table's row written into that table's columns.
@@ -52,7 +83,7 @@ fn overlay(partial: Row, of_table: Table, row: Row) -> Row {
 
 pub fn Sweep.new(schema: Schema, source: Int, changed: Delta) -> Sweep {
   require 0 <= source < schema.tables.size
-  claim result.joined == [source] and result.is_well_formed(schema)
+  claim result.joined == [source] and result.deferred.is_empty() and result.is_well_formed(schema)
   claim every whole: Row {
     if whole.size == schema.columns.size {
       result.delta.get(part_of(whole, schema, [source]))
@@ -97,12 +128,12 @@ fn link_between(schema: Schema, joined: [Int], source: Int) -> Link {
   link
 }
 
-// The question leaves out no row that could join with the delta.
+// The question leaves out no row that could join with the change and the answers so far.
 pub spec fn Sweep.is_served_by(self, schema: Schema, question: Question) -> Bool {
   0 <= question.source < schema.tables.size
-    and not @joined.has(question.source)
+    and not @has_heard(question.source)
     and every whole: Row {
-      if whole.size == schema.columns.size and @delta.has(part_of(whole, schema, @joined)) {
+      if whole.size == schema.columns.size and @edit_to(schema, whole) is not none {
         question.asks_for(values_in(whole, schema.tables[question.source].columns))
       }
     }
@@ -112,17 +143,18 @@ pub spec fn Sweep.is_served_by(self, schema: Schema, question: Question) -> Bool
 pub fn Sweep.next_question(self, schema: Schema) -> Question? {
   claim if result is some(question) { @is_served_by(schema, question) }
   claim if result is none {
-    @delta.is_empty() or every source in 0..schema.tables.size { @joined.has(source) }
+    @delta.is_empty() or every source in 0..schema.tables.size { @has_heard(source) }
   }
 
   if @delta.is_empty() { return none }  // Nothing can join with no rows.
-  var best = @question_for(schema, try schema.next_to_join(@joined))
+  heard = @heard()
+  var best = @question_for(schema, try schema.next_to_join(heard))
 
   // A reply's row is joined with each of the delta's rows that has its key. So the more keys those
   // are spread over, the smaller the result is likely to be.
   for source in best.source + 1..schema.tables.size {
-    if best.keys.size == @delta.size { break }
-    if @joined.has(source) { continue }
+    if best.keys.size == @delta.size and @deferred.is_empty() { break }
+    if heard.has(source) { continue }
     other = @question_for(schema, source)
     if other.keys.size > best.keys.size { best = other }
   }
@@ -130,8 +162,9 @@ pub fn Sweep.next_question(self, schema: Schema) -> Question? {
   best
 }
 
+// The keys come from the delta, or from a deferred answer if that has more of them.
 fn Sweep.question_for(self, schema: Schema, source: Int) -> Question {
-  require 0 <= source < schema.tables.size and not @joined.has(source)
+  proved require 0 <= source < schema.tables.size and not @has_heard(source)
   claim @is_served_by(schema, result)
 
   link = link_between(schema, @joined, source)
@@ -139,19 +172,61 @@ fn Sweep.question_for(self, schema: Schema, source: Int) -> Question {
   for partial, _ in @delta { keys.put(rows.project(partial, link.in_view)) }
 
   proof keys_agree(schema, @joined, source, link)
+  var best = Question { source, columns: link.in_table, keys }
+  for answer in @deferred {
+    invariant best.source == source and @is_served_by(schema, best)
+
+    other = answer.question_for(schema, source) else continue
+    if best.columns.is_empty() or other.keys.size > best.keys.size { best = other }
+  }
+
+  best
+}
+
+// Asks for the rows of `source` that match one of these. Returns none if they share no column.
+fn Answer.question_for(self, schema: Schema, source: Int) -> Question? {
+  require 0 <= source < schema.tables.size
+  claim if result is some(question) {
+    question.source == source and every whole: Row {
+      if whole.size == schema.columns.size and @backs(schema, whole) {
+        question.asks_for(values_in(whole, schema.tables[source].columns))
+      }
+    }
+  }
+
+  link = link_between(schema, [@source], source)
+  if link.in_view.is_empty() { return none }
+
+  own = schema.tables[@source].columns
+  in_own = link.in_view.map(column => own.find(column) else panic("the link has only its columns"))
+  var keys = Set<Row>()
+  for row in @rows { keys.put(rows.project(row, in_own)) }
+
   Question { source, columns: link.in_table, keys }
 }
 
-// Joins the rows of `source` that answer `next_question`.
-pub fn Sweep.join(edit self, schema: Schema, source: Int, answer: Set<Row>) {
+// A join that's smaller than this is built at once, which gives the next question exact keys.
+const small_join_bytes = 2 << 20
+
+// Takes in the rows of `source` that answer `next_question`.
+pub fn Sweep.join(
+  edit self,
+  schema: Schema,
+  source: Int,
+  take answer: Set<Row>,
+  max_bytes: Int = small_join_bytes,
+) {
   require 0 <= source < schema.tables.size
-  claim @joined == old @joined + [source]
+  claim every other: Int {
+    @has_heard(other) == ((old self).has_heard(other) or other == source)
+  }
+
   claim if (old self).is_well_formed(schema) {
     @is_well_formed(schema) and every whole: Row {
       if whole.size == schema.columns.size {
-        @delta.get(part_of(whole, schema, @joined))
-          == if answer.has(values_in(whole, schema.tables[source].columns)) {
-            (old @delta).get(part_of(whole, schema, old @joined))
+        @edit_to(schema, whole)
+          == if (old answer).has(values_in(whole, schema.tables[source].columns)) {
+            (old self).edit_to(schema, whole)
           } else {
             none
           }
@@ -159,66 +234,78 @@ pub fn Sweep.join(edit self, schema: Schema, source: Int, answer: Set<Row>) {
     }
   }
 
-  spec well_formed = @is_well_formed(schema)
-  spec wider = @joined + [source]
-  spec columns = schema.tables[source].columns
-  link = link_between(schema, @joined, source)
-  by_key = rows.index_by(answer, link.in_table)
-  proof keys_agree(schema, @joined, source, link)
-  var extended = Delta()
-  for partial, change in @delta {
-    invariant if well_formed {
-      every merged, _ in extended { is_partial(merged, schema, wider) }
-    }
+  @deferred.push(Answer { source, rows: answer })
+  is_last = schema.next_to_join(@heard()) is none
+  if not is_last and @deferred.size > 1 { return }
 
-    invariant if well_formed {
-      every whole: Row {
-        if whole.size == schema.columns.size {
-          known = part_of(whole, schema, @joined)
-          extended.get(part_of(whole, schema, wider))
-            == if answer.has(values_in(whole, columns)) and not _rest.has(known) {
-              @delta.get(known)
-            } else {
-              none
-            }
-        }
-      }
-    }
+  lookups = @lookups(schema)
+  if is_last or lookups[0].joins_within(@delta, max_bytes) { @join_deferred(schema, lookups) }
+}
 
-    key = rows.project(partial, link.in_view)
-    prove every row: Row {
-      is_filed(by_key, key, row) == (answer.has(row) and values_in(row, link.in_table) == key)
-    }
+// An answer's rows, by their values in the columns that it shares with the sources `before` it.
+data Lookup { source: Int, before: ProofOnly<List<Int>>, link: Link, by_key: Index }
 
-    partners = by_key.get(key) else continue
-    spec before = extended
+fn Sweep.lookups(self, schema: Schema) -> List<Lookup> {
+  claim @is_indexed_by(result, schema)
+
+  var lookups = List<Lookup>(), before = copy @joined
+  for answer in @deferred {
+    link = link_between(schema, before, answer.source)
+    by_key = rows.index_by(answer.rows, link.in_table)
+    lookups.push(Lookup { source: answer.source, before: proof_only(before), link, by_key })
+    before.push(answer.source)
+  }
+
+  lookups
+}
+
+// Roughly how much memory a row takes.
+fn bytes_in(row: Row) -> Int { row.sum(value => value.size + 32) }
+
+// Returns whether the join with these partial rows would take no more memory than this.
+fn Lookup.joins_within(self, delta: Delta, max_bytes: Int) -> Bool {
+  var total = 0
+  for partial, _ in delta {
+    partners = @by_key.get(rows.project(partial, @link.in_view)) else continue
     for row in partners {
-      invariant if well_formed {
-        every merged, _ in extended { is_partial(merged, schema, wider) }
-      }
-
-      invariant if well_formed {
-        every whole: Row {
-          if whole.size == schema.columns.size {
-            own = values_in(whole, columns)
-            extended.get(part_of(whole, schema, wider))
-              == if part_of(whole, schema, @joined) == partial
-                  and partners.has(own)
-                  and not _rest.has(own) {
-                    some(change)
-                  } else {
-                    before.get(part_of(whole, schema, wider))
-                  }
-          }
-        }
-      }
-
-      merged = overlay(partial, schema.tables[source], row)
-      proof next_overlay(schema, @joined, source, link, partial, row, merged)
-      extended[merged] = change
+      total += bytes_in(partial) + bytes_in(row)
+      if total > max_bytes { return false }
     }
   }
 
+  true
+}
+
+fn Sweep.join_deferred(edit self, schema: Schema, lookups: [Lookup]) {
+  require not lookups.is_empty()
+  proved require @is_indexed_by(lookups, schema)
+
+  var extended = Delta()
+  for partial, change in @delta { extend(schema, lookups, 0, partial, change, edit extended) }
+
   @delta = extended
-  @joined.push(source)
+  @joined = @heard()
+  @deferred.clear()
+}
+
+// Adds each way of joining a partial row with the lookups from `at` on. It finishes one row before
+// it starts another, so it never holds the matches that a later lookup rules out.
+fn extend(
+  schema: Schema,
+  lookups: [Lookup],
+  at: Int,
+  partial: Row,
+  change: Edit,
+  edit extended: Delta,
+) {
+  lookup = lookups[at]
+  partners = lookup.by_key.get(rows.project(partial, lookup.link.in_view)) else return
+  for row in partners {
+    merged = overlay(partial, schema.tables[lookup.source], row)
+    if at + 1 == lookups.size {
+      extended[merged] = change
+    } else {
+      extend(schema, lookups, at + 1, merged, change, edit extended)
+    }
+  }
 }

@@ -1,5 +1,5 @@
 import ./fixtures { delta_of, row_of, rows_of, trading_schema }
-import ./model { Shape }
+import ./model { Model, Shape }
 import ./rows { Edit }
 
 test "a change to stock is joined with orders, and then with shipments" {
@@ -58,4 +58,41 @@ test "no source's link tells more of the delta's rows apart than the one that's 
     keys = Set.of(delta.map((row, _) => shared_at.map(at => row[at])))
     expect question.keys.size >= keys.size
   }
+}
+
+test "whichever answers are deferred, the delta is how the model's join changes" (
+  shape: Shape,
+  seed: u32,
+  max_bytes: u16,
+) {
+  (declared, model) = (schema.parse(shape.declarations), Model(shape, seed, 40))
+  for changed, history in model.tables {
+    var stamp = model.final_positions(), delta = Delta()
+    (from, to) = (stamp[changed] / 2, stamp[changed])
+    for row in history[to].difference(history[from]) { delta[row] = :insert }
+    for row in history[from].difference(history[to]) { delta[row] = :delete }
+
+    var sweep = Sweep(declared, changed, delta)
+    while sweep.next_question(declared) is some(question) {
+      var answer = copy model.tables[question.source][stamp[question.source]]
+      answer.retain(row => question.matches(row))
+      sweep.join(declared, question.source, answer, max_bytes % 1500)
+    }
+
+    after = model.join_at(stamp)
+    stamp[changed] = from
+    before = model.join_at(stamp)
+    var expected = Delta()
+    for row in after.difference(before) { expected[row] = :insert }
+    for row in before.difference(after) { expected[row] = :delete }
+    expect sweep.delta == expected
+  }
+}
+
+test "a deferred answer gives the next question its keys" {
+  schema = trading_schema()
+  var sweep = Sweep(schema, 1, delta_of(["+bolt Leeds"]))
+  sweep.join(schema, 0, rows_of(["o1 bolt"]), max_bytes: 0)
+  expect sweep.joined == [1]
+  expect sweep.next_question(schema) == Question { source: 2, columns: [1], keys: rows_of(["o1"]) }
 }

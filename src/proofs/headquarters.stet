@@ -1,8 +1,8 @@
 // What a job knows partway through, and why that gives an exact view at the end.
 part of headquarters
 
-// The sweep's delta is the changed source's edits, joined with the other joined sources as they
-// were at the view's stamp.
+// The sweep stands for the changed source's edits, joined with the sources that have answered as
+// they were at the view's stamp.
 spec fn is_swept(
   sweep: Sweep,
   changed: Int,
@@ -14,12 +14,12 @@ spec fn is_swept(
   history.size == stamp.size
     and stamp.size == schema.tables.size
     and 0 <= changed < stamp.size
-    and sweep.joined.has(changed)
+    and sweep.has_heard(changed)
     and sweep.is_well_formed(schema)
     and every whole: Row {
       if whole.size == schema.columns.size {
-        sweep.delta.get(part_of(whole, schema, sweep.joined))
-          == if others_back(sweep.joined, changed, schema, history, stamp, whole) {
+        sweep.edit_to(schema, whole)
+          == if others_back(sweep, changed, schema, history, stamp, whole) {
             edit_between(
               history[changed],
               stamp[changed],
@@ -34,7 +34,7 @@ spec fn is_swept(
 }
 
 spec fn others_back(
-  joined: [Int],
+  sweep: Sweep,
   changed: Int,
   schema: Schema,
   history: History,
@@ -42,7 +42,7 @@ spec fn others_back(
   whole: Row,
 ) -> Bool {
   every source in 0..stamp.size {
-    if source != changed and joined.has(source) {
+    if source != changed and sweep.has_heard(source) {
       backs(schema, history, source, stamp[source], whole)
     }
   }
@@ -68,7 +68,7 @@ proof fn publishing_is_exact(
 ) {
   require is_swept(sweep, publication.source, publication.through, schema, history, before.stamp)
   require sweep.delta.is_empty()
-    or every source in 0..schema.tables.size { sweep.joined.has(source) }
+    or every source in 0..schema.tables.size { sweep.has_heard(source) }
   require identical(publication.delta, sweep.delta)
   require before.is_exact(schema, history), after.follows(before, publication)
   claim after.is_exact(schema, history)
