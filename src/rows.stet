@@ -26,6 +26,16 @@ pub spec fn values_in(row: Row, columns: [Int]) -> Row {
   columns.map(column => row.get(column) else "")
 }
 
+// Returns the values that the rows have in these columns.
+pub fn keys_in(rows: Set<Row>, columns: [Int]) -> Set<Row> {
+  claim every row in rows { result.has(values_in(row, columns)) }
+
+  var keys = Set<Row>()
+  for row in rows { keys.put(project(row, columns)) }
+
+  keys
+}
+
 pub spec fn is_filed(index: Index, key: Row, row: Row) -> Bool {
   index.get(key) is some(group) and group.has(row)
 }

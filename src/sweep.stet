@@ -199,10 +199,7 @@ fn Answer.question_for(self, schema: Schema, source: Int) -> Question? {
 
   own = schema.tables[@source].columns
   in_own = link.in_view.map(column => own.find(column) else panic("the link has only its columns"))
-  var keys = Set<Row>()
-  for row in @rows { keys.put(rows.project(row, in_own)) }
-
-  Question { source, columns: link.in_table, keys }
+  Question { source, columns: link.in_table, keys: rows.keys_in(@rows, in_own) }
 }
 
 // A join that's smaller than this is built at once, which gives the next question exact keys.
@@ -234,12 +231,32 @@ pub fn Sweep.join(
     }
   }
 
+  is_empty = answer.is_empty()
   @deferred.push(Answer { source, rows: answer })
-  is_last = schema.next_to_join(@heard()) is none
-  if not is_last and @deferred.size > 1 { return }
+  is_last = is_empty or schema.next_to_join(@heard()) is none
+  if @deferred.size > 1 {
+    if not is_last { return }
+    @drop_dead_ends(schema)
+  }
 
   lookups = @lookups(schema)
   if is_last or lookups[0].joins_within(@delta, max_bytes) { @join_deferred(schema, lookups) }
+}
+
+// Drops the rows that have no match in a later answer, working back from the last, as Yannakakis's
+// algorithm does. Unless the sources' links form a ring, each row that's begun can then be
+// finished.
+fn Sweep.drop_dead_ends(edit self, schema: Schema) {
+  for later in reverse 0..@deferred.size {
+    for earlier in 0..later {
+      question = @deferred[later].question_for(schema, @deferred[earlier].source) else continue
+      @deferred[earlier].rows.retain(row => question.matches(row))
+    }
+
+    link = link_between(schema, @joined, @deferred[later].source)
+    keys = rows.keys_in(@deferred[later].rows, link.in_table)
+    @delta.retain((partial, _) => keys.has(rows.project(partial, link.in_view)))
+  }
 }
 
 // An answer's rows, by their values in the columns that it shares with the sources `before` it.

@@ -96,3 +96,26 @@ test "a deferred answer gives the next question its keys" {
   expect sweep.joined == [1]
   expect sweep.next_question(schema) == Question { source: 2, columns: [1], keys: rows_of(["o1"]) }
 }
+
+test "nobody else is asked after an empty answer, even if an earlier one was deferred" {
+  chain = schema.parse("a w\nb w x\nc x y\nd y z")
+  var sweep = Sweep(chain, 0, delta_of(["+1"]))
+  sweep.join(chain, 1, rows_of(["1 2"]), max_bytes: 0)
+  sweep.join(chain, 2, Set())
+  expect sweep.next_question(chain) is none and sweep.delta.is_empty()
+}
+
+test "rows that lead nowhere are dropped, however far on they end" {
+  chain = schema.parse("a w\nb w x\nc x y\nd y z")
+  var sweep = Sweep(chain, 0, delta_of(["+1", "+2"]))
+  sweep.deferred = [
+    Answer { source: 1, rows: rows_of(["1 p", "1 q", "2 r"]) },
+    Answer { source: 2, rows: rows_of(["p k", "q m", "r m"]) },
+    Answer { source: 3, rows: rows_of(["k end"]) },
+  ]
+
+  sweep.drop_dead_ends(chain)
+  expect sweep.delta.keys() == [["1", "", "", ""]]
+  expect sweep.deferred.map(answer => answer.rows.keys())
+    == [[["1", "p"]], [["p", "k"]], [["k", "end"]]]
+}
