@@ -162,3 +162,13 @@ test "a long value isn't held once for each match that's ruled out" {
   text.add("1 insert shipments:1 s1 o1\n2 insert stock:1 bolt {"d".repeat(100_000)}\n")
   expect view_sizes_in_little_memory(trading_schema_text, text) == [0, 0, 1]
 }
+
+test "restarts behind a slow link don't fill the memory" {
+  var text = "0 delay orders notice 1000000\n"
+  for order in 1..=2000 {
+    text.add("{order} insert orders:{order} o{order} bolt\n")
+    if order % 10 == 0 { text.add("{order} restart\n") }
+  }
+
+  expect view_sizes_in_little_memory(trading_schema_text, text).last() == 0
+}
