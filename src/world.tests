@@ -172,3 +172,39 @@ test "restarts behind a slow link don't fill the memory" {
 
   expect view_sizes_in_little_memory(trading_schema_text, text).last() == 0
 }
+
+test "whichever link is slow, sending a large change again doesn't hold it again" {
+  (source, kind) = (each("orders", "stock"), each("notice", "question", "reply"))
+  (again, is_speeding_up) = (each("restart", "resend orders:1"), each(false, true))
+  var text = "0 insert shipments:1 s1 o1\n"
+  for order in 0..2000 { text.add("0 insert stock:1 i{order} Hull\n") }
+  text.add("1 delay {source} {kind} 1000\n")
+  for order in 0..2000 { text.add("1 insert orders:1 o{order} i{order}\n") }
+  for tick in 2..150 {
+    if is_speeding_up { text.add("{tick} delay {source} {kind} {1000 - 2 * tick}\n") }
+    text.add("{tick} {again}\n")
+  }
+
+  expect view_sizes_in_little_memory(trading_schema_text, text).last() == 1
+}
+
+test "what's in transit never outgrows the script" (shape: Shape, seed: u32, step_count: u8) {
+  model = Model(shape, seed, step_count)
+  var world = world_of(shape.declarations, model.script), resends = 0
+  while world.next_time() is some(time) {
+    if world.steps.first() is some(step)
+        and step.tick == time
+        and step.instruction is :resend(_, _) {
+      resends += 1
+    }
+
+    if world.advance() is [:stopped] {
+      world.restart(copy world.headquarters.view)
+      resends = 0
+    }
+
+    // There's room for the unapplied notices, the script's repeats, and one question or reply.
+    unapplied = world.sources.sum(source => source.position()) - world.headquarters.view.stamp.sum()
+    expect world.in_transit.size <= unapplied + resends + 1
+  }
+}
