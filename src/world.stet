@@ -43,7 +43,8 @@ pub spec fn tell_changes(events: [Event], before: [Source], after: [Source]) -> 
   }
 }
 
-type Message = notice(Notice) | question(Question) | reply(Reply)
+// A notice's rows are read from its source when it arrives, so those in transit share them.
+type Message = notice(source: Int, number: Int) | question(Question) | reply(Reply)
 
 // `serial` counts the messages sent, so that those due at the same tick arrive in that order.
 data Delivery { due: Time, serial: Int, message: Message }
@@ -73,11 +74,10 @@ pub type World {
     }
   }
 
-// A question states nothing, so it can't be false.
+// Only a reply states anything while it's in transit, so no other message can be false.
 spec fn Message.is_from(self, history: History) -> Bool {
   match self {
-    :notice(notice) => notice.is_from(history)
-    :question(_) => true
+    :notice(_, _) | :question(_) => true
     :reply(reply) => reply.is_from(history)
   }
 }
@@ -99,7 +99,7 @@ pub spec fn World.is_sending(self, source: Int, number: Int) -> Bool {
 }
 
 spec fn Message.announces(self, source: Int, number: Int) -> Bool {
-  self is :notice(notice) and notice.source == source and notice.number == number
+  self is :notice(from, sent) and from == source and sent == number
 }
 
 // The source has made this change, and it's after the view's stamp.
@@ -194,21 +194,9 @@ fn World.resend_unapplied(edit self) {
         }
       }
 
-      @announce(source, position + 1)
+      @send(:notice(source: source, number: position + 1))
     }
   }
-}
-
-fn World.announce(edit self, source: Int, number: Int) {
-  claim @has_only_sent_since(old self)
-  claim every from: Int {
-    every sent: Int {
-      @is_sending(from, sent)
-        == ((old self).is_sending(from, sent) or (from == source and sent == number))
-    }
-  }
-
-  @send(:notice(Notice { source, number, delta: @sources[source].changes[number - 1] }))
 }
 
 fn World.send(edit self, take message: Message) {
@@ -222,7 +210,7 @@ fn World.send(edit self, take message: Message) {
   }
 
   link: (Int, MessageKind) = match message {
-    :notice(notice) => (notice.source, :notice)
+    :notice(source, _) => (source, :notice)
     :question(question) => (question.source, :question)
     :reply(reply) => (reply.question.source, :reply)
   }
@@ -299,11 +287,11 @@ fn World.follow(edit self, take instruction: Instruction) -> List<Event> {
       // An earlier run made it.
       if notice.number <= @sources[notice.source].position() { return [] }
       if not @sources[notice.source].change(notice.delta) { panic("the script wasn't checked") }
-      @announce(notice.source, notice.number)
+      @send(:notice(source: notice.source, number: notice.number))
       return [:changed(notice)]
     }
     :delay(source, kind, ticks) => @delays[(source, kind)] = ticks
-    :resend(source, number) => @announce(source, number)
+    :resend(source, number) => @send(:notice(source: source, number: number))
     :restart => return [:stopped]
   }
 
@@ -317,8 +305,8 @@ fn World.deliver(edit self, take message: Message) -> Event {
   claim not result.is_scripted() and result is not :acted(_)
 
   match take message {
-    :notice(notice) => {
-      (source, number) = (notice.source, notice.number)
+    :notice(source, number) => {
+      notice = Notice { source, number, delta: @sources[source].changes[number - 1] }
       :notice_arrived(source: source, number: number, is_new: @headquarters.receive_notice(notice))
     }
     :question(question) => {
