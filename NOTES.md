@@ -1,8 +1,7 @@
 # Notes
 
 ## Open questions
-SPEC.md is a brief, so these were decided here. Each is the owner's to change.
-- **Does a run's memory have to be bounded by its data?** Taken as no, though two cases are costly. Loading stock for 20 items in 500 depots as one change, after 50,000 unshipped orders, takes 4.8 GB for an empty view. And each restart resends notices that are still in transit, so 500 restarts with up to 50,000 held up take 3.7 GB. The cures are to apply a change in pieces, and to drop the notices in transit at a restart.
+None.
 
 ## Rules that must always hold
 1. Every published view is the exact join of the sources at the positions in its stamp.
@@ -25,6 +24,7 @@ SPEC.md is a brief, so these were decided here. Each is the owner's to change.
 - A script is checked whole before it's played, and before the store is tidied up after a crash. Inserting a row that's there, deleting one that isn't, naming a row twice in a change, skipping a number, and repeating a number with other rows are all mistakes.
 - Headquarters next asks the source whose question has the most keys, and the schema's order breaks ties. A source that shares no column with those already asked comes last. Once a change's join passes about 2 MB, a question's keys come from the join so far or from one reply, and not from all of them together.
 - Ticks aren't real time. Each run begins at tick 0 with no delays, and within a tick the script's lines come before any message arrives.
+- A restart drops the question or reply that's in transit, so a change's questions begin again. If restarts keep coming faster than those are answered, the view waits until they stop.
 - A run prints its lines only after the commit that makes them durable. A crash may leave more saved than was printed, and never less.
 - Only the latest view can be read. Earlier ones are only seen in what a run prints.
 - `init`, `run` and `compact` wait for each other. The other commands never wait for them, and see what has been committed.

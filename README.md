@@ -41,7 +41,7 @@ Both are lines of words, with a shell's quotes and `#` comments. A schema has a 
 | `12 insert stock:2 bolt Hull` | Stock's change number 2 inserts this row, and a notice is sent. `delete` is the same. Adjacent lines with the same tick and number are one change |
 | `10 delay stock question 5` | From now on, a `question` to stock takes 5 ticks. So can its `reply` or its `notice`. Shorten a delay, and later messages overtake earlier ones |
 | `20 resend stock:2` | Sends a notice again |
-| `30 restart` | Headquarters forgets everything, and reads the view from disk. The sources send the notices after its stamp again |
+| `30 restart` | Headquarters forgets everything, and reads the view from disk. The messages in transit are dropped, and the sources send the notices after its stamp again. One that was on its way arrives no later than it would have |
 
 A script that isn't empty has to end with a newline, whatever its last line holds, so that one that's cut short is refused. **A cut just after a newline can't be seen.** The lines before it are played, and if it falls among the rows of one change, that change is made with just the earlier rows.
 
@@ -52,7 +52,7 @@ These hold for any schema, script and delays, and for messages that arrive in an
 - **Exact views.** If a run finds an exact view, every view that it publishes or adds to the log is the exact join at its stamp. A new store's view is exact. This goes from the sources' tables, through their notices and replies and the links that carry them, to the log's records.
 - **Corrections.** In such a run, of the rows that a question asked for, a correction undoes just what happened between the view's position and the reply's.
 - **No notice twice.** A publication moves one source's position forward from just where it was. Replaying the view's records accepts them only in that order.
-- **Restarts.** The records that a run adds, snapshots included, replay to just the view that it published and the changes that the sources made. At a start or a restart, the sources send just the notices after the view's stamp.
+- **Restarts.** The records that a run adds, snapshots included, replay to just the view that it published and the changes that the sources made. After a start or a restart, the notices in transit are just those after the view's stamp.
 - A run prints only after a commit has returned.
 - A commit that returns has put in the view's head how far each source's log has got. Noticing from that that a source lost a change is only tested.
 

@@ -116,6 +116,7 @@ test "a trace shows a correction, a restart and what's ignored after it" with sc
     0 insert a:1 'New York'
     1 insert b:1 'New York'
     1 restart
+    2 resend a:1
 
     """
   with_machine(() => {
@@ -129,25 +130,66 @@ test "a trace shows a correction, a restart and what's ignored after it" with sc
       1 change b:1
           + 'New York'
       1 headquarters restarts from a:0 b:0
-      1 notice of b:1 arrives
-      1 asking a about 1 key
       1 notice of a:1 arrives
-      1 notice of b:1 is a repeat, and is ignored
-      1 reply from a:1 is sent, with 1 row
-      1 reply from a:1 arrives
-      1 reply from a:1 is corrected back to a:0, by undoing
-          + 'New York'
-      1 published a:0 b:1 (+0 -0)
       1 asking b about 1 key
-      2 reply from b:1 is sent, with 1 row
-      2 reply from b:1 arrives
-      2 reply from b:1 needs no correction
-      2 published a:1 b:1 (+1 -0)
-          + 'New York'
+      1 notice of b:1 arrives
+      2 notice of a:1 is a repeat, and is ignored
       3 reply from b:1 is sent, with 1 row
-      3 reply from b:1 is stale, and is ignored
+      3 reply from b:1 arrives
+      3 reply from b:1 is corrected back to b:0, by undoing
+          + 'New York'
+      3 published a:1 b:0 (+0 -0)
+      3 asking a about 1 key
+      3 reply from a:1 is sent, with 1 row
+      3 reply from a:1 arrives
+      3 reply from a:1 needs no correction
+      3 published a:1 b:1 (+1 -0)
+          + 'New York'
 
       """
+  })
+}
+
+test "a restart hurries a notice if the link has sped up, and never holds it back" with scenarios {
+  with_store(() => {
+    (delay, tick) = each((0, 5), (3, 8), (10, 10), (99, 10))
+    expect output_of("run db -", input: """
+      0 delay orders notice 10
+      0 insert orders:1 o1 bolt
+      5 delay orders notice {delay}
+      5 restart
+
+      """)
+      == "{tick} published orders:1 stock:0 shipments:0 (+0 -0)\n"
+  })
+}
+
+test "stock is loaded last, and an order changes between restarts" with scenarios {
+  with_store(() => {
+    expect output_of("run db -", input: """
+      0 insert orders:1 o1 bolt
+      0 insert orders:1 o2 bolt
+      0 insert orders:1 o3 nut
+      5 insert shipments:1 s1 o2
+      10 insert stock:1 bolt Hull
+      10 insert stock:1 bolt Leeds
+      10 insert stock:1 nut York
+      20 delay orders notice 10
+      20 delete orders:2 o2 bolt
+      20 insert orders:2 o2 nut
+      20 restart
+      20 restart
+
+      """)
+      == """
+        0 published orders:1 stock:0 shipments:0 (+0 -0)
+        5 published orders:1 stock:0 shipments:1 (+0 -0)
+        10 published orders:1 stock:1 shipments:1 (+2 -0)
+        30 published orders:2 stock:1 shipments:1 (+1 -2)
+
+        """
+    expect output_of("show db")
+      == "# orders:2 stock:1 shipments:1\norder item depot ship\no2 nut York s1\n"
   })
 }
 

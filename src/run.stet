@@ -37,16 +37,7 @@ fn commit_and_print(edit writer: Writer, latest: View, edit unprinted: Text) {
 fn restart(edit world: World, top: io.Folder, identity: store.Identity) {
   claim world.carries_on(old world) and identical(world.sources, old world.sources)
   claim world.headquarters.view == old world.headquarters.view
-
-  // The sources send just the notices after the view's stamp again.
-  claim if succeeds {
-    every source: Int {
-      every number: Int {
-        world.is_sending(source, number)
-          == ((old world).is_sending(source, number) or world.is_unapplied(source, number))
-      }
-    }
-  }
+  claim if succeeds { world.is_sending_just_the_unapplied() }
 
   saved = store.read_view(top, identity)
   if saved != world.headquarters.view {

@@ -94,7 +94,7 @@ spec fn World.has_only_sent_since(self, before: World) -> Bool {
 }
 
 // The notice of this change is in transit.
-pub spec fn World.is_sending(self, source: Int, number: Int) -> Bool {
+spec fn World.is_sending(self, source: Int, number: Int) -> Bool {
   any delivery in @in_transit.items() { delivery.message.announces(source, number) }
 }
 
@@ -103,9 +103,15 @@ spec fn Message.announces(self, source: Int, number: Int) -> Bool {
 }
 
 // The source has made this change, and it's after the view's stamp.
-pub spec fn World.is_unapplied(self, source: Int, number: Int) -> Bool {
+spec fn World.is_unapplied(self, source: Int, number: Int) -> Bool {
   0 <= source < @sources.size
     and @headquarters.view.stamp[source] < number <= @sources[source].changes.size
+}
+
+pub spec fn World.is_sending_just_the_unapplied(self) -> Bool {
+  every source: Int {
+    every number: Int { @is_sending(source, number) == @is_unapplied(source, number) }
+  }
 }
 
 spec fn World.vouches_for(self, message: Message) -> Bool {
@@ -133,12 +139,7 @@ pub fn World.new(
   require sources.size == schema.tables.size
   claim identical(result.sources, old sources) and identical(result.headquarters.view, old view)
   claim identical(result.headquarters.schema, old schema)
-  claim every source: Int {
-    every number: Int {
-      result.is_sending(source, number) == result.is_unapplied(source, number)
-    }
-  }
-
+  claim result.is_sending_just_the_unapplied()
   claim result.began_exact == is_join_of(old view, old schema, old sources)
 
   spec is_exact = is_join_of(view, schema, sources)
@@ -155,51 +156,48 @@ pub fn World.new(
   world
 }
 
-// Starts headquarters again from the view that was saved. Messages in transit still arrive.
+// Starts headquarters again from the view that was saved.
 pub fn World.restart(edit self, take saved: View) {
   proved require saved == @headquarters.view
   claim @carries_on(old self) and identical(@sources, old @sources)
-  claim identical(@headquarters.view, old saved)
-
-  // The sources send just the notices after its stamp again.
-  claim every source: Int {
-    every number: Int {
-      @is_sending(source, number)
-        == ((old self).is_sending(source, number) or @is_unapplied(source, number))
-    }
-  }
+  claim identical(@headquarters.view, old saved) and @is_sending_just_the_unapplied()
 
   @headquarters = Headquarters(@headquarters.schema, saved)
   @resend_unapplied()
 }
 
+// Replaces all that's in transit, so that restarts can't pile messages up behind a slow link. A
+// notice that was on its way arrives no later than it would have, so they can't hold it back
+// either.
 fn World.resend_unapplied(edit self) {
-  claim @has_only_sent_since(old self)
-  claim every source: Int {
-    every number: Int {
-      @is_sending(source, number)
-        == ((old self).is_sending(source, number) or @is_unapplied(source, number))
-    }
+  claim @has_only_sent_since(old self) and @is_sending_just_the_unapplied()
+
+  var was_due = Map<(Int, Int), Time>()
+  for delivery in @in_transit.unordered() {
+    :notice(source, number) = delivery.message else continue
+    edit soonest = was_due.get_or_insert((source, number), delivery.due)
+    soonest = min(soonest, delivery.due)
   }
 
+  @in_transit.clear()
   for source in 0..@sources.size {
     applied = @headquarters.view.stamp[source]
     for position in applied..@sources[source].position() {
       invariant every from: Int {
         every sent: Int {
           @is_sending(from, sent)
-            == ((old self).is_sending(from, sent)
-              or (@is_unapplied(from, sent)
-                and (from < source or (from == source and sent <= position))))
+            == (@is_unapplied(from, sent)
+              and (from < source or (from == source and sent <= position)))
         }
       }
 
-      @send(:notice(source: source, number: position + 1))
+      number = position + 1
+      @send(:notice(source: source, number: number), no_later_than: was_due.get((source, number)))
     }
   }
 }
 
-fn World.send(edit self, take message: Message) {
+fn World.send(edit self, take message: Message, no_later_than: Time? = none) {
   proved require @vouches_for(message)
   claim @has_only_sent_since(old self)
   claim every source: Int {
@@ -216,7 +214,8 @@ fn World.send(edit self, take message: Message) {
   }
 
   delay = @delays.get(link) else 0  // A link has no delay until the script gives it one.
-  @in_transit.push(Delivery { due: @now + delay, serial: @sent_count, message }, is_sooner)
+  due = min(@now + delay, no_later_than else Time.max_value())
+  @in_transit.push(Delivery { due, serial: @sent_count, message }, is_sooner)
   @sent_count += 1
 }
 
