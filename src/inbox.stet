@@ -47,8 +47,10 @@ pub fn Inbox.net_change(self, through: Int) -> Delta {
     if @is_true_to(past) { describes(result, past, @applied, through) }
   }
 
-  var net = Delta()
-  for position in @applied..through { rows.compose(edit net, @notices[position + 1]) }
+  if through == @applied { return Delta() }
+
+  var net = copy @notices[@applied + 1]  // A copy is quicker than composing, as it hashes no row.
+  for position in @applied + 1..through { rows.compose(edit net, @notices[position + 1]) }
 
   net
 }

@@ -6,22 +6,29 @@
 //
 // The claims follow one `whole` row of the view at a time, and say what the change does to it.
 import ./messages { Question }
-import ./rows { Delta, Edit, Index, Row, is_filed, values_in }
+import ./rows { Delta, Edit, Row, values_in }
 import ./schema { Schema, Table }
 
 part proofs/sweep
 
 pub type Sweep {
-  // The sources that are joined so far, beginning with the one that changed.
-  pub readonly joined: List<Int>,
+  // The source that changed, and then those that have answered.
+  pub readonly heard: List<Int>,
 
-  // The change to their join. Its rows are as wide as the view's, with "" in the columns that no
-  // joined source holds. Only `joined` says which those are, since "" is a value too.
+  // The change to the join of the `joined` ones. Its rows are as wide as the view's, with "" in the
+  // columns that none of them holds. Only `joined` says which those are, since "" is a value too.
   pub readonly delta: Delta,
 
   // The first answer that was too large to join, and all those after it.
   pub readonly deferred: List<Answer> = [],
 }
+  claim @deferred.size <= @heard.size
+  claim every at in 0..@deferred.size {
+    @deferred[at].source == @heard[@heard.size - @deferred.size + at]
+  }
+
+// The sources that were heard from, but for those whose answers are deferred.
+pub fn Sweep.joined(self) -> [Int] { @heard[..@heard.size - @deferred.size] }
 
 // A source's rows at the view's stamp, or at least those that could join with the change.
 pub data Answer { source: Int, rows: Set<Row> }
@@ -33,18 +40,7 @@ pub spec fn Answer.backs(self, schema: Schema, whole: Row) -> Bool {
 // What the change does to a row of the view, if the sources that haven't answered yet back it.
 pub spec fn Sweep.edit_to(self, schema: Schema, whole: Row) -> Edit? {
   if not every answer in @deferred { answer.backs(schema, whole) } { return none }
-  @delta.get(part_of(whole, schema, @joined))
-}
-
-pub spec fn Sweep.has_heard(self, source: Int) -> Bool {
-  @joined.has(source) or any answer in @deferred { answer.source == source }
-}
-
-// The source that changed, and those that have answered.
-fn Sweep.heard(self) -> List<Int> {
-  claim every source: Int { result.has(source) == @has_heard(source) }
-
-  @joined + @deferred.map(answer => answer.source)
+  @delta.get(part_of(whole, schema, @joined()))
 }
 
 // As much of a row of the view as these sources hold.
@@ -66,8 +62,8 @@ pub spec fn is_partial(row: Row, schema: Schema, sources: [Int]) -> Bool {
 }
 
 pub spec fn Sweep.is_well_formed(self, schema: Schema) -> Bool {
-  (every row, _ in @delta { is_partial(row, schema, @joined) })
-    and (@deferred.is_empty() or any source in 0..schema.tables.size { not @has_heard(source) })
+  (every row, _ in @delta { is_partial(row, schema, @joined()) })
+    and (@deferred.is_empty() or any source in 0..schema.tables.size { not @heard.has(source) })
 }
 
 // Returns a row of the view with a table's row written into that table's columns.
@@ -83,7 +79,7 @@ fn overlay(partial: Row, of_table: Table, row: Row) -> Row {
 
 pub fn Sweep.new(schema: Schema, source: Int, changed: Delta) -> Sweep {
   require 0 <= source < schema.tables.size
-  claim result.joined == [source] and result.deferred.is_empty() and result.is_well_formed(schema)
+  claim result.heard == [source] and result.deferred.is_empty() and result.is_well_formed(schema)
   claim every whole: Row {
     if whole.size == schema.columns.size {
       result.delta.get(part_of(whole, schema, [source]))
@@ -107,7 +103,7 @@ pub fn Sweep.new(schema: Schema, source: Int, changed: Delta) -> Sweep {
     delta[partial] = change
   }
 
-  Sweep { joined: [source], delta }
+  Sweep { heard: [source], delta }
 }
 
 // The columns that a source shares with the joined ones, as positions in its table and in the view.
@@ -131,7 +127,7 @@ fn link_between(schema: Schema, joined: [Int], source: Int) -> Link {
 // The question leaves out no row that could join with the change and the answers so far.
 pub spec fn Sweep.is_served_by(self, schema: Schema, question: Question) -> Bool {
   0 <= question.source < schema.tables.size
-    and not @has_heard(question.source)
+    and not @heard.has(question.source)
     and every whole: Row {
       if whole.size == schema.columns.size and @edit_to(schema, whole) is not none {
         question.asks_for(values_in(whole, schema.tables[question.source].columns))
@@ -143,18 +139,17 @@ pub spec fn Sweep.is_served_by(self, schema: Schema, question: Question) -> Bool
 pub fn Sweep.next_question(self, schema: Schema) -> Question? {
   claim if result is some(question) { @is_served_by(schema, question) }
   claim if result is none {
-    @delta.is_empty() or every source in 0..schema.tables.size { @has_heard(source) }
+    @delta.is_empty() or every source in 0..schema.tables.size { @heard.has(source) }
   }
 
   if @delta.is_empty() { return none }  // Nothing can join with no rows.
-  heard = @heard()
-  var best = @question_for(schema, try schema.next_to_join(heard))
+  var best = @question_for(schema, try schema.next_to_join(@heard))
 
   // A reply's row is joined with each of the delta's rows that has its key. So the more keys those
   // are spread over, the smaller the result is likely to be.
   for source in best.source + 1..schema.tables.size {
     if best.keys.size == @delta.size and @deferred.is_empty() { break }
-    if heard.has(source) { continue }
+    if @heard.has(source) { continue }
     other = @question_for(schema, source)
     if other.keys.size > best.keys.size { best = other }
   }
@@ -164,14 +159,14 @@ pub fn Sweep.next_question(self, schema: Schema) -> Question? {
 
 // The keys come from the delta, or from a deferred answer if that has more of them.
 fn Sweep.question_for(self, schema: Schema, source: Int) -> Question {
-  proved require 0 <= source < schema.tables.size and not @has_heard(source)
+  require 0 <= source < schema.tables.size and not @heard.has(source)
   claim @is_served_by(schema, result)
 
-  link = link_between(schema, @joined, source)
+  link = link_between(schema, @joined(), source)
   var keys = Set<Row>()
   for partial, _ in @delta { keys.put(rows.project(partial, link.in_view)) }
 
-  proof keys_agree(schema, @joined, source, link)
+  proof keys_agree(schema, @joined(), source, link)
   var best = Question { source, columns: link.in_table, keys }
   for answer in @deferred {
     invariant best.source == source and @is_served_by(schema, best)
@@ -214,10 +209,7 @@ pub fn Sweep.join(
   max_bytes: Int = small_join_bytes,
 ) {
   require 0 <= source < schema.tables.size
-  claim every other: Int {
-    @has_heard(other) == ((old self).has_heard(other) or other == source)
-  }
-
+  claim @heard == old @heard + [source]
   claim if (old self).is_well_formed(schema) {
     @is_well_formed(schema) and every whole: Row {
       if whole.size == schema.columns.size {
@@ -232,8 +224,9 @@ pub fn Sweep.join(
   }
 
   is_empty = answer.is_empty()
+  @heard.push(source)
   @deferred.push(Answer { source, rows: answer })
-  is_last = is_empty or schema.next_to_join(@heard()) is none
+  is_last = is_empty or schema.next_to_join(@heard) is none
   if @deferred.size > 1 {
     if not is_last { return }
     @drop_dead_ends(schema)
@@ -253,27 +246,41 @@ fn Sweep.drop_dead_ends(edit self, schema: Schema) {
       @deferred[earlier].rows.retain(row => question.matches(row))
     }
 
-    link = link_between(schema, @joined, @deferred[later].source)
+    link = link_between(schema, @joined(), @deferred[later].source)
     keys = rows.keys_in(@deferred[later].rows, link.in_table)
     @delta.retain((partial, _) => keys.has(rows.project(partial, link.in_view)))
   }
 }
 
 // An answer's rows, by their values in the columns that it shares with the sources `before` it.
-data Lookup { source: Int, before: ProofOnly<List<Int>>, link: Link, by_key: Index }
+data Lookup { source: Int, before: ProofOnly<List<Int>>, link: Link, by_key: Map<Row, List<Row>> }
+
+fn Lookup.new(schema: Schema, before: [Int], answer: Answer) -> Lookup {
+  require 0 <= answer.source < schema.tables.size
+  claim result.before == before and result.is_for(answer, schema)
+
+  link = link_between(schema, before, answer.source)
+  var by_key = Map<Row, List<Row>>()
+  for row in answer.rows {
+    invariant every key: Row {
+      every seen: Row {
+        is_listed(by_key, key, seen)
+          == (answer.rows.has(seen)
+            and not _rest.has(seen)
+            and values_in(seen, link.in_table) == key)
+      }
+    }
+
+    by_key.get_or_insert(rows.project(row, link.in_table), []).push(row)
+  }
+
+  Lookup { source: answer.source, before: proof_only(before), link, by_key }
+}
 
 fn Sweep.lookups(self, schema: Schema) -> List<Lookup> {
   claim @is_indexed_by(result, schema)
 
-  var lookups = List<Lookup>(), before = copy @joined
-  for answer in @deferred {
-    link = link_between(schema, before, answer.source)
-    by_key = rows.index_by(answer.rows, link.in_table)
-    lookups.push(Lookup { source: answer.source, before: proof_only(before), link, by_key })
-    before.push(answer.source)
-  }
-
-  lookups
+  List.filled_by(@deferred.size, at => Lookup(schema, @heard[..@joined().size + at], @deferred[at]))
 }
 
 // Roughly how much memory a row takes.
@@ -301,7 +308,6 @@ fn Sweep.join_deferred(edit self, schema: Schema, lookups: [Lookup]) {
   for partial, change in @delta { extend(schema, lookups, 0, partial, change, edit extended) }
 
   @delta = extended
-  @joined = @heard()
   @deferred.clear()
 }
 

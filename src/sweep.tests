@@ -93,7 +93,7 @@ test "a deferred answer gives the next question its keys" {
   schema = trading_schema()
   var sweep = Sweep(schema, 1, delta_of(["+bolt Leeds"]))
   sweep.join(schema, 0, rows_of(["o1 bolt"]), max_bytes: 0)
-  expect sweep.joined == [1]
+  expect sweep.joined() == [1]
   expect sweep.next_question(schema) == Question { source: 2, columns: [1], keys: rows_of(["o1"]) }
 }
 
@@ -108,6 +108,7 @@ test "nobody else is asked after an empty answer, even if an earlier one was def
 test "rows that lead nowhere are dropped, however far on they end" {
   chain = schema.parse("a w\nb w x\nc x y\nd y z")
   var sweep = Sweep(chain, 0, delta_of(["+1", "+2"]))
+  sweep.heard = [0, 1, 2, 3]
   sweep.deferred = [
     Answer { source: 1, rows: rows_of(["1 p", "1 q", "2 r"]) },
     Answer { source: 2, rows: rows_of(["p k", "q m", "r m"]) },

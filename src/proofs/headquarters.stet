@@ -14,12 +14,12 @@ spec fn is_swept(
   history.size == stamp.size
     and stamp.size == schema.tables.size
     and 0 <= changed < stamp.size
-    and sweep.has_heard(changed)
+    and sweep.heard.has(changed)
     and sweep.is_well_formed(schema)
     and every whole: Row {
       if whole.size == schema.columns.size {
         sweep.edit_to(schema, whole)
-          == if others_back(sweep, changed, schema, history, stamp, whole) {
+          == if others_back(sweep.heard, changed, schema, history, stamp, whole) {
             edit_between(
               history[changed],
               stamp[changed],
@@ -34,7 +34,7 @@ spec fn is_swept(
 }
 
 spec fn others_back(
-  sweep: Sweep,
+  heard: [Int],
   changed: Int,
   schema: Schema,
   history: History,
@@ -42,7 +42,7 @@ spec fn others_back(
   whole: Row,
 ) -> Bool {
   every source in 0..stamp.size {
-    if source != changed and sweep.has_heard(source) {
+    if source != changed and heard.has(source) {
       backs(schema, history, source, stamp[source], whole)
     }
   }
@@ -68,7 +68,7 @@ proof fn publishing_is_exact(
 ) {
   require is_swept(sweep, publication.source, publication.through, schema, history, before.stamp)
   require sweep.delta.is_empty()
-    or every source in 0..schema.tables.size { sweep.has_heard(source) }
+    or every source in 0..schema.tables.size { sweep.heard.has(source) }
   require identical(publication.delta, sweep.delta)
   require before.is_exact(schema, history), after.follows(before, publication)
   claim after.is_exact(schema, history)
@@ -77,6 +77,6 @@ proof fn publishing_is_exact(
     after.rows.has(whole) == is_in_join(schema, history, after.stamp, whole)
   } by {
     fits = whole.size == schema.columns.size
-    prove if fits and not sweep.delta.is_empty() { part_of(whole, schema, sweep.joined) == whole }
+    prove if fits and not sweep.delta.is_empty() { part_of(whole, schema, sweep.joined()) == whole }
   }
 }

@@ -73,39 +73,31 @@ proof fn next_overlay(
   }
 }
 
-spec fn Lookup.backs(self, schema: Schema, whole: Row) -> Bool {
-  if not (0 <= @source < schema.tables.size) { return false }
-  own = values_in(whole, schema.tables[@source].columns)
-  is_filed(@by_key, values_in(own, @link.in_table), own)
+spec fn is_listed(by_key: Map<Row, List<Row>>, key: Row, row: Row) -> Bool {
+  by_key.get(key) is some(group) and group.has(row)
 }
 
-spec fn Lookup.is_well_formed(self, schema: Schema) -> Bool {
-  0 <= @source < schema.tables.size
+// The lookup has just this answer's rows.
+spec fn Lookup.is_for(self, answer: Answer, schema: Schema) -> Bool {
+  @source == answer.source
+    and 0 <= @source < schema.tables.size
     and is_link(@link, schema, @before, schema.tables[@source].columns)
     and every key: Row {
       every row: Row {
-        if is_filed(@by_key, key, row) { values_in(row, @link.in_table) == key }
+        is_listed(@by_key, key, row)
+          == (answer.rows.has(row) and values_in(row, @link.in_table) == key)
       }
     }
 }
 
-// The sources that are joined once this lookup is.
-spec fn Lookup.after(self) -> [Int] { @before + [@source] }
-
-// Each lookup carries on from the sources that the one before it leaves joined.
-spec fn are_in_line(lookups: [Lookup], schema: Schema) -> Bool {
-  (every lookup in lookups { lookup.is_well_formed(schema) })
-    and every at in 1..lookups.size { lookups[at].before == lookups[at - 1].after() }
+// The sources that are joined before the deferred answer at this position.
+spec fn Sweep.before(self, at: Int) -> [Int] {
+  @heard[..(@heard.size - @deferred.size + at).clamp(0, @heard.size)]
 }
 
-// There's a lookup for each deferred answer, with just its rows.
+// There's a lookup for each deferred answer.
 spec fn Sweep.is_indexed_by(self, lookups: [Lookup], schema: Schema) -> Bool {
-  lookups.size == @deferred.size
-    and are_in_line(lookups, schema)
-    and (lookups.is_empty() or lookups[0].before == @joined)
-    and every at in 0..lookups.size {
-      lookups[at].source == @deferred[at].source and every whole: Row {
-        lookups[at].backs(schema, whole) == @deferred[at].backs(schema, whole)
-      }
-    }
+  lookups.size == @deferred.size and every at in 0..lookups.size {
+    lookups[at].before == @before(at) and lookups[at].is_for(@deferred[at], schema)
+  }
 }
