@@ -147,8 +147,9 @@ pub fn Sweep.next_question(self, schema: Schema) -> Question? {
 
   // A reply's row is joined with each of the delta's rows that has its key. So the more keys those
   // are spread over, the smaller the result is likely to be.
+  most_keys = max(@delta.size, @deferred.map(answer => answer.rows.size).max() else 0)
   for source in best.source + 1..schema.tables.size {
-    if best.keys.size == @delta.size and @deferred.is_empty() { break }
+    if best.keys.size == most_keys { break }
     if @heard.has(source) { continue }
     other = @question_for(schema, source)
     if other.keys.size > best.keys.size { best = other }
@@ -157,7 +158,7 @@ pub fn Sweep.next_question(self, schema: Schema) -> Question? {
   best
 }
 
-// The keys come from the delta, or from a deferred answer if that has more of them.
+// The keys come from the delta, or from the last linked answer if that has more of them.
 fn Sweep.question_for(self, schema: Schema, source: Int) -> Question {
   require 0 <= source < schema.tables.size and not @heard.has(source)
   claim @is_served_by(schema, result)
@@ -167,31 +168,30 @@ fn Sweep.question_for(self, schema: Schema, source: Int) -> Question {
   for partial, _ in @delta { keys.put(rows.project(partial, link.in_view)) }
 
   proof keys_agree(schema, @joined(), source, link)
-  var best = Question { source, columns: link.in_table, keys }
-  for answer in @deferred {
-    invariant best.source == source and @is_served_by(schema, best)
-
-    other = answer.question_for(schema, source) else continue
-    if best.columns.is_empty() or other.keys.size > best.keys.size { best = other }
-  }
-
-  best
+  question = Question { source, columns: link.in_table, keys }
+  linked = last_linked(schema, @deferred, source) else return question
+  other = @deferred[linked].question_for(schema, source)
+  if question.columns.is_empty() or other.keys.size > question.keys.size { other } else { question }
 }
 
-// Asks for the rows of `source` that match one of these. Returns none if they share no column.
-fn Answer.question_for(self, schema: Schema, source: Int) -> Question? {
+// Returns the position of the last of these answers that shares a column with the source.
+fn last_linked(schema: Schema, answers: [Answer], source: Int) -> Int? {
+  answers.find_last_where(answer => {
+    schema.tables[source].columns.any(column => schema.is_held_by([answer.source], column))
+  })
+}
+
+// Asks for the rows of `source` that match one of these.
+fn Answer.question_for(self, schema: Schema, source: Int) -> Question {
   require 0 <= source < schema.tables.size
-  claim if result is some(question) {
-    question.source == source and every whole: Row {
-      if whole.size == schema.columns.size and @backs(schema, whole) {
-        question.asks_for(values_in(whole, schema.tables[source].columns))
-      }
+  claim result.source == source
+  claim every whole: Row {
+    if whole.size == schema.columns.size and @backs(schema, whole) {
+      result.asks_for(values_in(whole, schema.tables[source].columns))
     }
   }
 
   link = link_between(schema, [@source], source)
-  if link.in_view.is_empty() { return none }
-
   own = schema.tables[@source].columns
   in_own = link.in_view.map(column => own.find(column) else panic("the link has only its columns"))
   Question { source, columns: link.in_table, keys: rows.keys_in(@rows, in_own) }
@@ -241,14 +241,15 @@ pub fn Sweep.join(
 // finished.
 fn Sweep.drop_dead_ends(edit self, schema: Schema) {
   for later in reverse 0..@deferred.size {
-    for earlier in 0..later {
-      question = @deferred[later].question_for(schema, @deferred[earlier].source) else continue
+    source = @deferred[later].source
+    if last_linked(schema, @deferred[..later], source) is some(earlier) {
+      question = @deferred[later].question_for(schema, @deferred[earlier].source)
       @deferred[earlier].rows.retain(row => question.matches(row))
+    } else {
+      link = link_between(schema, @joined(), source)
+      keys = rows.keys_in(@deferred[later].rows, link.in_table)
+      @delta.retain((partial, _) => keys.has(rows.project(partial, link.in_view)))
     }
-
-    link = link_between(schema, @joined(), @deferred[later].source)
-    keys = rows.keys_in(@deferred[later].rows, link.in_table)
-    @delta.retain((partial, _) => keys.has(rows.project(partial, link.in_view)))
   }
 }
 
