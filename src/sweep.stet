@@ -39,7 +39,7 @@ pub spec fn Answer.backs(self, schema: Schema, whole: Row) -> Bool {
 
 // What the change does to a row of the view, if the sources that haven't answered yet back it.
 pub spec fn Sweep.edit_to(self, schema: Schema, whole: Row) -> Edit? {
-  if not every answer in @deferred { answer.backs(schema, whole) } { return none }
+  if not @is_backed_from(0, schema, whole) { return none }
   @delta.get(part_of(whole, schema, @joined()))
 }
 
@@ -61,8 +61,13 @@ pub spec fn is_partial(row: Row, schema: Schema, sources: [Int]) -> Bool {
     and every column in 0..row.size { schema.covers(sources, column) or row[column] == "" }
 }
 
+spec fn Sweep.has_partial_rows(self, schema: Schema) -> Bool {
+  every row, _ in @delta { is_partial(row, schema, @joined()) }
+}
+
+// Nothing is left deferred once every source has answered.
 pub spec fn Sweep.is_well_formed(self, schema: Schema) -> Bool {
-  (every row, _ in @delta { is_partial(row, schema, @joined()) })
+  @has_partial_rows(schema)
     and (@deferred.is_empty() or any source in 0..schema.tables.size { not @heard.has(source) })
 }
 
@@ -240,25 +245,57 @@ pub fn Sweep.join(
 // algorithm does. Unless the sources' links form a ring, each row that's begun can then be
 // finished.
 fn Sweep.drop_dead_ends(edit self, schema: Schema) {
+  claim @is_trimmed_from(old self, schema)
+
   for later in reverse 0..@deferred.size {
-    source = @deferred[later].source
-    if last_linked(schema, @deferred[..later], source) is some(earlier) {
-      question = @deferred[later].question_for(schema, @deferred[earlier].source)
-      @deferred[earlier].rows.retain(row => question.matches(row))
-    } else {
-      link = link_between(schema, @joined(), source)
-      keys = rows.keys_in(@deferred[later].rows, link.in_table)
-      @delta.retain((partial, _) => keys.has(rows.project(partial, link.in_view)))
+    invariant @is_trimmed_from(old self, schema)
+
+    match last_linked(schema, @deferred[..later], @deferred[later].source) {
+      some(earlier) => @trim_answer(schema, earlier, later)
+      none => @trim_delta(schema, later)
     }
   }
 }
 
-// An answer's rows, by their values in the columns that it shares with the sources `before` it.
-data Lookup { source: Int, before: ProofOnly<List<Int>>, link: Link, by_key: Map<Row, List<Row>> }
+// Keeps those of the earlier answer's rows that match one of the later's.
+fn Sweep.trim_answer(edit self, schema: Schema, earlier: Int, later: Int) {
+  require 0 <= earlier < later < @deferred.size
+  claim @is_trimmed_from(old self, schema)
+
+  question = @deferred[later].question_for(schema, @deferred[earlier].source)
+  @deferred[earlier].rows.retain(row => question.matches(row))
+  prove every row: Row {
+    @deferred[earlier].rows.has(row)
+      == ((old @deferred)[earlier].rows.has(row) and question.asks_for(row))
+  }
+
+  prove every whole: Row {
+    if whole.size == schema.columns.size {
+      @is_backed_from(0, schema, whole) == (old self).is_backed_from(0, schema, whole)
+    }
+  }
+}
+
+// Keeps those of the delta's rows that match one of this answer's.
+fn Sweep.trim_delta(edit self, schema: Schema, at: Int) {
+  claim @is_trimmed_from(old self, schema)
+
+  link = link_between(schema, @joined(), @deferred[at].source)
+  keys = rows.keys_in(@deferred[at].rows, link.in_table)
+  proof keys_agree(schema, @joined(), @deferred[at].source, link)
+  @delta.retain((partial, _) => keys.has(rows.project(partial, link.in_view)))
+  prove every partial: Row {
+    @delta.get(partial)
+      == if keys.has(values_in(partial, link.in_view)) { (old @delta).get(partial) } else { none }
+  }
+}
+
+// An answer's rows, by their values in the columns that it shares with the sources before it.
+data Lookup { link: Link, by_key: Map<Row, List<Row>> }
 
 fn Lookup.new(schema: Schema, before: [Int], answer: Answer) -> Lookup {
   require 0 <= answer.source < schema.tables.size
-  claim result.before == before and result.is_for(answer, schema)
+  claim result.is_for(answer, schema, before)
 
   link = link_between(schema, before, answer.source)
   var by_key = Map<Row, List<Row>>()
@@ -275,7 +312,7 @@ fn Lookup.new(schema: Schema, before: [Int], answer: Answer) -> Lookup {
     by_key.get_or_insert(rows.project(row, link.in_table), []).push(row)
   }
 
-  Lookup { source: answer.source, before: proof_only(before), link, by_key }
+  Lookup { link, by_key }
 }
 
 fn Sweep.lookups(self, schema: Schema) -> List<Lookup> {
@@ -304,17 +341,43 @@ fn Lookup.joins_within(self, delta: Delta, max_bytes: Int) -> Bool {
 fn Sweep.join_deferred(edit self, schema: Schema, lookups: [Lookup]) {
   require not lookups.is_empty()
   proved require @is_indexed_by(lookups, schema)
+  claim @heard == old @heard and @deferred.is_empty()
+  claim if (old self).has_partial_rows(schema) {
+    @has_partial_rows(schema) and @has_edits_of(old self, schema)
+  }
 
   var extended = Delta()
-  for partial, change in @delta { extend(schema, lookups, 0, partial, change, edit extended) }
+  for partial, change in @delta {
+    invariant if @has_partial_rows(schema) {
+      every merged, _ in extended { is_partial(merged, schema, @heard) }
+    }
+
+    invariant if @has_partial_rows(schema) {
+      every whole: Row {
+        if whole.size == schema.columns.size {
+          extended.get(part_of(whole, schema, @heard))
+            == if _rest.has(part_of(whole, schema, @joined())) {
+              none
+            } else {
+              @edit_to(schema, whole)
+            }
+        }
+      }
+    }
+
+    prove @before(0) == @joined()
+    @extend(schema, lookups, 0, partial, change, edit extended)
+  }
 
   @delta = extended
   @deferred.clear()
+  prove @joined() == @heard
 }
 
-// Adds each way of joining a partial row with the lookups from `at` on. It finishes one row before
-// it starts another, so it never holds the matches that a later lookup rules out.
-fn extend(
+// Adds each way of joining a partial row with the deferred answers from `at` on. It finishes one
+// row before it starts another, so it never holds the matches that a later answer rules out.
+fn Sweep.extend(
+  self,
   schema: Schema,
   lookups: [Lookup],
   at: Int,
@@ -322,14 +385,63 @@ fn extend(
   change: Edit,
   edit extended: Delta,
 ) {
-  lookup = lookups[at]
-  partners = lookup.by_key.get(rows.project(partial, lookup.link.in_view)) else return
-  for row in partners {
-    merged = overlay(partial, schema.tables[lookup.source], row)
+  require 0 <= at < lookups.size
+  proved require @is_indexed_by(lookups, schema)
+  claim if is_partial(partial, schema, @before(at)) {
+    every row, _ in extended { (old extended).has(row) or is_partial(row, schema, @heard) }
+  }
+
+  claim if is_partial(partial, schema, @before(at)) {
+    every whole: Row {
+      if whole.size == schema.columns.size {
+        extended.get(part_of(whole, schema, @heard))
+          == if @leads_to(at, partial, schema, whole) {
+            some(change)
+          } else {
+            (old extended).get(part_of(whole, schema, @heard))
+          }
+      }
+    }
+  }
+
+  (source, lookup) = (@deferred[at].source, lookups[at])
+  spec columns = schema.tables[source].columns
+  proof keys_agree(schema, @before(at), source, lookup.link)
+  prove @before(at + 1) == @before(at) + [source]
+  prove if at + 1 == lookups.size { @before(at + 1) == @heard }
+
+  key = rows.project(partial, lookup.link.in_view)
+  prove every row: Row {
+    is_listed(lookup.by_key, key, row)
+      == (@deferred[at].rows.has(row) and values_in(row, lookup.link.in_table) == key)
+  }
+
+  partners = lookup.by_key.get(key) else return
+  for done, row in partners {
+    invariant if is_partial(partial, schema, @before(at)) {
+      every seen, _ in extended { (old extended).has(seen) or is_partial(seen, schema, @heard) }
+    }
+
+    invariant if is_partial(partial, schema, @before(at)) {
+      every whole: Row {
+        if whole.size == schema.columns.size {
+          extended.get(part_of(whole, schema, @heard))
+            == if @leads_to(at, partial, schema, whole)
+                and partners[..done].has(values_in(whole, columns)) {
+                  some(change)
+                } else {
+                  (old extended).get(part_of(whole, schema, @heard))
+                }
+        }
+      }
+    }
+
+    merged = overlay(partial, schema.tables[source], row)
+    proof next_overlay(schema, @before(at), source, lookup.link, partial, row, merged)
     if at + 1 == lookups.size {
       extended[merged] = change
     } else {
-      extend(schema, lookups, at + 1, merged, change, edit extended)
+      @extend(schema, lookups, at + 1, merged, change, edit extended)
     }
   }
 }

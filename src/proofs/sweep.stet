@@ -78,10 +78,9 @@ spec fn is_listed(by_key: Map<Row, List<Row>>, key: Row, row: Row) -> Bool {
 }
 
 // The lookup has just this answer's rows.
-spec fn Lookup.is_for(self, answer: Answer, schema: Schema) -> Bool {
-  @source == answer.source
-    and 0 <= @source < schema.tables.size
-    and is_link(@link, schema, @before, schema.tables[@source].columns)
+spec fn Lookup.is_for(self, answer: Answer, schema: Schema, before: [Int]) -> Bool {
+  0 <= answer.source < schema.tables.size
+    and is_link(@link, schema, before, schema.tables[answer.source].columns)
     and every key: Row {
       every row: Row {
         is_listed(@by_key, key, row)
@@ -97,7 +96,33 @@ spec fn Sweep.before(self, at: Int) -> [Int] {
 
 // There's a lookup for each deferred answer.
 spec fn Sweep.is_indexed_by(self, lookups: [Lookup], schema: Schema) -> Bool {
-  lookups.size == @deferred.size and every at in 0..lookups.size {
-    lookups[at].before == @before(at) and lookups[at].is_for(@deferred[at], schema)
+  lookups.size == @deferred.size
+    and every at in 0..lookups.size { lookups[at].is_for(@deferred[at], schema, @before(at)) }
+}
+
+// The deferred answers from this position on back the row.
+spec fn Sweep.is_backed_from(self, first: Int, schema: Schema, whole: Row) -> Bool {
+  every at in 0..@deferred.size {
+    if at >= first { @deferred[at].backs(schema, whole) }
   }
+}
+
+// Joining the partial row with the deferred answers from this position on gives the whole one's
+// part.
+spec fn Sweep.leads_to(self, at: Int, partial: Row, schema: Schema, whole: Row) -> Bool {
+  part_of(whole, schema, @before(at)) == partial and @is_backed_from(at, schema, whole)
+}
+
+spec fn Sweep.has_edits_of(self, other: Sweep, schema: Schema) -> Bool {
+  every whole: Row {
+    if whole.size == schema.columns.size { @edit_to(schema, whole) == other.edit_to(schema, whole) }
+  }
+}
+
+// It has lost only rows that made no difference.
+spec fn Sweep.is_trimmed_from(self, other: Sweep, schema: Schema) -> Bool {
+  @heard == other.heard
+    and @deferred.size == other.deferred.size
+    and (every row, _ in @delta { other.delta.has(row) })
+    and @has_edits_of(other, schema)
 }
