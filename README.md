@@ -70,7 +70,10 @@ The proofs stop at a log's list of records. Each record is proved to decode as i
 - Commands at the same time, and a store that's moved or replaced during a command, or copied by hard links.
 - That damage is reported: each byte of a small log, each file of a store lost, cut or changed, files from another store, another source or a copy, and any set of logs put back from a backup.
 - Reading schemas and scripts, including a script that's cut at each byte, and `verify`. That a refused script changes no file.
-- That `verify`, and a backlog of orders, fit in little memory when two of the tables match in many ways.
+- That `run` and `verify` fit in little memory when two of the tables match in many ways, in each shape of join and whichever is loaded last, and when messages are sent again behind a slow link. test/memory.sh does this with 50,000 orders, in 300 MB.
 - test/large.sh kills a long run of the built program, and compares what's left with a join by awk.
 
-A run holds its script, the view and the sources' whole history in memory, and sources' logs are never trimmed. A script of 1.2 million lines took 14 seconds and 1 GB. A run also holds a change's join with the sources that it has asked so far, which can be far larger than the view.
+## What it costs
+A run holds its script, the view and the sources' whole history in memory, and sources' logs are never trimmed. A script of 1.2 million lines took 14 seconds and 1 GB. Memory follows the script, the tables and the view for any shape of schema, since matches that another source rules out are never held, beyond about 2 MB of them.
+
+Time can still follow those matches if the sources' shared columns form a ring, as when shipments name both an order and a depot, and stock links depots to the orders' items. Each restart also takes time for all the notices that the view hasn't applied.
