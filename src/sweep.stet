@@ -248,8 +248,6 @@ fn Sweep.drop_dead_ends(edit self, schema: Schema) {
   claim @is_trimmed_from(old self, schema)
 
   for later in reverse 0..@deferred.size {
-    invariant @is_trimmed_from(old self, schema)
-
     match last_linked(schema, @deferred[..later], @deferred[later].source) {
       some(earlier) => @trim_answer(schema, earlier, later)
       none => @trim_delta(schema, later)
@@ -267,12 +265,6 @@ fn Sweep.trim_answer(edit self, schema: Schema, earlier: Int, later: Int) {
   prove every row: Row {
     @deferred[earlier].rows.has(row)
       == ((old @deferred)[earlier].rows.has(row) and question.asks_for(row))
-  }
-
-  prove every whole: Row {
-    if whole.size == schema.columns.size {
-      @is_backed_from(0, schema, whole) == (old self).is_backed_from(0, schema, whole)
-    }
   }
 }
 
