@@ -70,7 +70,7 @@ The proofs stop at a log's list of records. Each record is proved to decode as i
 - Commands at the same time, and a store that's moved or replaced during a command, or copied by hard links.
 - That damage is reported: each byte of a small log, each file of a store lost, cut or changed, files from another store, another source or a copy, and any set of logs put back from a backup.
 - Reading schemas and scripts, including a script that's cut at each byte, and `verify`. That a refused script changes no file.
-- That `run` and `verify` fit in little memory when two of the tables match in many ways, in each shape of join and whichever is loaded last, and when messages are sent again behind a slow link. test/memory.sh does this with 50,000 orders, in 300 MB.
+- That `run` and `verify` fit in little memory when two of the tables match in many ways, in each shape of join and whichever is loaded last, and when messages are sent again behind a slow link. test/crowded.sh plays such scripts with 50,000 orders. Their memory was measured by hand, at under 100 MB.
 - test/large.sh kills a long run of the built program, and compares what's left with a join by awk.
 
 ## What it costs

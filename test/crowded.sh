@@ -1,7 +1,7 @@
 #!/bin/sh
-# Plays scripts that match or resend far more than they hold, with the runtime's memory capped.
+# Plays scripts that match or resend far more than they hold, at full size. It checks the views, and
+# not the memory, which src/world.tests limits at a smaller size.
 set -eu
-export STET_MEMORY=300M
 
 orders='orders order item' stock='stock item depot' shipments='shipments shipment order'
 
