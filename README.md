@@ -76,4 +76,4 @@ The proofs stop at a log's list of records. Each record is proved to decode as i
 ## What it costs
 A run holds its script, the view and the sources' whole history in memory, and sources' logs are never trimmed. A script of 1.2 million lines took 14 seconds and 1 GB. Memory follows the script, the tables and the view for any shape of schema, since matches that another source rules out are never held, beyond about 2 MB of them.
 
-Time can still follow those matches if the sources' shared columns form a ring, as when shipments name both an order and a depot, and stock links depots to the orders' items. Each restart also takes time for all the notices that the view hasn't applied.
+Time can still follow those matches if the sources' shared columns form a ring, as when shipments name both an order and a depot, and stock links depots to the orders' items. It does so too if a table is loaded as many small changes that are applied one by one, since each asks for its own matches. Each restart also takes time for all the notices that the view hasn't applied.
