@@ -13,16 +13,24 @@ None.
 7. A command changes no store but the one that it opened.
 8. A script that's refused changes nothing.
 9. A source never loses a change from a finished commit without my being told, unless I put back the view as well.
+10. Every published view has each row of the required sources' join: for each optional source, either with all its matches at the stamp or once with a gap, never both and never neither.
+11. A missing value is never taken for a value, nor a value for a missing one.
 
 ## Other rules
 - Tables and the view are sets, so two shipments that are otherwise alike need a column that tells them apart.
-- The view is the natural inner join of any number of sources, and keeps every column.
+- The view keeps every column, in the order of declaration. It's the natural inner join of the required sources, wherever they're declared, which is then joined with each optional source in the schema's order.
+- An optional source's shared columns are those that a required source or an earlier optional one has, and the rest are its own. A row that it has no match for is kept once, with its own columns missing. A missing value matches nothing, and an optional source's row that matches nothing isn't in the view.
+- A gap comes or goes in the same publication as the match that it stands in for, and a publication's rows are just the difference between the two views.
+- A `?` right after a source's name makes it optional, even inside quotes, and is no part of the name anywhere else. `init` refuses a schema with no required source, or with an optional one that has no shared column or none of its own, and gives the line and name of the first such source. Any other mistake in the schema is reported before those.
+- A missing value prints as a bare `?`, and sorts before every value. The text `?` prints as `'?'`, and in a script `?` is only ever that text.
+- `show --missing NAME` keeps the rows in which that optional source's own columns are missing, even if that's because an earlier source's are. An unknown or required name is refused, and with `--source` it's a wrong command line.
 - Notices of one source that are waiting together are applied together, so a stamp may skip numbers.
 - Values are text, and match only if they're the same bytes. An empty value is a value like any other, and no value can hold a NUL.
-- A source's name has only a to z, 0 to 9 and _. Sources that share no column are joined as a cross product.
-- A schema can't be changed. `init` with the same one again succeeds and keeps the data.
+- A source's name has only a to z, 0 to 9 and _. Required sources that share no column are joined as a cross product.
+- A schema can't be changed, even by a `?`. `init` with the same one again succeeds and keeps the data.
 - A script is checked whole before it's played, and before the store is tidied up after a crash. Inserting a row that's there, deleting one that isn't, naming a row twice in a change, skipping a number, and repeating a number with other rows are all mistakes.
 - Headquarters next asks the source whose question has the most keys, and the schema's order breaks ties. A source that shares no column with those already asked comes last. Once a change's join passes about 2 MB, a question's keys come from the join so far or from one reply, and not from all of them together.
+- That order is among the required sources, and any optional one whose own column the change's rows already have a value in. The other optional sources are asked afterward, in the schema's order. A change to an optional source begins with a question to that source itself, which only counts its rows for each key, so that source's delays hold the change up too.
 - Ticks aren't real time. Each run begins at tick 0 with no delays, and within a tick the script's lines come before any message arrives.
 - A restart drops the question or reply that's in transit, so a change's questions begin again. If restarts keep coming faster than those are answered, the view waits until they stop.
 - A run prints its lines only after the commit that makes them durable. A crash may leave more saved than was printed, and never less.
