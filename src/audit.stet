@@ -15,7 +15,7 @@ fn table_at(source: Source, position: Int) -> Set<Row> {
 }
 
 // A row of the view that's being built. A column is none until a joined table gives it a value.
-type Partial = List<Text?>
+type Partial = Row
 
 // A table's rows, by their values in some of its columns.
 type Lookup = Map<Row, List<Int>>
@@ -54,7 +54,7 @@ fn Search.partners(edit self, source: Int, partial: Partial) -> edit List<Int>? 
 // is met early.
 fn Search.finish(edit self, partial: Partial, unjoined: [Int]) {
   next = unjoined.min_by(source => @partners(source, partial)?.size else 0) else {
-    @found.add(partial.map(value => value else panic("no table has the column")))
+    @found.add(partial)
     return
   }
 

@@ -2,6 +2,7 @@
 import server/scenarios {
   check_concurrent, main_host, power_loss, read_file_bytes, run_command, write_file,
 }
+import ./fixtures { row_of }
 import ./main
 import ./model { Model, Shape }
 
@@ -31,8 +32,7 @@ fn checked_stamp(model: Model) -> List<Int> {
   shown = output_of("show db").replace(wide_value, "v0")
   printed = shown.lines()
   stamp = stamp_in(printed[0])
-  expect Set.of(printed[2..].map(line => line.words().map(word => copy word)))
-    == model.join_at(stamp)
+  expect Set.of(printed[2..].map(line => row_of(line))) == model.join_at(stamp)
   _ = output_of("status db")  // It fails if the view is ahead of a source.
   stamp
 }

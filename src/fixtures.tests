@@ -2,8 +2,10 @@
 import ./rows { Delta, Edit, Row }
 import ./schema { Schema }
 
-// Reads a row such as "o1 bolt".
-pub fn row_of(text: Str) -> Row { text.words().map(word => copy word) }
+// Reads a row such as "o1 bolt", or "o1 ?" if its second value is missing.
+pub fn row_of(text: Str) -> Row {
+  text.words().map(word => if word == "?" { none } else { some(copy word) })
+}
 
 pub fn rows_of(texts: [Text]) -> Set<Row> { Set.of(texts.map(text => row_of(text))) }
 

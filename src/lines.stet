@@ -19,6 +19,11 @@ pub fn each_line(text: Str, handle: fn(Int, [Text]) fails Mistake) {
 // Writes words as one line that reads back as the same words.
 pub fn join(words: [Text]) -> Text { words.map(word => quote(word)).join(" ") }
 
+// Writes a row as `join` does, with a bare ? for a missing value. The text ? is always quoted.
+pub fn join_row(row: [Text?]) -> Text {
+  row.map(value => if value is some(word) { quote(word) } else { "?" }).join(" ")
+}
+
 // shlex leaves control characters as they are, where they could break a line or drive a terminal.
 fn quote(word: Str) -> Text {
   if not word.chars.any(char => char.is_unsafe_to_print()) { return shlex.quote(word) }

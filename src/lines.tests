@@ -13,3 +13,9 @@ test "words read back from one line" (words: List<Text>) {
 
   expect read_back == spellable
 }
+
+expect join_row([none, "?", "", "a b"]) == `? '?' '' 'a b'`
+
+test "a missing value never prints as a value does" (word: Text) {
+  expect join_row([word]) != join_row([none]) and join_row([word]) == join([word])
+}

@@ -13,7 +13,7 @@ pub table Shape | declarations: Str {
   square        | "p a b\nq c d\nr b c\ns d a"
 }
 
-type Table = Set<List<Text>>
+type Table = Set<List<Text?>>
 
 pub type Model {
   pub readonly names: List<Text>,
@@ -39,7 +39,7 @@ pub fn Model.of(shape: Shape, script: Str) -> Model {
     number = digits.to_int() else panic("a change has a number")
     edit history = model.tables[model.names.find(name) else panic("no such source")]
     if number == history.size { history.push(copy history[number - 1]) }
-    row = copy words[3..]
+    row = words[3..].map(word => some(copy word))
     if words[1] == "insert" { history[number].add(row) } else { history[number].swap_remove(row) }
   }
 
@@ -72,11 +72,12 @@ fn Model.add_change(edit self, tick: Int, source: Int, edit rng: random.Rng) {
   number = @tables[source].size
   var next = copy @tables[source][number - 1], touched = Table()
   for _ in 0..=rng.below(3) {
-    row: List<Text> = ["v{rng.below(2)}", "v{rng.below(3)}"]
+    words: List<Text> = ["v{rng.below(2)}", "v{rng.below(3)}"]
+    row = words.map(word => some(copy word))
     if not touched.add(row) { continue }
     verb = if next.swap_remove(row) { "delete" } else { "insert" }
     if verb == "insert" { next.add(row) }
-    @script += "{tick} {verb} {@names[source]}:{number} {row.join(" ")}\n"
+    @script += "{tick} {verb} {@names[source]}:{number} {words.join(" ")}\n"
   }
 
   @tables[source].push(next)
@@ -86,9 +87,9 @@ pub fn Model.final_positions(self) -> List<Int> { @tables.map(history => history
 
 // Tries every combination of one row from each table, and keeps those that agree.
 pub fn Model.join_at(self, stamp: [Int]) -> Table {
-  var combinations: List<Map<Text, Text>> = [Map()]
+  var combinations: List<Map<Text, Text?>> = [Map()]
   for source, position in stamp {
-    var longer = List<Map<Text, Text>>()
+    var longer = List<Map<Text, Text?>>()
     for combination in combinations {
       for row in @tables[source][position] {
         var values = copy combination, agrees = true

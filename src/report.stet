@@ -17,8 +17,8 @@ pub fn stamp(declared: Schema, positions: [Int]) -> Text {
 // The stamp, the columns and then the rows in order.
 pub fn listing(stamp_text: Str, columns: [Text], take all_rows: Set<Row>) -> Text {
   var in_order = all_rows.into_list(), text = "# {stamp_text}\n{lines.join(columns)}\n"
-  in_order.sort()
-  for row in in_order { text.add("{lines.join(row)}\n") }
+  in_order.sort_with(rows.is_before)
+  for row in in_order { text.add("{lines.join_row(row)}\n") }
   text
 }
 
@@ -38,12 +38,12 @@ fn counts(delta: Delta) -> Text {
   "+{inserted} -{delta.size - inserted}"
 }
 
-// A line for each edit, indented below an event's own line.
+// A line for each edit, indented below an event's own line. The deletions come first.
 fn edits(delta: Delta) -> Text {
   var in_order = delta.map((row, change) => (change is :insert, copy row)), text = ""
-  in_order.sort()
+  in_order.sort_with((a, b) => if a.0 == b.0 { rows.is_before(a.1, b.1) } else { b.0 })
   for (is_insert, row) in in_order {
-    text.add("\n    {if is_insert { "+" } else { "-" }} {lines.join(row)}")
+    text.add("\n    {if is_insert { "+" } else { "-" }} {lines.join_row(row)}")
   }
 
   text

@@ -1,6 +1,7 @@
 // Rows, and the changes to a set of them. Sources' tables and the view are both sets of rows.
 
-pub type Row = List<Text>
+// A value is none where it's missing, which it never is in a source's own rows.
+pub type Row = List<Text?>
 pub type Edit = insert | delete
 
 // A change to a set of rows. Each row that it names comes or goes.
@@ -8,6 +9,20 @@ pub type Delta = Map<Row, Edit>
 
 // Rows, by their values in some columns.
 pub type Index = Map<Row, Set<Row>>
+
+pub fn is_complete(row: Row) -> Bool { row.all(value => value is not none) }
+
+// The order that rows are printed in. A missing value comes before every value, even an empty one.
+pub fn is_before(row: Row, other: Row) -> Bool {
+  require row.size == other.size
+
+  for at, value in row {
+    if value == other[at] { continue }
+    return other[at] is some(theirs) and if value is some(ours) { ours < theirs } else { true }
+  }
+
+  false
+}
 
 // Returns the row's values in these columns.
 pub fn project(row: Row, columns: [Int]) -> Row {
@@ -23,7 +38,7 @@ pub spec fn values_in(row: Row, columns: [Int]) -> Row {
     if 0 <= columns[at] < row.size { result[at] == row[columns[at]] }
   }
 
-  columns.map(column => row.get(column) else "")
+  columns.map(column => if 0 <= column < row.size { row[column] } else { none })
 }
 
 // Returns the values that the rows have in these columns.

@@ -33,3 +33,16 @@ test "changes that are composed do what they did one by one, and can be undone" 
   undo(edit at_once, composed)
   expect at_once == start
 }
+
+test "rows are in the order of their values, and a missing one comes first" (
+  pairs: List<(Text?, Text?)>,
+) {
+  var sorted = List<Row>()
+  for (first, second) in pairs { sorted.push([first, second]) }
+  expected =
+    sorted.sorted_by(row => row.map(value => if value is some(text) { "+{text}" } else { "" }))
+  sorted.sort_with(is_before)
+  expect sorted == expected
+}
+
+expect is_before([none, "b"], ["", "a"]) and not is_before(["", "a"], [none, "b"])

@@ -1,6 +1,7 @@
 // Random scripts through the real main, a few ticks at a time, against the model.
 import system { FakeDisk }
 import server/scenarios { run_command }
+import ./fixtures { row_of }
 import ./main
 import ./model { Model, Shape }
 import ./schema
@@ -13,7 +14,7 @@ fn output_of(arguments: Str) -> Text {
 }
 
 // What someone knows of the view who has read every trace so far.
-data Reader { stamp: List<Int>, rows: Set<List<Text>> = Set() }
+data Reader { stamp: List<Int>, rows: Set<List<Text?>> = Set() }
 
 fn Reader.read(edit self, trace_text: Str, model: Model) {
   var is_publishing = false
@@ -21,7 +22,7 @@ fn Reader.read(edit self, trace_text: Str, model: Model) {
     words = line.words().map(word => copy word)
     if line.starts_with(" ") {
       if not is_publishing { continue }
-      row = copy words[1..]
+      row = row_of(words[1..].join(" "))
       expect if words[0] == "+" { @rows.add(row) } else { @rows.swap_remove(row) }
       continue
     }
@@ -59,9 +60,10 @@ test "every view that's printed is exact, and the last is the one that's saved" 
       reader.read(output_of("run db script --trace {options}"), model)
       if sitting.is_compacted { _ = output_of("compact db") }
 
-      shown = output_of("show db").lines().map(line => line.words().map(word => copy word))
-      expect shown[0].filter_map(word => try word.cut(':').1?.to_int()) == reader.stamp
-      expect shown[2..] == reader.rows.keys().sorted()
+      shown = output_of("show db").lines().map(line => copy line)
+      expect shown[0].words().filter_map(word => try word.cut(':').1?.to_int()) == reader.stamp
+      in_order = reader.rows.keys().sorted_by(row => row.map(value => copy value else ""))
+      expect shown[2..].map(line => row_of(line)) == in_order
     }
 
     reader.read(output_of("run db script --trace"), model)

@@ -42,12 +42,13 @@ fn LineReader.change_name(self, word: Str) -> (Int, Int) {
   fail @mistake("expected the number of a change, as in {name}:1")
 }
 
-fn LineReader.change(self, change: Edit, name: Str, take row: Row) -> Instruction {
+fn LineReader.change(self, change: Edit, name: Str, values: [Text]) -> Instruction {
   (source, number) = @change_name(name)
-  if row.size != @schema.tables[source].columns.size {
+  if values.size != @schema.tables[source].columns.size {
     fail @mistake("expected a value for each of: {shlex.join(@schema.column_names(source))}")
   }
 
+  row: Row = values.map(value => some(copy value))
   :change(Notice { source, number, delta: Map.of_pairs([(row, change)]) })
 }
 
@@ -138,9 +139,10 @@ fn Forecast.add(edit self, source: Source, change: Notice) -> Text? {
 
   for row, row_edit in change.delta {
     if not row_edit.fits(@is_present.get(row) else source.rows.has(row)) {
+      values = shlex.join(row.map(value => value else panic("a script has no missing values")))
       return match row_edit {
-        :insert => "inserts a row that's already there: {shlex.join(row)}"
-        :delete => "deletes a row that isn't there: {shlex.join(row)}"
+        :insert => "inserts a row that's already there: {values}"
+        :delete => "deletes a row that isn't there: {values}"
       }
     }
 

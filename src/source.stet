@@ -70,7 +70,11 @@ pub fn Source.change(edit self, take delta: Delta) -> Bool {
     }
   }
 
-  if delta.any((row, _) => row.size != @width) or not rows.fits(@rows, delta) { return false }
+  if delta.any((row, _) => row.size != @width or not rows.is_complete(row))
+      or not rows.fits(@rows, delta) {
+    return false
+  }
+
   rows.apply(edit @rows, delta)
   for columns, edit index in @indexes { update_index(edit index, columns, delta) }
   @changes.push(delta)

@@ -6,6 +6,7 @@ test "a change that doesn't fit is refused whole" {
   expect not stock.change(delta_of(["+nut Hull", "+bolt Leeds"]))
   expect not stock.change(delta_of(["-bolt Leeds", "-nut Hull"]))
   expect not stock.change(delta_of(["+nut"]))
+  expect not stock.change(delta_of(["+nut ?"]))
   expect stock.position() == 1 and stock.rows == rows_of(["bolt Leeds"])
 }
 

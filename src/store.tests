@@ -38,7 +38,7 @@ test "a view's record that repeats or skips a notice, or doesn't fit, is damage"
 
 test "a source's record that doesn't fit is damage" {
   var logs = logs_after_one_change()
-  logs.sources[0].add(Change { delta: delta_of([each("+k", "-m", "+m n")]) })
+  logs.sources[0].add(Change { delta: delta_of([each("+k", "-m", "+m n", "+?")]) })
   logs.sources[0].commit(top())
   expect read("db") fails Damaged { file: "db/sources/a/records.0", .. }
 }

@@ -15,8 +15,8 @@ pub type Sweep {
   // The source that changed, and then those that have answered.
   pub readonly heard: List<Int>,
 
-  // The change to the join of the `joined` ones. Its rows are as wide as the view's, with "" in the
-  // columns that none of them holds. Only `joined` says which those are, since "" is a value too.
+  // The change to the join of the `joined` ones. Its rows are as wide as the view's, with no value
+  // in the columns that none of them holds.
   pub readonly delta: Delta,
 
   // The first answer that was too large to join, and all those after it.
@@ -49,16 +49,16 @@ pub spec fn part_of(whole: Row, schema: Schema, sources: [Int]) -> Row {
 
   claim result.size == whole.size
   claim every column in 0..whole.size {
-    result[column] == if schema.covers(sources, column) { whole[column] } else { "" }
+    result[column] == if schema.covers(sources, column) { whole[column] } else { none }
   }
 
   range_list(0, whole.size)
-    .map(column => if schema.covers(sources, column) { whole[column] } else { "" })
+    .map(column => if schema.covers(sources, column) { whole[column] } else { none })
 }
 
 pub spec fn is_partial(row: Row, schema: Schema, sources: [Int]) -> Bool {
   row.size == schema.columns.size
-    and every column in 0..row.size { schema.covers(sources, column) or row[column] == "" }
+    and every column in 0..row.size { schema.covers(sources, column) or row[column] is none }
 }
 
 spec fn Sweep.has_partial_rows(self, schema: Schema) -> Bool {
@@ -92,7 +92,7 @@ pub fn Sweep.new(schema: Schema, source: Int, changed: Delta) -> Sweep {
     }
   }
 
-  blank: Row = List.filled(schema.columns.size, "")
+  blank: Row = List.filled(schema.columns.size, none)
   var delta = Delta()
   for row, change in changed {
     invariant every whole: Row {
@@ -314,7 +314,7 @@ fn Sweep.lookups(self, schema: Schema) -> List<Lookup> {
 }
 
 // Roughly how much memory a row takes.
-fn bytes_in(row: Row) -> Int { row.sum(value => value.size + 32) }
+fn bytes_in(row: Row) -> Int { row.sum(value => (value?.size else 0) + 32) }
 
 // Returns whether the join with these partial rows would take no more memory than this.
 fn Lookup.joins_within(self, delta: Delta, max_bytes: Int) -> Bool {

@@ -116,7 +116,7 @@ test "rows that lead nowhere are dropped, however far on they end" {
   ]
 
   sweep.drop_dead_ends(chain)
-  expect sweep.delta.keys() == [["1", "", "", ""]]
+  expect sweep.delta.keys() == [row_of("1 ? ? ?")]
   expect sweep.deferred.map(answer => answer.rows.keys())
     == [[["1", "p"]], [["p", "k"]], [["k", "end"]]]
 }

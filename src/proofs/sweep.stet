@@ -1,7 +1,7 @@
 // Why writing a table's row over a partial row gives the part of just one whole row.
 part of sweep
 
-spec fn is_overlay(merged: Row, partial: Row, columns: [Int], row: [Text]) -> Bool {
+spec fn is_overlay(merged: Row, partial: Row, columns: [Int], row: Row) -> Bool {
   merged.size == partial.size
     and row.size == columns.size
     and (every at in 0..columns.size {
@@ -37,7 +37,7 @@ proof fn keys_agree(schema: Schema, joined: [Int], source: Int, link: Link) {
 
 proof fn first_overlay(schema: Schema, source: Int, blank: Row, row: Row, merged: Row) {
   require 0 <= source < schema.tables.size
-  require blank.size == schema.columns.size, every value in blank { value == "" }
+  require blank.size == schema.columns.size, every value in blank { value is none }
   require is_overlay(merged, blank, schema.tables[source].columns, row)
   claim is_partial(merged, schema, [source])
   claim every whole: Row {
