@@ -1,13 +1,14 @@
 // What headquarters and the sources send each other. A source's position is the number of changes
 // that it has made.
-import ./rows { Delta, Row, values_in }
+import ./rows { Counts, Delta, Row, values_in }
 import ./truth { History, Past, edit_between, held }
 
 // Announces a source's change. Each source numbers its own from 1.
 pub data Notice { source: Int, number: Int, delta: Delta }
 
-// Asks a source for the rows whose values in `columns` of its table are one of the `keys`.
-pub data Question { source: Int, columns: List<Int>, keys: Set<Row> }
+// Asks a source for the rows whose values in `columns` of its table are one of the `keys`, or just
+// for how many it has of each key.
+pub data Question { source: Int, columns: List<Int>, keys: Set<Row>, wants_counts: Bool = false }
 
 pub fn Question.matches(self, row: Row) -> Bool {
   claim result == @asks_for(row)
@@ -17,9 +18,9 @@ pub fn Question.matches(self, row: Row) -> Bool {
 
 pub spec fn Question.asks_for(self, row: Row) -> Bool { @keys.has(values_in(row, @columns)) }
 
-// The rows that matched when the source was at `position`. It repeats its question, so that it
-// can't be taken for the answer to another one, even after a restart.
-pub data Reply { question: Question, position: Int, rows: Set<Row> }
+// The rows that matched when the source was at `position`, or else their counts. It repeats its
+// question, so that it can't be taken for the answer to another one, even after a restart.
+pub data Reply { question: Question, position: Int, rows: Set<Row>, counts: Counts = Counts() }
 
 // The delta is exactly how the table differs between two positions.
 pub spec fn describes(delta: Delta, past: Past, from: Int, to: Int) -> Bool {

@@ -67,6 +67,9 @@ pub fn traced(declared: Schema, view_stamp: [Int], event: Event) -> Text {
     :answered(source, at, row_count) => {
       "reply from {position(declared, source, at)} is sent, with {row_count.with_noun("row", "rows")}"
     }
+    :counted(source, at, key_count) => {
+      "reply from {position(declared, source, at)} is sent, with {key_count.with_noun("count", "counts")}"
+    }
     :reply_arrived(source, at, is_wanted) => {
       "reply from {position(declared, source, at)} {if is_wanted { "arrives" } else { "is stale, and is ignored" }}"
     }

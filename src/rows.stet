@@ -41,6 +41,26 @@ pub spec fn values_in(row: Row, columns: [Int]) -> Row {
   columns.map(column => if 0 <= column < row.size { row[column] } else { none })
 }
 
+// How many rows have each key. One that's left out has none.
+pub type Counts = Map<Row, Int>
+
+pub fn count_for(counts: Counts, key: Row) -> Int { counts.get(key) else 0 }
+
+// Returns how many rows a change adds to each key in these columns, less those that it takes away.
+pub fn gains(delta: Delta, columns: [Int]) -> Counts {
+  var gained = Counts()
+  for row, change in delta {
+    gained.get_or_insert(project(row, columns), 0) += if change is :insert { 1 } else { -1 }
+  }
+
+  gained
+}
+
+// Takes a change back out of counts that include it.
+pub fn undo_counts(edit counts: Counts, columns: [Int], delta: Delta) {
+  for key, gain in gains(delta, columns) { counts.get_or_insert(key, 0) -= gain }
+}
+
 // Returns the values that the rows have in these columns.
 pub fn keys_in(rows: Set<Row>, columns: [Int]) -> Set<Row> {
   claim every row in rows { result.has(values_in(row, columns)) }

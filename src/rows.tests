@@ -46,3 +46,9 @@ test "rows are in the order of their values, and a missing one comes first" (
 }
 
 expect is_before([none, "b"], ["", "a"]) and not is_before(["", "a"], [none, "b"])
+
+test "a change is taken back out of counts, key by key" {
+  var counts: Counts = Map.of_pairs([(row_of("a"), 3), (row_of("b"), 1)])
+  undo_counts(edit counts, [1], delta_of(["+1 a", "+2 a", "-3 a", "+4 b", "-5 c"]))
+  expect ["a", "b", "c", "d"].map(key => count_for(counts, row_of(key))) == [2, 0, 1, 0]
+}

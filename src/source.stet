@@ -1,7 +1,7 @@
 // A subsidiary's table, with every change that it has made. It can only answer from the table as it
 // is now, which is why headquarters has to correct its replies.
 import ./messages { Question, Reply, answers, describes }
-import ./rows { Delta, Edit, Index, Row, is_filed, is_index_of, values_in }
+import ./rows { Counts, Delta, Edit, Index, Row, is_filed, is_index_of, values_in }
 import ./schema { Schema }
 import ./truth { History, Past, held }
 import ./view { View }
@@ -144,6 +144,11 @@ pub fn Source.answer(edit self, take question: Question) -> Reply {
   }
 
   index = @indexes[question.columns]
+  if question.wants_counts {
+    counts = count_in(index, question.keys)
+    return Reply { question, position: @position(), rows: Set(), counts }
+  }
+
   var found = Set<Row>()
   for key in question.keys {
     invariant every row: Row {
@@ -157,4 +162,13 @@ pub fn Source.answer(edit self, take question: Question) -> Reply {
   }
 
   Reply { question, position: @position(), rows: found }
+}
+
+fn count_in(index: Index, keys: Set<Row>) -> Counts {
+  var counts = Counts()
+  for key in keys {
+    if index.get(key) is some(group) { counts[key] = group.size }
+  }
+
+  counts
 }

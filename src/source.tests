@@ -33,5 +33,10 @@ test "answers are those of a scan of the table as it is now" (steps: List<Step>)
     question = Question { source: 0, columns, keys: Set.of(keys) }
     scanned = present.filter(row => question.matches(row))
     expect source.answer(question) == Reply { question, position, rows: scanned }
+
+    var counts = Counts()
+    for row in scanned { counts.increment(columns.map(at => row[at])) }
+    counting = Question { ..question, wants_counts: true }
+    expect source.answer(counting) == Reply { question: counting, position, rows: Set(), counts }
   }
 }

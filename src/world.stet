@@ -15,6 +15,7 @@ pub type Time = i128
 pub type Event =
   | changed(Notice)
   | answered(source: Int, position: Int, row_count: Int)
+  | counted(source: Int, position: Int, key_count: Int)
   | notice_arrived(source: Int, number: Int, is_new: Bool)
   | reply_arrived(source: Int, position: Int, is_wanted: Bool)
   | acted(Action)
@@ -311,7 +312,12 @@ fn World.deliver(edit self, take message: Message) -> Event {
     :question(question) => {
       source = question.source
       reply = @sources[source].answer(question)
-      event = Event.answered(source: source, position: reply.position, row_count: reply.rows.size)
+      event: Event = if reply.question.wants_counts {
+        :counted(source: source, position: reply.position, key_count: reply.question.keys.size)
+      } else {
+        :answered(source: source, position: reply.position, row_count: reply.rows.size)
+      }
+
       @send(:reply(reply))
       event
     }
