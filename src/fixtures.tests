@@ -16,4 +16,7 @@ pub fn delta_of(texts: [Text]) -> Delta {
 
 pub const trading_schema_text = "orders order item\nstock item depot\nshipments ship order\n"
 
+pub const chasing_schema_text =
+  "orders order item\nstock? item depot\nshipments? shipment order\ndeliveries? shipment day\n"
+
 pub fn trading_schema() -> Schema { schema.parse(trading_schema_text) }

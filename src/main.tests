@@ -3,7 +3,7 @@ import server/scenarios {
   CommandResult, check_all_or_nothing, check_concurrent, read_file_bytes, run_command,
   start_command, write_file,
 }
-import ./fixtures { trading_schema_text }
+import ./fixtures { chasing_schema_text, trading_schema_text }
 
 fn with_machine(scene: fn()) {
   scenarios.run(
@@ -59,6 +59,34 @@ test "refusals and their exit codes" with scenarios {
     expect run_command("init new other") == failure(1, "line 2: b has no columns")
     write_file("db/schema", "scribbles")
     expect run_command("show db") == failure(3, "db/schema is damaged: its checksum is wrong")
+  })
+}
+
+test "a schema with an optional source that can't be joined makes no store" with scenarios {
+  (text, message) = each(
+    (
+      "orders order item\ndeliveries? shipment day\nshipments? shipment order\n",
+      "line 2: deliveries is optional, but shares no column with a required source or an earlier optional one",
+    ),
+    (
+      "shipments? shipment order\nholds? order\norders order item\n",
+      "line 2: holds is optional, but has no column of its own",
+    ),
+    ("orders? order item\n", "line 1: orders is optional, but no source is required"),
+  )
+  with_machine(() => {
+    write_file("schema", text)
+    expect run_command("init db schema") == failure(1, message)
+    expect run_command("status db") == failure(1, "there's no store there, so make one with init")
+  })
+}
+
+test "a schema that differs only in a ? is another schema" with scenarios {
+  with_machine(() => {
+    write_file("chasing", chasing_schema_text)
+    write_file("other", chasing_schema_text.replace("stock?", "stock"))
+    expect output_of("init db chasing") == "" and output_of("init db chasing") == ""
+    expect run_command("init db other") == failure(1, "there's a store with another schema there")
   })
 }
 

@@ -1,10 +1,12 @@
 // Which sources there are, and which of the view's columns each one holds. The view is their
-// natural join: rows match where columns of the same name have the same value.
+// natural join: rows match where columns of the same name have the same value. An optional source
+// rules no row out, and leaves a gap where it has no match.
 import bytes { Bytes }
 import ./lines { Mistake }
 
 // One source's table. `columns` are positions in the view's columns, in the table's own order.
-pub data Table { name: Text, columns: List<Int> } where has_no_repeats(columns)
+pub data Table { name: Text, columns: List<Int>, is_optional: Bool = false }
+  where has_no_repeats(columns)
 
 // Everywhere else, a source is named by its position in `tables`.
 pub type Schema { pub readonly columns: List<Text>, pub readonly tables: List<Table> }
@@ -13,6 +15,9 @@ pub type Schema { pub readonly columns: List<Text>, pub readonly tables: List<Ta
   },
     every column in 0..columns.size {
       any each in tables { each.columns.has(column) }
+    },
+    every source in 0..tables.size {
+      not tables[source].is_optional or flaw_in(tables, source) is none
     }
 
 pub Schema is Bytes { is_saved = true }
@@ -23,16 +28,38 @@ fn has_no_repeats(columns: [Int]) -> Bool {
   }
 }
 
+// Returns whether a required source has this column, or an optional one before `source`.
+fn is_shared(tables: [Table], source: Int, column: Int) -> Bool {
+  any other in 0..tables.size {
+    (other < source or not tables[other].is_optional) and tables[other].columns.has(column)
+  }
+}
+
+table Flaw         | message: Str {
+  nothing_required | "no source is required"
+  nothing_shared   | "shares no column with a required source or an earlier optional one"
+  nothing_own      | "has no column of its own"
+}
+
+// Returns why this source can't be optional.
+fn flaw_in(tables: [Table], source: Int) -> Flaw? {
+  columns = tables[source].columns
+  if tables.all(each => each.is_optional) { return :nothing_required }
+  if not columns.any(column => is_shared(tables, source, column)) { return :nothing_shared }
+  if columns.all(column => is_shared(tables, source, column)) { return :nothing_own }
+  none
+}
+
 // A source's name is also a folder's name, and appears in stamps.
 fn is_source_name(name: Str) -> Bool {
   not name.is_empty() and name.bytes.all(byte => byte is 'a'..='z' | '0'..='9' | '_')
 }
 
-// Reads a line for each source: its name, and then its columns.
+// Reads a line for each source: its name, with a ? if it's optional, and then its columns.
 pub fn parse(text: Str) -> Schema {
-  var columns = List<Text>(), tables = List<Table>()
+  var columns = List<Text>(), tables = List<Table>(), line_numbers = List<Int>()
   lines.each_line(text, (line, words) => {
-    name = words[0]
+    name = words[0].trim_suffix("?")
     if not is_source_name(name) {
       fail Mistake { line, message: "a source's name may only have a to z, 0 to 9 and _" }
     }
@@ -54,10 +81,18 @@ pub fn parse(text: Str) -> Schema {
       positions.push(position)
     }
 
-    tables.push(Table { name, columns: positions })
+    tables.push(Table { name, columns: positions, is_optional: words[0].ends_with("?") })
+    line_numbers.push(line)
   })
 
   if tables.is_empty() { fail Mistake { line: 1, message: "no source is declared" } }
+  for source, each in tables {
+    if each.is_optional and flaw_in(tables, source) is some(flaw) {
+      message = "{each.name} is optional, but {flaw.message}"
+      fail Mistake { line: line_numbers[source], message }
+    }
+  }
+
   Schema { columns, tables }
 }
 
@@ -65,6 +100,11 @@ pub fn Schema.find(self, name: Str) -> Int? { @tables.find_where(each => each.na
 
 pub fn Schema.column_names(self, source: Int) -> List<Text> {
   @tables[source].columns.map(column => @columns[column])
+}
+
+// Returns whether this is one of an optional source's own columns, which are missing in its gaps.
+pub fn Schema.owns(self, source: Int, column: Int) -> Bool {
+  @tables[source].columns.has(column) and not is_shared(@tables, source, column)
 }
 
 // Returns whether one of these sources has this column of the view.
