@@ -50,13 +50,11 @@ fn Search.partners(edit self, source: Int, partial: Partial) -> edit List<Int>? 
   @lookups[(source, known)].get(key)
 }
 
-// Finds every way to finish a row. The table with the fewest partners goes next, so that a dead end
-// is met early.
+// Finds every way to finish a row. The required table with the fewest partners goes next, so that a
+// dead end is met early.
 fn Search.finish(edit self, partial: Partial, unjoined: [Int]) {
-  next = unjoined.min_by(source => @partners(source, partial)?.size else 0) else {
-    @found.add(partial)
-    return
-  }
+  next = unjoined.min_by(source => @partners(source, partial)?.size else 0)
+    else return @join_optional(partial, 0)
 
   positions = copy @partners(next, partial) else return
   rest = unjoined.filter(source => source != next)
@@ -67,9 +65,30 @@ fn Search.finish(edit self, partial: Partial, unjoined: [Int]) {
   }
 }
 
+// Finishes a row of the required tables' join, with each optional table from this position on.
+fn Search.join_optional(edit self, partial: Partial, first: Int) {
+  ahead = @declared.tables[first..].find_where(each => each.is_optional) else {
+    @found.add(partial)
+    return
+  }
+
+  source = first + ahead
+  columns = @declared.tables[source].columns
+  can_match = columns.all(column => partial[column] is not none or @declared.owns(source, column))
+  if not can_match { return @join_optional(partial, source + 1) }
+
+  positions = copy @partners(source, partial) else return @join_optional(partial, source + 1)
+  var wider = copy partial
+  for position in positions {
+    for at, column in columns { wider[column] = @tables[source][position][at] }
+    @join_optional(wider, source + 1)
+  }
+}
+
 fn join(declared: Schema, tables: [Set<Row>]) -> Set<Row> {
   var search = Search { declared, tables: tables.map(table_rows => table_rows.keys()) }
-  search.finish(List.filled(declared.columns.size, none), List.filled_by(tables.size, at => at))
+  required = List.filled_by(tables.size, at => at).filter(at => not declared.tables[at].is_optional)
+  search.finish(List.filled(declared.columns.size, none), required)
   take search.found
 }
 

@@ -1,10 +1,19 @@
 import tasks
+import ./fixtures { chasing_schema_text, rows_of }
 import ./model { Model, Shape }
 
 test "the fresh join is the model's" (shape: Shape, seed: u32, step_count: u8) {
   model = Model(shape, seed, step_count)
   tables = model.tables.map(history => history[history.size - 1])
   expect join(schema.parse(shape.declarations), tables) == model.join_at(model.final_positions())
+}
+
+test "a row with no match is kept once, and its gap matches nothing" {
+  orders = rows_of(["o1 bolt", "o2 nut"])
+  stock = rows_of(["bolt Hull", "bolt Leeds", "pin York"])
+  deliveries = Set<Row>.of([["", "Mon"], ["?", "Tue"], ["s2", "Wed"]])
+  expect join(schema.parse(chasing_schema_text), [orders, stock, rows_of(["s2 o2"]), deliveries])
+    == rows_of(["o1 bolt Hull ? ?", "o1 bolt Leeds ? ?", "o2 nut ? s2 Wed"])
 }
 
 // Joins tables of a few thousand rows, in far less memory than a million rows would take.
