@@ -1,6 +1,6 @@
 import tasks
 import ./fixtures { chasing_schema_text, rows_of }
-import ./model { Model, Shape }
+import ./model { Model, Shape, inner_shapes }
 
 test "the fresh join is the model's" (shape: Shape, seed: u32, step_count: u8) {
   model = Model(shape, seed, step_count)
@@ -31,7 +31,7 @@ test "orders that many depots could ship don't fill the memory" {
 }
 
 test "in any shape, a small join takes little memory, whichever table makes it small" {
-  shape = each(Shape.all)
+  shape = each(inner_shapes())
   declared = schema.parse(shape.declarations)
 
   // Any two of these tables join in a million rows or more.

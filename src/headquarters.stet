@@ -1,5 +1,6 @@
 // The view maintainer. It only sees messages, and never a source's table. Everything here but the
 // view is lost in a restart, and is rebuilt from the notices that the sources send again.
+import ./gaps
 import ./inbox { Inbox }
 import ./messages { Notice, Question, Reply, answers, describes }
 import ./rows { Delta, Row, values_in }
@@ -29,8 +30,9 @@ pub type Action = ask(Question) | correct(Correction) | publish(Publication)
 type Stage = ready | asked(Question) | answered(Reply)
 
 // Applies a source's notices up to `through`. There's one job at a time, so the other sources'
-// positions in the stamp stand still while it runs.
-data Job { source: Int, through: Int, sweep: Sweep, stage: Stage }
+// positions in the stamp stand still while it runs. An optional source's job has no sweep until the
+// source has counted its rows.
+data Job { source: Int, through: Int, sweep: Sweep?, stage: Stage }
 
 pub type Headquarters {
   pub readonly schema: Schema,
@@ -128,7 +130,12 @@ fn Headquarters.start_job(edit self) {
     source = (@next_turn + offset) % @inboxes.size
     inbox = @inboxes[source]
     if inbox.received > inbox.applied {
-      sweep = Sweep(@schema, source, inbox.net_change(inbox.received))
+      sweep: Sweep? = if @schema.tables[source].is_optional {
+        none
+      } else {
+        Sweep(@schema, source, inbox.net_change(inbox.received))
+      }
+
       @job = Job { source, through: inbox.received, sweep, stage: :ready }
       @next_turn = source + 1
       return
@@ -150,18 +157,19 @@ fn Headquarters.ask_or_publish(edit self) -> Action {
   }
 
   var job = @job.take() else panic("there's no job")
-  if job.sweep.next_question(@schema) is some(question) {
+  if job.next_question(@schema, @inboxes[job.source]) is some(question) {
     job.stage = :asked(question)
     @job = job
     return :ask(question)
   }
 
-  spec finished = job.sweep
+  sweep = take job.sweep else panic("a job with no sweep has a question")
+  spec finished = sweep
   publication = Publication {
     source: job.source,
     after: @view.stamp[job.source],
     through: job.through,
-    delta: job.sweep.delta,
+    delta: sweep.delta,
   }
 
   if not @view.apply(publication) { panic("a sweep's result doesn't fit the view") }
@@ -175,6 +183,11 @@ fn Headquarters.ask_or_publish(edit self) -> Action {
 
   @inboxes[job.source].mark_applied(job.through)
   :publish(publication)
+}
+
+fn Job.next_question(self, schema: Schema, inbox: Inbox) -> Question? {
+  sweep = @sweep else return gaps.question_about(schema, @source, inbox.net_change(@through))
+  sweep.next_question(schema)
 }
 
 // Returns none if the reply has overtaken notices that it includes, and has to wait for them.
@@ -221,8 +234,20 @@ fn Headquarters.join_reply(edit self) -> Action? {
   intrusions = inbox.intrusions(waiting)
   :answered(reply) = replace(edit job.stage, :ready) else panic("there's no reply")
   from = reply.position
-  var answer = take reply.rows
-  rows.undo(edit answer, intrusions)
-  job.sweep.join(@schema, source, answer)
+  if edit job.sweep is some(sweep) {
+    var answer = take reply.rows
+    rows.undo(edit answer, intrusions)
+    if not @schema.must_match(sweep.heard, source) {
+      gaps.fill(edit answer, @schema, reply.question)
+    }
+
+    sweep.join(@schema, source, answer)
+  } else {
+    var counts = take reply.counts, changed = inbox.net_change(job.through)
+    rows.undo_counts(edit counts, reply.question.columns, intrusions)
+    gaps.add_edits(edit changed, @schema, reply.question, counts)
+    job.sweep = Sweep(@schema, source, changed)
+  }
+
   :correct(Correction { source, from, back_to: inbox.applied, intrusions })
 }

@@ -2,21 +2,29 @@
 // keeps a copy of each table at every position, and calls nothing of the program's.
 import random
 
-// Every table has two columns.
-pub table Shape | declarations: Str {
-  chain         | "p a b\nq b c\nr c d"
-  star          | "p a b\nq a c\nr d a"
-  cycle         | "p a b\nq b c\nr c a"
-  twins         | "p a b\nq b a"
-  apart         | "p a b\nq c d\nr d e"
-  alone         | "p a b"
-  square        | "p a b\nq c d\nr b c\ns d a"
+pub table Shape  | declarations: Str {
+  chain          | "p a b\nq b c\nr c d"
+  star           | "p a b\nq a c\nr d a"
+  cycle          | "p a b\nq b c\nr c a"
+  twins          | "p a b\nq b a"
+  apart          | "p a b\nq c d\nr d e"
+  alone          | "p a b"
+  square         | "p a b\nq c d\nr b c\ns d a"
+  chased         | "p a b\nq? b c\nr? d a\ns? d e"
+  optional_first | "p? a b\nq c b\nr c d"
+  nested         | "p a\nq? a b\nr? b c\ns? c d"
+  bridged        | "p a b\nq? b c\nr? a d\ns? c d e"
+  straddling     | "p a\nq? a b c\nr b\ns? c a d e"
 }
+
+// The shapes with no optional source. Each of their tables has two columns.
+pub fn inner_shapes() -> List<Shape> { Shape.all.filter(shape => not shape.declarations.has('?')) }
 
 type Table = Set<List<Text?>>
 
 pub type Model {
   pub readonly names: List<Text>,
+  is_optional: List<Bool>,
   columns: List<List<Text>>,
   pub readonly tables: List<List<Table>>,  // by source, and then by position
   pub readonly script: Text = "",
@@ -26,7 +34,8 @@ pub type Model {
 pub fn Model.of(shape: Shape, script: Str) -> Model {
   declared = shape.declarations.lines().map(line => line.words().map(word => copy word))
   var model = Model {
-    names: declared.map(words => words[0]),
+    names: declared.map(words => copy words[0].trim_suffix("?")),
+    is_optional: declared.map(words => words[0].ends_with("?")),
     columns: declared.map(words => copy words[1..]),
     tables: declared.map(_ => [Table()]),
     script,
@@ -72,7 +81,7 @@ fn Model.add_change(edit self, tick: Int, source: Int, edit rng: random.Rng) {
   number = @tables[source].size
   var next = copy @tables[source][number - 1], touched = Table()
   for _ in 0..=rng.below(3) {
-    words: List<Text> = ["v{rng.below(2)}", "v{rng.below(3)}"]
+    words = List.filled_by(@columns[source].size, at => "v{rng.below(if at == 1 { 3 } else { 2 })}")
     row = words.map(word => some(copy word))
     if not touched.add(row) { continue }
     verb = if next.swap_remove(row) { "delete" } else { "insert" }
@@ -85,13 +94,15 @@ fn Model.add_change(edit self, tick: Int, source: Int, edit rng: random.Rng) {
 
 pub fn Model.final_positions(self) -> List<Int> { @tables.map(history => history.size - 1) }
 
-// Tries every combination of one row from each table, and keeps those that agree.
+// Tries every combination of one row from each table, and keeps those that agree. The optional
+// tables come last, and a combination that none of a table's rows agrees with is kept with a gap.
 pub fn Model.join_at(self, stamp: [Int]) -> Table {
   var combinations: List<Map<Text, Text?>> = [Map()]
-  for source, position in stamp {
+  for source in List.filled_by(stamp.size, at => at).sorted_by(at => @is_optional[at]) {
     var longer = List<Map<Text, Text?>>()
     for combination in combinations {
-      for row in @tables[source][position] {
+      size_before = longer.size
+      for row in @tables[source][stamp[source]] {
         var values = copy combination, agrees = true
         for at, column in @columns[source] {
           if values.put(column, row[at]) is some(other) and other != row[at] { agrees = false }
@@ -99,10 +110,20 @@ pub fn Model.join_at(self, stamp: [Int]) -> Table {
 
         if agrees { longer.push(values) }
       }
+
+      if @is_optional[source] and longer.size == size_before {
+        var values = copy combination
+        for column in @columns[source] {
+          if not values.has(column) { values[column] = none }
+        }
+
+        longer.push(values)
+      }
     }
 
     combinations = longer
   }
 
-  Set.of(combinations.map(values => values.values()))
+  in_order = Set.of(@columns.flat_map(names => copy names))
+  Set.of(combinations.map(values => in_order.map(column => copy values[column])))
 }

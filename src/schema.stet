@@ -107,6 +107,16 @@ pub fn Schema.owns(self, source: Int, column: Int) -> Bool {
   @tables[source].columns.has(column) and not is_shared(@tables, source, column)
 }
 
+// Returns the positions of a source's shared columns in its table.
+pub fn Schema.key_columns(self, source: Int) -> List<Int> {
+  var positions = List<Int>()
+  for at, column in @tables[source].columns {
+    if not @owns(source, column) { positions.push(at) }
+  }
+
+  positions
+}
+
 // Returns whether one of these sources has this column of the view.
 pub fn Schema.is_held_by(self, sources: [Int], column: Int) -> Bool {
   claim result == @covers(sources, column)
@@ -125,8 +135,16 @@ pub spec fn Schema.covers(self, sources: [Int], column: Int) -> Bool {
   }
 }
 
-// Picks a source to join next, or none if all are joined. One that shares a column with the joined
-// ones comes first, since any other would have to send its whole table.
+// Returns whether a row of the joined sources is only in the view if this one matches it. An
+// optional source has to if the row has a value in one of its own columns, as a delivery's does in
+// `shipment`.
+pub fn Schema.must_match(self, joined: [Int], source: Int) -> Bool {
+  not @tables[source].is_optional
+    or @tables[source].columns.any(column => @owns(source, column) and @is_held_by(joined, column))
+}
+
+// Picks a source to join next, or none if all that must match are joined. One that shares a column
+// with the joined ones comes first, since any other would have to send its whole table.
 pub fn Schema.next_to_join(self, joined: [Int]) -> Int? {
   claim if result is some(source) { 0 <= source < @tables.size and not joined.has(source) }
   claim if result is none {
@@ -135,10 +153,19 @@ pub fn Schema.next_to_join(self, joined: [Int]) -> Int? {
 
   var unrelated: Int? = none
   for source, candidate in @tables {
-    if joined.has(source) { continue }
+    if joined.has(source) or not @must_match(joined, source) { continue }
     if candidate.columns.any(column => @is_held_by(joined, column)) { return source }
     if unrelated is none { unrelated = source }
   }
 
   unrelated
+}
+
+// Returns the first source that isn't joined, or none if all are.
+pub fn Schema.first_unjoined(self, joined: [Int]) -> Int? {
+  for source in 0..@tables.size {
+    if not joined.has(source) { return source }
+  }
+
+  none
 }

@@ -2,7 +2,9 @@
 // time. The name is from the SWEEP algorithm of Agrawal, El Abbadi, Singh and Yurek.
 //
 // Two tables can match in far more ways than the view has rows. So a join that would be large is
-// put off until every source has answered, and its rows are then finished one at a time.
+// put off until every source that must match has answered, and its rows are then finished one at a
+// time. The other sources come last, since they rule no row out. Their answers come with gaps
+// filled in, and so does a change to an optional source (gaps.stet).
 //
 // The claims follow one `whole` row of the view at a time, and say what the change does to it.
 import ./messages { Question }
@@ -148,14 +150,18 @@ pub fn Sweep.next_question(self, schema: Schema) -> Question? {
   }
 
   if @delta.is_empty() { return none }  // Nothing can join with no rows.
-  var best = @question_for(schema, try schema.next_to_join(@heard))
+
+  // The rest go in the schema's order, so that each is asked about all its shared columns.
+  next =
+    schema.next_to_join(@heard) else return @question_for(schema, try schema.first_unjoined(@heard))
+  var best = @question_for(schema, next)
 
   // A reply's row is joined with each of the delta's rows that has its key. So the more keys those
   // are spread over, the smaller the result is likely to be.
   most_keys = max(@delta.size, @deferred.map(answer => answer.rows.size).max() else 0)
   for source in best.source + 1..schema.tables.size {
     if best.keys.size == most_keys { break }
-    if @heard.has(source) { continue }
+    if @heard.has(source) or not schema.must_match(@heard, source) { continue }
     other = @question_for(schema, source)
     if other.keys.size > best.keys.size { best = other }
   }

@@ -1,4 +1,5 @@
-import ./fixtures { delta_of, row_of, rows_of, trading_schema }
+import ./fixtures { chasing_schema_text, delta_of, row_of, rows_of, trading_schema }
+import ./gaps
 import ./model { Model, Shape }
 import ./rows { Edit }
 
@@ -15,6 +16,19 @@ test "a change to stock is joined with orders, and then with shipments" {
   sweep.join(schema, 2, rows_of(["s1 o1", "s2 o1", "s3 o3"]))
   expect sweep.next_question(schema) is none
   expect sweep.delta == delta_of(["+o1 bolt Leeds s1", "+o1 bolt Leeds s2", "-o3 nut Hull s3"])
+}
+
+test "a delivery has to match a shipment and an order, and only then is stock asked" {
+  chasing = schema.parse(chasing_schema_text)
+  var sweep = Sweep(chasing, 3, delta_of(["+s1 Wed", "-s1 ?"]))
+  for (source, answer) in [(2, "s1 o1"), (0, "o1 bolt"), (1, "bolt ?")] {
+    expect sweep.next_question(chasing)?.source == source
+    expect chasing.must_match(sweep.heard, source) == (source != 1)
+    sweep.join(chasing, source, rows_of([answer]))
+  }
+
+  expect sweep.next_question(chasing) is none
+  expect sweep.delta == delta_of(["+o1 bolt ? s1 Wed", "-o1 bolt ? s1 ?"])
 }
 
 test "nobody else is asked once no rows are left" {
@@ -45,15 +59,15 @@ test "an empty value only matches an empty value" {
 test "no source's link tells more of the delta's rows apart than the one that's asked" (
   shape: Shape,
   source: u8,
-  values: List<(u8, u8)>,
+  values: List<[u8; 4]>,
 ) {
   declared = schema.parse(shape.declarations)
   changed = Int(source) % declared.tables.size
-  delta = Map.of(values, ((left, right)) => (row_of("{left % 4} {right % 4}"), Edit.insert))
+  own = declared.tables[changed].columns
+  delta = Map.of(values, row => (row[..own.size].map(value => some("{value % 4}")), Edit.insert))
   question = Sweep(declared, changed, delta).next_question(declared) else return
   for other, linked in declared.tables {
-    if other == changed { continue }
-    own = declared.tables[changed].columns
+    if other == changed or not declared.must_match([changed], other) { continue }
     shared_at = linked.columns.filter_map(column => own.find(column))
     keys = Set.of(delta.map((row, _) => shared_at.map(at => row[at])))
     expect question.keys.size >= keys.size
@@ -72,10 +86,21 @@ test "whichever answers are deferred, the delta is how the model's join changes"
     for row in history[to].difference(history[from]) { delta[row] = :insert }
     for row in history[from].difference(history[to]) { delta[row] = :delete }
 
+    if declared.tables[changed].is_optional {
+      question = gaps.question_about(declared, changed, delta)
+      var counts = rows.Counts()
+      for row in history[from] { counts.increment(rows.project(row, question.columns)) }
+      gaps.add_edits(edit delta, declared, question, counts)
+    }
+
     var sweep = Sweep(declared, changed, delta)
     while sweep.next_question(declared) is some(question) {
       var answer = copy model.tables[question.source][stamp[question.source]]
       answer.retain(row => question.matches(row))
+      if not declared.must_match(sweep.heard, question.source) {
+        gaps.fill(edit answer, declared, question)
+      }
+
       sweep.join(declared, question.source, answer, max_bytes % 1500)
     }
 

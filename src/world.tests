@@ -1,6 +1,6 @@
 import tasks
 import ./fixtures { trading_schema_text }
-import ./model { Model, Shape }
+import ./model { Model, Shape, inner_shapes }
 import ./rows { Delta }
 
 fn world_of(declarations: Str, script_text: Str) -> World {
@@ -57,7 +57,7 @@ test "every view is the join at its stamp, and the last one has caught up" (
 }
 
 test "the model's scripts do intrude on replies" {
-  shape = each(Shape.chain, Shape.star, Shape.cycle, Shape.square)
+  shape = each(Shape.chain, Shape.star, Shape.cycle, Shape.square, Shape.chased, Shape.bridged)
   expect play_and_check(shape, Model(shape, 1, 300)) > 20
 }
 
@@ -133,7 +133,7 @@ test "stock that comes and goes after many unshipped orders doesn't fill the mem
 
 test "in any shape, a change takes little memory, whichever table rules out its matches" {
   set_time_limit(120s)
-  shape = each(Shape.all)
+  shape = each(inner_shapes())
   names = Model.of(shape, "").names
 
   // Any two crowded tables join in half a million rows. No three of their rows make a triangle.

@@ -49,10 +49,11 @@ spec fn others_back(
 }
 
 spec fn Job.is_true_to(self, schema: Schema, history: History, stamp: [Int]) -> Bool {
-  is_swept(@sweep, @source, @through, schema, history, stamp) and match @stage {
+  sweep = @sweep else return true
+  is_swept(sweep, @source, @through, schema, history, stamp) and match @stage {
     :ready => true
-    :asked(question) => @sweep.is_served_by(schema, question)
-    :answered(reply) => @sweep.is_served_by(schema, reply.question) and reply.is_from(history)
+    :asked(question) => sweep.is_served_by(schema, question)
+    :answered(reply) => sweep.is_served_by(schema, reply.question) and reply.is_from(history)
   }
 }
 

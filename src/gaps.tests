@@ -1,0 +1,30 @@
+import ./fixtures { chasing_schema_text, delta_of, row_of, rows_of }
+
+const shipments = 2
+
+test "each key with no rows gets one gap" {
+  question = Question { source: shipments, columns: [1], keys: rows_of(["o1", "o2", "?"]) }
+  var answer = rows_of(["s1 o1", "s2 o1"])
+  fill(edit answer, schema.parse(chasing_schema_text), question)
+  expect answer == rows_of(["s1 o1", "s2 o1", "? o2", "? ?"])
+}
+
+// Returns what a change does to the gaps, if o1 had this many shipments.
+fn gap_edits(before: Int, edits: [Text]) -> Delta {
+  declared = schema.parse(chasing_schema_text)
+  var changed = delta_of(edits)
+  question = question_about(declared, shipments, changed)
+  expect question.wants_counts and question.keys == rows_of(["o1"])
+
+  add_edits(edit changed, declared, question, Map.of_pairs([(row_of("o1"), before)]))
+  for row, change in delta_of(edits) { expect changed.swap_remove(row) == change }
+  changed
+}
+
+test "only a key's first rows close its gap, and only its last open it" {
+  expect gap_edits(0, ["+s1 o1", "+s2 o1"]) == delta_of(["-? o1"])
+  expect gap_edits(2, ["-s1 o1", "-s2 o1"]) == delta_of(["+? o1"])
+  expect gap_edits(1, ["+s2 o1"]).is_empty()
+  expect gap_edits(2, ["-s1 o1"]).is_empty()
+  expect gap_edits(1, ["-s1 o1", "+s2 o1"]).is_empty()
+}
