@@ -40,3 +40,9 @@ pub fn add_edits(edit changed: Delta, schema: Schema, question: Question, counts
     changed[gap_for(key, question.columns, width)] = if before == 0 { :delete } else { :insert }
   }
 }
+
+// Keeps those of the view's rows in which an optional source's own columns are missing.
+pub fn keep_unmatched(edit view_rows: Set<Row>, schema: Schema, source: Int) {
+  own = schema.tables[source].columns.filter(column => schema.owns(source, column))
+  view_rows.retain(row => own.all(column => row[column] is none))
+}

@@ -3,10 +3,11 @@ import cli
 import io
 import system
 import ./audit
+import ./gaps
 import ./lines { Mistake }
 import ./report
 import ./run
-import ./schema
+import ./schema { Schema }
 import ./script
 import ./sealed { Damaged }
 import ./store
@@ -24,20 +25,30 @@ type Command =
   | compact(store: cli.File)     // replace the view's log with a snapshot
 
 data Show {
-  source: Text?,  // print this source's table instead
-}
+  source: Text?,   // print this source's table instead
+  missing: Text?,  // print only the rows that this optional source has no match for
+} where source is none or missing is none, "--source and --missing can't be used together"
 
 Options is cli.Cli { command as "COMMAND" }
-Show is cli.Cli { source as "--source NAME" }
+Show is cli.Cli { source as "--source NAME", missing as "--missing NAME" }
 
 data NoSuchSource { name: Text }
+data NotOptional { name: Text }
+
+fn find_optional(declared: Schema, name: Str) -> Int {
+  source = declared.find(name) else fail NoSuchSource { name }
+  if not declared.tables[source].is_optional { fail NotOptional { name } }
+  source
+}
 
 fn show(folder: Path, options: Show) {
   top = store.open_to_read(folder)
   identity = store.read_identity(top)
   declared = identity.schema
   name = options.source else {
-    saved = store.read_view(top, identity)
+    chased = options.missing.map(missing => find_optional(declared, missing))
+    var saved = store.read_view(top, identity)
+    if chased is some(source) { gaps.keep_unmatched(edit saved.rows, declared, source) }
     stamp = report.stamp(declared, saved.stamp)
     return io.write_stdout(report.listing(stamp, declared.columns, take saved.rows))
   }
@@ -97,6 +108,8 @@ fn main() -> u8 {
     return match failure {
       Mistake(mistake) => exit_with(refused, "line {mistake.line}: {mistake.message}")
       NoSuchSource(unknown) => exit_with(refused, "there's no source named {unknown.name}")
+      NotOptional(required) =>
+        exit_with(refused, "{required.name} is required, so it's never missing")
       store.Refusal(:no_store) =>
         exit_with(refused, "there's no store there, so make one with init")
       store.Refusal(:other_schema) =>

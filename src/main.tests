@@ -332,3 +332,136 @@ test "a reader that goes away ends the command quietly" with scenarios {
     expect process.wait_for_exit(1m) == 141 and process.stderr() == ""
   })
 }
+
+// Runs a scene on a machine that has an empty store in db, in which only orders are required.
+fn with_chasing_store(scene: fn()) {
+  with_machine(() => {
+    write_file("chasing", chasing_schema_text)
+    expect output_of("init db chasing") == ""
+    scene()
+  })
+}
+
+const chasing_script = """
+  0 insert orders:1 o1 bolt
+  0 insert orders:1 o2 nut
+  1 insert deliveries:1 '' Mon
+  1 insert deliveries:1 ? Tue
+  1 insert deliveries:1 s1 Wed
+  2 insert stock:1 bolt Hull
+  2 insert stock:1 bolt Leeds
+  3 insert shipments:1 s1 o1
+  4 insert shipments:2 s2 o1
+  5 delete shipments:3 s1 o1
+  6 delete shipments:4 s2 o1
+  6 insert shipments:4 s3 o1
+  7 delete shipments:5 s3 o1
+  10 delay shipments notice 10
+  10 insert shipments:6 s1 o3
+  12 insert orders:2 o3 nut
+  15 restart
+  21 delay shipments notice 0
+  21 insert orders:3 o4 ?
+  22 insert stock:2 ? ''
+  23 insert shipments:7 ? o4
+  24 restart
+
+  """
+
+test "an order is kept with gaps, which come and go with its matches" with scenarios {
+  with_chasing_store(() => {
+    expect output_of("run db -", input: chasing_script) == """
+      0 published orders:1 stock:0 shipments:0 deliveries:0 (+2 -0)
+      1 published orders:1 stock:0 shipments:0 deliveries:1 (+0 -0)
+      2 published orders:1 stock:1 shipments:0 deliveries:1 (+2 -1)
+      3 published orders:1 stock:1 shipments:1 deliveries:1 (+2 -2)
+      4 published orders:1 stock:1 shipments:2 deliveries:1 (+2 -0)
+      5 published orders:1 stock:1 shipments:3 deliveries:1 (+0 -2)
+      6 published orders:1 stock:1 shipments:4 deliveries:1 (+2 -2)
+      7 published orders:1 stock:1 shipments:5 deliveries:1 (+2 -2)
+      20 published orders:2 stock:1 shipments:5 deliveries:1 (+1 -0)
+      20 published orders:2 stock:1 shipments:6 deliveries:1 (+1 -1)
+      21 published orders:3 stock:1 shipments:6 deliveries:1 (+1 -0)
+      22 published orders:3 stock:2 shipments:6 deliveries:1 (+1 -1)
+      23 published orders:3 stock:2 shipments:7 deliveries:1 (+1 -1)
+
+      """
+    if each(false, true) { _ = output_of("compact db") }
+    expect output_of("show db") == """
+      # orders:3 stock:2 shipments:7 deliveries:1
+      order item depot shipment day
+      o1 bolt Hull ? ?
+      o1 bolt Leeds ? ?
+      o2 nut ? ? ?
+      o3 nut ? s1 Wed
+      o4 '?' '' '?' Tue
+
+      """
+    stamp = "orders:3 stock:2 shipments:7 deliveries:1"
+    expect output_of("verify db") == "the view is the exact join at {stamp}\n"
+    expect output_of("status db").lines()[0] == "view {stamp}, 5 rows"
+  })
+}
+
+test "show lists the rows that one optional source has no match for" with scenarios {
+  with_chasing_store(() => {
+    _ = output_of("run db -", input: chasing_script)
+    heading = "# orders:3 stock:2 shipments:7 deliveries:1\norder item depot shipment day\n"
+    unshipped = "o1 bolt Hull ? ?\no1 bolt Leeds ? ?\no2 nut ? ? ?\n"
+    expect output_of("show db --missing shipments") == heading + unshipped
+    expect output_of("show db --missing deliveries") == heading + unshipped
+    expect output_of("show db --missing stock") == heading + "o2 nut ? ? ?\no3 nut ? s1 Wed\n"
+
+    expect run_command("show db --missing orders")
+      == failure(1, "orders is required, so it's never missing")
+    expect run_command("show db --missing holds") == failure(1, "there's no source named holds")
+    both = run_command("show db --missing stock --source stock")
+    expect both.exit_code == 2 and both.stdout == "" and both.stderr.contains("--missing")
+  })
+}
+
+test "a trace shows a count being corrected, and a gap giving way to a match" with scenarios {
+  script = """
+    0 insert a:1 k
+    1 delay b question 2
+    1 insert b:1 k ?
+    2 insert b:2 k ''
+
+    """
+  with_machine(() => {
+    write_file("pair", "a x\nb? x y")
+    _ = output_of("init db pair")
+    expect output_of("run db - --trace --until 3", input: script) == """
+      0 change a:1
+          + k
+      0 notice of a:1 arrives
+      0 asking b about 1 key
+      0 reply from b:0 is sent, with 0 rows
+      0 reply from b:0 arrives
+      0 reply from b:0 needs no correction
+      0 published a:1 b:0 (+1 -0)
+          + k ?
+      1 change b:1
+          + k '?'
+      1 notice of b:1 arrives
+      1 asking b about 1 key
+      2 change b:2
+          + k ''
+      2 notice of b:2 arrives
+      3 reply from b:2 is sent, with 1 count
+      3 reply from b:2 arrives
+      3 reply from b:2 is corrected back to b:0, by undoing
+          + k ''
+          + k '?'
+      3 asking a about 1 key
+      3 reply from a:1 is sent, with 1 row
+      3 reply from a:1 arrives
+      3 reply from a:1 needs no correction
+      3 published a:1 b:1 (+1 -1)
+          - k ?
+          + k '?'
+      3 asking b about 1 key
+
+      """
+  })
+}
