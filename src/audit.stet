@@ -97,6 +97,6 @@ pub fn check(contents: Contents) {
   tables = List.filled_by(stamp.size, source => table_at(contents.sources[source], stamp[source]))
   expected = join(contents.schema, tables)
   missing = expected.count(row => not contents.view.rows.has(row))
-  extra = contents.view.rows.count(row => not expected.has(row))
+  extra = contents.view.rows.size - (expected.size - missing)
   if missing + extra > 0 { fail Mismatch { missing, extra } }
 }

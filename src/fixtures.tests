@@ -9,6 +9,8 @@ pub fn row_of(text: Str) -> Row {
 
 pub fn rows_of(texts: [Text]) -> Set<Row> { Set.of(texts.map(text => row_of(text))) }
 
+pub fn keys_of(texts: [Text]) -> Frozen<Set<Row>> { Frozen.of(rows_of(texts)) }
+
 // Reads edits such as "+o1 bolt" and "-o2 nut".
 pub fn delta_of(texts: [Text]) -> Delta {
   Map.of(texts, text => (row_of(text[1..]), if text[0] == '+' { Edit.insert } else { Edit.delete }))

@@ -28,7 +28,7 @@ pub fn question_about(schema: Schema, source: Int, changed: Delta) -> Question {
   var keys = Set<Row>()
   for row, _ in changed { keys.put(rows.project(row, columns)) }
 
-  Question { source, columns, keys, wants_counts: true }
+  Question { source, columns, keys: Frozen.of(keys), wants_counts: true }
 }
 
 // Adds to a change the gaps that it closes or opens. The counts are from before the change.

@@ -1,9 +1,9 @@
-import ./fixtures { chasing_schema_text, delta_of, row_of, rows_of }
+import ./fixtures { chasing_schema_text, delta_of, keys_of, row_of, rows_of }
 
 const shipments = 2
 
 test "each key with no rows gets one gap" {
-  question = Question { source: shipments, columns: [1], keys: rows_of(["o1", "o2", "?"]) }
+  question = Question { source: shipments, columns: [1], keys: keys_of(["o1", "o2", "?"]) }
   var answer = rows_of(["s1 o1", "s2 o1"])
   fill(edit answer, schema.parse(chasing_schema_text), question)
   expect answer == rows_of(["s1 o1", "s2 o1", "? o2", "? ?"])
@@ -14,7 +14,7 @@ fn gap_edits(before: Int, edits: [Text]) -> Delta {
   declared = schema.parse(chasing_schema_text)
   var changed = delta_of(edits)
   question = question_about(declared, shipments, changed)
-  expect question.wants_counts and question.keys == rows_of(["o1"])
+  expect question.wants_counts and question.keys == keys_of(["o1"])
 
   add_edits(edit changed, declared, question, Map.of_pairs([(row_of("o1"), before)]))
   for row, change in delta_of(edits) { expect changed.swap_remove(row) == change }

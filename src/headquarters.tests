@@ -1,4 +1,4 @@
-import ./fixtures { delta_of, rows_of }
+import ./fixtures { delta_of, keys_of, rows_of }
 
 const orders = 0
 const stock = 1
@@ -21,7 +21,7 @@ fn asking_about_bolts(stock_position: Int) -> (Headquarters, Question) {
   var office = starting_at([0, stock_position])
   expect office.hear(orders, 1, "+o1 bolt")
   question = office.next_question()
-  expect question == Question { source: stock, columns: [0], keys: rows_of(["bolt"]) }
+  expect question == Question { source: stock, columns: [0], keys: keys_of(["bolt"]) }
   (office, question)
 }
 
@@ -69,7 +69,7 @@ test "a reply isn't corrected for a notice that overtook it" {
 
 test "replies and notices from before a restart are ignored" {
   var (office, question) = asking_about_bolts(2)
-  other = Question { ..question, keys: rows_of(["nut"]) }
+  other = Question { ..question, keys: keys_of(["nut"]) }
   expect not office.receive_reply(Reply { question: other, position: 2, rows: Set() })
   expect not office.receive_reply(Reply { question, position: 1, rows: Set() })
   expect not office.hear(stock, 2, "+bolt Leeds")
@@ -81,5 +81,5 @@ test "a busy source doesn't hold another back" {
   expect office.hear(orders, 2, "+o2 nut") and office.hear(stock, 1, "+pin Hull")
   expect office.receive_reply(Reply { question, position: 0, rows: Set() })
   expect office.step() is some(:correct(_)) and office.step() is some(:publish(_))
-  expect office.next_question().keys == rows_of(["pin"])
+  expect office.next_question().keys == keys_of(["pin"])
 }

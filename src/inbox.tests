@@ -1,4 +1,4 @@
-import ./fixtures { delta_of, rows_of }
+import ./fixtures { delta_of, keys_of, rows_of }
 import ./messages { Question }
 
 test "a notice waits for the ones before it" {
@@ -28,7 +28,7 @@ test "only unapplied changes that a reply includes intrude on it" {
   _ = inbox.accept(3, delta_of(["+bolt Later"]))
   inbox.mark_applied(1)
 
-  question = Question { source: 0, columns: [0], keys: rows_of(["bolt"]) }
+  question = Question { source: 0, columns: [0], keys: keys_of(["bolt"]) }
   reply = Reply { question, position: 2, rows: rows_of(["bolt Applied", "bolt New"]) }
   expect inbox.intrusions(reply) == delta_of(["+bolt New", "-bolt Gone"])
   expect inbox.intrusions(Reply { ..reply, position: 1 }).is_empty()

@@ -21,12 +21,21 @@ pub fn join(words: [Text]) -> Text { words.map(word => quote(word)).join(" ") }
 
 // Writes a row as `join` does, with a bare ? for a missing value. The text ? is always quoted.
 pub fn join_row(row: [Text?]) -> Text {
-  row.map(value => if value is some(word) { quote(word) } else { "?" }).join(" ")
+  var line = ""
+  for at, value in row {
+    if at > 0 { line.push(' ') }
+    if value is some(word) { line.add(quote(word)) } else { line.push('?') }
+  }
+
+  line
 }
 
 // shlex leaves control characters as they are, where they could break a line or drive a terminal.
 fn quote(word: Str) -> Text {
-  if not word.chars.any(char => char.is_unsafe_to_print()) { return shlex.quote(word) }
+  is_plain_ascii = word.bytes.all(byte => byte is ' '..='~')  // This is much the quicker test.
+  if is_plain_ascii or not word.chars.any(char => char.is_unsafe_to_print()) {
+    return shlex.quote(word)
+  }
 
   var quoted = "$'"
   for byte in word.bytes {

@@ -7,8 +7,13 @@ import ./truth { History, Past, edit_between, held }
 pub data Notice { source: Int, number: Int, delta: Delta }
 
 // Asks a source for the rows whose values in `columns` of its table are one of the `keys`, or just
-// for how many it has of each key.
-pub data Question { source: Int, columns: List<Int>, keys: Set<Row>, wants_counts: Bool = false }
+// for how many it has of each key. Its copies share the keys.
+pub data Question {
+  source: Int,
+  columns: List<Int>,
+  keys: Frozen<Set<Row>>,
+  wants_counts: Bool = false,
+}
 
 pub fn Question.matches(self, row: Row) -> Bool {
   claim result == @asks_for(row)

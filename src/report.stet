@@ -11,7 +11,13 @@ pub fn position(declared: Schema, source: Int, number: Int) -> Text {
 }
 
 pub fn stamp(declared: Schema, positions: [Int]) -> Text {
-  List.filled_by(positions.size, source => position(declared, source, positions[source])).join(" ")
+  var text = ""
+  for source, number in positions {
+    if source > 0 { text.push(' ') }
+    text.add(position(declared, source, number))
+  }
+
+  text
 }
 
 // The stamp, the columns and then the rows in order.

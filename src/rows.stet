@@ -122,6 +122,28 @@ pub fn apply(edit rows: Set<Row>, delta: Delta) {
   }
 }
 
+// Returns false, and changes nothing, unless the change fits.
+pub fn apply_if_fits(edit rows: Set<Row>, delta: Delta) -> Bool {
+  claim result == fits(old rows, delta)
+  claim if not result { identical(rows, old rows) }
+  claim if result {
+    every row: Row {
+      rows.has(row)
+        == if delta.get(row) is some(change) { change is :insert } else { (old rows).has(row) }
+    }
+  }
+
+  // A change of one row can't fail halfway, so that row is only looked up once.
+  if delta.size == 1 {
+    row = delta.key_at(0)
+    return if delta.value_at(0) is :insert { rows.add(row) } else { rows.swap_remove(row) }
+  }
+
+  if not fits(rows, delta) { return false }
+  apply(edit rows, delta)
+  true
+}
+
 // Extends `delta` with the change that came next. A row's edits alternate, so two of them cancel.
 pub fn compose(edit delta: Delta, next: Delta) {
   claim every row: Row {

@@ -9,6 +9,14 @@ test "a change fits only if each edit would alter its row" {
   expect not fits(rows, delta_of(["-a", "-b"]))
 }
 
+test "a change is applied whole if it fits, and otherwise not at all" {
+  delta = delta_of(each(["-a"], ["+a"], ["-b"], ["+b"], ["+b", "-a"], ["+b", "+a"]))
+  var rows = rows_of(["a"]), expected = rows_of(["a"])
+  is_fitting = fits(rows, delta)
+  if is_fitting { apply(edit expected, delta) }
+  expect apply_if_fits(edit rows, delta) == is_fitting and rows == expected
+}
+
 type Value = a | b | c
 
 test "changes that are composed do what they did one by one, and can be undone" (

@@ -70,12 +70,8 @@ pub fn Source.change(edit self, take delta: Delta) -> Bool {
     }
   }
 
-  if delta.any((row, _) => row.size != @width or not rows.is_complete(row))
-      or not rows.fits(@rows, delta) {
-    return false
-  }
-
-  rows.apply(edit @rows, delta)
+  if delta.any((row, _) => row.size != @width or not rows.is_complete(row)) { return false }
+  if not rows.apply_if_fits(edit @rows, delta) { return false }
   for columns, edit index in @indexes { update_index(edit index, columns, delta) }
   @changes.push(delta)
   @past = proof_only(Past { tables: @past.tables + [@rows.keys()] })

@@ -30,7 +30,7 @@ test "answers are those of a scan of the table as it is now" (steps: List<Step>)
       :ask_all => ([], [[]])
     }
 
-    question = Question { source: 0, columns, keys: Set.of(keys) }
+    question = Question { source: 0, columns, keys: Frozen.of(Set.of(keys)) }
     scanned = present.filter(row => question.matches(row))
     expect source.answer(question) == Reply { question, position, rows: scanned }
 

@@ -179,7 +179,7 @@ fn Sweep.question_for(self, schema: Schema, source: Int) -> Question {
   for partial, _ in @delta { keys.put(rows.project(partial, link.in_view)) }
 
   proof keys_agree(schema, @joined(), source, link)
-  question = Question { source, columns: link.in_table, keys }
+  question = Question { source, columns: link.in_table, keys: Frozen.of(keys) }
   linked = last_linked(schema, @deferred, source) else return question
   other = @deferred[linked].question_for(schema, source)
   if question.columns.is_empty() or other.keys.size > question.keys.size { other } else { question }
@@ -205,7 +205,7 @@ fn Answer.question_for(self, schema: Schema, source: Int) -> Question {
   link = link_between(schema, [@source], source)
   own = schema.tables[@source].columns
   in_own = link.in_view.map(column => own.find(column) else panic("the link has only its columns"))
-  Question { source, columns: link.in_table, keys: rows.keys_in(@rows, in_own) }
+  Question { source, columns: link.in_table, keys: Frozen.of(rows.keys_in(@rows, in_own)) }
 }
 
 // A join that's smaller than this is built at once, which gives the next question exact keys.

@@ -1,4 +1,4 @@
-import ./fixtures { chasing_schema_text, delta_of, row_of, rows_of, trading_schema }
+import ./fixtures { chasing_schema_text, delta_of, keys_of, row_of, rows_of, trading_schema }
 import ./gaps
 import ./model { Model, Shape }
 import ./rows { Edit }
@@ -7,11 +7,11 @@ test "a change to stock is joined with orders, and then with shipments" {
   schema = trading_schema()
   var sweep = Sweep(schema, 1, delta_of(["+bolt Leeds", "-nut Hull"]))
   expect sweep.next_question(schema)
-    == Question { source: 0, columns: [1], keys: rows_of(["bolt", "nut"]) }
+    == Question { source: 0, columns: [1], keys: keys_of(["bolt", "nut"]) }
 
   sweep.join(schema, 0, rows_of(["o1 bolt", "o2 bolt", "o3 nut"]))
   expect sweep.next_question(schema)
-    == Question { source: 2, columns: [1], keys: rows_of(["o1", "o2", "o3"]) }
+    == Question { source: 2, columns: [1], keys: keys_of(["o1", "o2", "o3"]) }
 
   sweep.join(schema, 2, rows_of(["s1 o1", "s2 o1", "s3 o3"]))
   expect sweep.next_question(schema) is none
@@ -43,7 +43,7 @@ test "the source that closes a cycle has to match on both sides" {
   var sweep = Sweep(triangle, 0, delta_of(["+1 2"]))
   sweep.join(triangle, 1, rows_of(["2 3", "2 4"]))
   expect sweep.next_question(triangle)
-    == Question { source: 2, columns: [0, 1], keys: rows_of(["3 1", "4 1"]) }
+    == Question { source: 2, columns: [0, 1], keys: keys_of(["3 1", "4 1"]) }
 
   sweep.join(triangle, 2, rows_of(["4 1"]))
   expect sweep.delta == delta_of(["+1 2 4"])
@@ -119,7 +119,7 @@ test "a deferred answer gives the next question its keys" {
   var sweep = Sweep(schema, 1, delta_of(["+bolt Leeds"]))
   sweep.join(schema, 0, rows_of(["o1 bolt"]), max_bytes: 0)
   expect sweep.joined() == [1]
-  expect sweep.next_question(schema) == Question { source: 2, columns: [1], keys: rows_of(["o1"]) }
+  expect sweep.next_question(schema) == Question { source: 2, columns: [1], keys: keys_of(["o1"]) }
 }
 
 test "nobody else is asked after an empty answer, even if an earlier one was deferred" {

@@ -61,9 +61,8 @@ pub fn View.apply(edit self, publication: Publication) -> Bool {
 
   is_next =
     @stamp.get(publication.source) == publication.after and publication.after < publication.through
-  if not is_next or not rows.fits(@rows, publication.delta) { return false }
+  if not is_next or not rows.apply_if_fits(edit @rows, publication.delta) { return false }
 
-  rows.apply(edit @rows, publication.delta)
   @stamp[publication.source] = publication.through
   true
 }
