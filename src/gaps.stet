@@ -11,16 +11,6 @@ fn gap_for(key: Row, key_columns: [Int], width: Size) -> Row {
   gap
 }
 
-// Adds the gap of each key that an answer has no rows for. A key with a missing value always gets
-// one, since no row of a source has such a value.
-pub fn fill(edit answer: Set<Row>, schema: Schema, question: Question) {
-  width = schema.tables[question.source].columns.size
-  matched = rows.keys_in(answer, question.columns)
-  for key in question.keys {
-    if not matched.has(key) { answer.put(gap_for(key, question.columns, width)) }
-  }
-}
-
 // A change doesn't say whether a row is its key's first or last, so the source has to be asked. A
 // count is enough for that, and stays small however many rows have the key.
 pub fn question_about(schema: Schema, source: Int, changed: Delta) -> Question {

@@ -1,13 +1,6 @@
-import ./fixtures { chasing_schema_text, delta_of, keys_of, row_of, rows_of }
+import ./fixtures { chasing_schema_text, delta_of, keys_of, row_of }
 
 const shipments = 2
-
-test "each key with no rows gets one gap" {
-  question = Question { source: shipments, columns: [1], keys: keys_of(["o1", "o2", "?"]) }
-  var answer = rows_of(["s1 o1", "s2 o1"])
-  fill(edit answer, schema.parse(chasing_schema_text), question)
-  expect answer == rows_of(["s1 o1", "s2 o1", "? o2", "? ?"])
-}
 
 // Returns what a change does to the gaps, if o1 had this many shipments.
 fn gap_edits(before: Int, edits: [Text]) -> Delta {

@@ -237,11 +237,11 @@ fn Headquarters.join_reply(edit self) -> Action? {
   if edit job.sweep is some(sweep) {
     var answer = take reply.rows
     rows.undo(edit answer, intrusions)
-    if not @schema.must_match(sweep.heard, source) {
-      gaps.fill(edit answer, @schema, reply.question)
+    if @schema.must_match(sweep.heard, source) {
+      sweep.join(@schema, source, answer)
+    } else {
+      sweep.join_optional(@schema, source, answer)
     }
-
-    sweep.join(@schema, source, answer)
   } else {
     var counts = take reply.counts, changed = inbox.net_change(job.through)
     rows.undo_counts(edit counts, reply.question.columns, intrusions)

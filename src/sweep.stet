@@ -3,8 +3,7 @@
 //
 // Two tables can match in far more ways than the view has rows. So a join that would be large is
 // put off until every source that must match has answered, and its rows are then finished one at a
-// time. The other sources come last, since they rule no row out. Their answers come with gaps
-// filled in, and so does a change to an optional source (gaps.stet).
+// time. The other sources come last, since they rule no row out.
 //
 // The claims follow one `whole` row of the view at a time, and say what the change does to it.
 import ./messages { Question }
@@ -211,7 +210,7 @@ fn Answer.question_for(self, schema: Schema, source: Int) -> Question {
 // A join that's smaller than this is built at once, which gives the next question exact keys.
 const small_join_bytes = 2 << 20
 
-// Takes in the rows of `source` that answer `next_question`.
+// Takes in the rows that answer `next_question`, from a source that must match.
 pub fn Sweep.join(
   edit self,
   schema: Schema,
@@ -245,6 +244,34 @@ pub fn Sweep.join(
 
   lookups = @lookups(schema)
   if is_last or lookups[0].joins_within(@delta, max_bytes) { @join_deferred(schema, lookups) }
+}
+
+// Takes in the answer of any other source. A row that it has no match for is kept as it is, since
+// that has no values in the source's own columns. No answer has a missing value, so none matches
+// one.
+pub fn Sweep.join_optional(edit self, schema: Schema, source: Int, take answer: Set<Row>) {
+  require 0 <= source < schema.tables.size and @deferred.is_empty()
+
+  if not answer.is_empty() {
+    lookup = Lookup(schema, @heard, Answer { source, rows: answer })
+    @delta = lookup.join_or_keep(replace(edit @delta, Delta()), schema.tables[source])
+  }
+
+  @heard.push(source)
+}
+
+fn Lookup.join_or_keep(self, take delta: Delta, of_table: Table) -> Delta {
+  var extended = Delta()
+  extended.reserve(delta.size)
+  for partial, change in take delta {
+    if @by_key.get(rows.project(partial, @link.in_view)) is some(partners) {
+      for row in partners { extended[overlay(partial, of_table, row)] = change }
+    } else {
+      extended[partial] = change
+    }
+  }
+
+  extended
 }
 
 // Drops the rows that have no match in a later answer, working back from the last, as Yannakakis's

@@ -21,14 +21,25 @@ test "a change to stock is joined with orders, and then with shipments" {
 test "a delivery has to match a shipment and an order, and only then is stock asked" {
   chasing = schema.parse(chasing_schema_text)
   var sweep = Sweep(chasing, 3, delta_of(["+s1 Wed", "-s1 ?"]))
-  for (source, answer) in [(2, "s1 o1"), (0, "o1 bolt"), (1, "bolt ?")] {
+  for (source, answer) in [(2, "s1 o1"), (0, "o1 bolt")] {
     expect sweep.next_question(chasing)?.source == source
-    expect chasing.must_match(sweep.heard, source) == (source != 1)
+    expect chasing.must_match(sweep.heard, source)
     sweep.join(chasing, source, rows_of([answer]))
   }
 
+  expect sweep.next_question(chasing)?.source == 1 and not chasing.must_match(sweep.heard, 1)
+  sweep.join_optional(chasing, 1, Set())
   expect sweep.next_question(chasing) is none
   expect sweep.delta == delta_of(["+o1 bolt ? s1 Wed", "-o1 bolt ? s1 ?"])
+}
+
+test "a row that an optional source doesn't match is kept once, and its gap matches nothing" {
+  chasing = schema.parse(chasing_schema_text)
+  var sweep = Sweep(chasing, 0, delta_of(["+o1 bolt", "-o2 nut"]))
+  sweep.join_optional(chasing, 1, Set())
+  sweep.join_optional(chasing, 2, rows_of(["s1 o1", "s2 o1"]))
+  sweep.join_optional(chasing, 3, Set.of([["s1", "Wed"], ["", "Mon"], ["?", "Tue"]]))
+  expect sweep.delta == delta_of(["+o1 bolt ? s1 Wed", "+o1 bolt ? s2 ?", "-o2 nut ? ? ?"])
 }
 
 test "nobody else is asked once no rows are left" {
@@ -97,11 +108,11 @@ test "whichever answers are deferred, the delta is how the model's join changes"
     while sweep.next_question(declared) is some(question) {
       var answer = copy model.tables[question.source][stamp[question.source]]
       answer.retain(row => question.matches(row))
-      if not declared.must_match(sweep.heard, question.source) {
-        gaps.fill(edit answer, declared, question)
+      if declared.must_match(sweep.heard, question.source) {
+        sweep.join(declared, question.source, answer, max_bytes % 1500)
+      } else {
+        sweep.join_optional(declared, question.source, answer)
       }
-
-      sweep.join(declared, question.source, answer, max_bytes % 1500)
     }
 
     after = model.join_at(stamp)
