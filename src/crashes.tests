@@ -12,8 +12,10 @@ fn output_of(arguments: Str) -> Text {
   result.stdout
 }
 
-fn with_store(script: Str, scene: fn()) {
-  files: List<(Str, [u8])> = [("schema", Shape.chain.declarations), ("script", script)]
+fn with_store(script: Str, scene: fn()) { with_store_of(:chain, script, scene) }
+
+fn with_store_of(shape: Shape, script: Str, scene: fn()) {
+  files: List<(Str, [u8])> = [("schema", shape.declarations), ("script", script)]
   scenarios.run(main.main, autostart: false, files: files, () => {
     _ = output_of("init db schema")
     scene()
@@ -108,6 +110,31 @@ test "a fault loses nothing from a store that has rows, and is behind its source
     _ = output_of("run db script --until 3")
     if each(false, true) { _ = output_of("compact db") }
     expect checked_stamp(model) == [1, 1, 2]
+    run_with_a_fault(model, "--commit-every 3")
+  })
+}
+
+// At tick 2 the view has gaps, and headquarters is waiting for r to count its rows.
+const gaps_script = """
+  0 insert p:1 a b
+  0 insert p:1 x y
+  1 insert r:1 d a
+  2 delay r question 2
+  2 delete r:2 d a
+  3 insert r:3 d x
+  3 insert s:1 d e
+  3 restart
+  6 insert q:1 b c
+
+  """
+
+test "a fault loses no gap, and brings none back" with scenarios {
+  set_time_limit(120s)
+  model = Model.of(:chased, gaps_script)
+  with_store_of(:chased, model.script, () => {
+    _ = output_of("run db script --until 2")
+    if each(false, true) { _ = output_of("compact db") }
+    expect checked_stamp(model) == [1, 0, 1, 0]
     run_with_a_fault(model, "--commit-every 3")
   })
 }

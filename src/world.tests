@@ -1,5 +1,5 @@
 import tasks
-import ./fixtures { trading_schema_text }
+import ./fixtures { chasing_schema_text, rows_of, trading_schema_text }
 import ./model { Model, Shape, inner_shapes }
 import ./rows { Delta }
 
@@ -154,6 +154,44 @@ test "in any shape, a change takes little memory, whichever table rules out its 
   for row in tables[last] { text.add("2 delete {names[last]}:2 {row}\n") }
   expect view_sizes_in_little_memory(shape.declarations, text).last_items(2)
     == [if shape is :alone { 1 } else { 0 }, 0]
+}
+
+test "an optional source's matches aren't held for rows that a required one rules out" {
+  declarations = "orders order item\nstock? item depot\nroutes? depot van\npaid order"
+  var loads: List<List<Text>> = [
+    List.filled_by(2000, order => "orders:1 o{order} bolt"),
+    List.filled_by(500, depot => "stock:1 bolt d{depot}"),
+    List.filled_by(500, depot => "routes:1 d{depot} v1"),
+    ["paid:1 o1"],
+  ]
+
+  loads.swap(3, each(0..4))
+  var text = ""
+  for tick, load in loads {
+    for words in load { text.add("{tick} insert {words}\n") }
+  }
+
+  expect view_sizes_in_little_memory(declarations, text).last() == 500
+}
+
+test "a change to one of an order's many shipments fetches none of the others" {
+  var text = "0 insert orders:1 o1 bolt\n"
+  for number in 1..=50 {
+    text.add("{number} insert shipments:{number} s{number} o1\n")
+  }
+
+  for number in 1..=50 {
+    text.add("{50 + number} delete shipments:{50 + number} s{number} o1\n")
+  }
+
+  var world = world_of(chasing_schema_text, text)
+  while world.next_time() is not none {
+    for event in world.advance() {
+      if event is :answered(_, _, row_count) { expect row_count <= 1 }
+    }
+  }
+
+  expect world.headquarters.view.rows == rows_of(["o1 bolt ? ? ?"])
 }
 
 test "a long value isn't held once for each match that's ruled out" {
