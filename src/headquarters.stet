@@ -3,10 +3,12 @@
 import ./gaps
 import ./inbox { Inbox }
 import ./messages { Notice, Question, Reply, answers, describes }
-import ./rows { Delta, Row, values_in }
+import ./rows { Delta, Row, has_every_value, values_in }
 import ./schema { Schema }
-import ./sweep { Sweep, part_of }
-import ./truth { History, backs, edit_between, is_in_join }
+import ./sweep { Sweep, has_or_lacks, is_due, part_of }
+import ./truth {
+  History, Past, backs, edit_between, is_gap, is_in_join, matches_at, offer_between, offers,
+}
 import ./view { Publication, View }
 
 part proofs/headquarters
@@ -130,13 +132,7 @@ fn Headquarters.start_job(edit self) {
     source = (@next_turn + offset) % @inboxes.size
     inbox = @inboxes[source]
     if inbox.received > inbox.applied {
-      sweep: Sweep? = if @schema.tables[source].is_optional {
-        none
-      } else {
-        Sweep(@schema, source, inbox.net_change(inbox.received))
-      }
-
-      @job = Job { source, through: inbox.received, sweep, stage: :ready }
+      @job = Job(@schema, source, inbox, proof_only(@view.stamp))
       @next_turn = source + 1
       return
     }
@@ -185,11 +181,6 @@ fn Headquarters.ask_or_publish(edit self) -> Action {
   :publish(publication)
 }
 
-fn Job.next_question(self, schema: Schema, inbox: Inbox) -> Question? {
-  sweep = @sweep else return gaps.question_about(schema, @source, inbox.net_change(@through))
-  sweep.next_question(schema)
-}
-
 // Returns none if the reply has overtaken notices that it includes, and has to wait for them.
 fn Headquarters.join_reply(edit self) -> Action? {
   claim identical(@schema, old @schema) and identical(@view, old @view)
@@ -234,20 +225,131 @@ fn Headquarters.join_reply(edit self) -> Action? {
   intrusions = inbox.intrusions(waiting)
   :answered(reply) = replace(edit job.stage, :ready) else panic("there's no reply")
   from = reply.position
-  if edit job.sweep is some(sweep) {
-    var answer = take reply.rows
-    rows.undo(edit answer, intrusions)
-    if @schema.must_match(sweep.heard, source) {
-      sweep.join(@schema, source, answer)
-    } else {
-      sweep.join_optional(@schema, source, answer)
-    }
+  if reply.question.wants_counts {
+    job.take_counts(@schema, inbox, reply, intrusions, proof_only(@view.stamp))
   } else {
-    var counts = take reply.counts, changed = inbox.net_change(job.through)
-    rows.undo_counts(edit counts, reply.question.columns, intrusions)
-    gaps.add_edits(edit changed, @schema, reply.question, counts)
-    job.sweep = Sweep(@schema, source, changed)
+    job.take_rows(@schema, reply, intrusions, proof_only(@view.stamp))
   }
 
   :correct(Correction { source, from, back_to: inbox.applied, intrusions })
+}
+
+fn Job.new(schema: Schema, source: Int, inbox: Inbox, stamp: ProofOnly<List<Int>>) -> Job {
+  claim every history: History {
+    if inbox_is_true(inbox, source, schema, history, stamp) {
+      result.is_true_to(schema, history, stamp)
+    }
+  }
+
+  through = inbox.received
+  if schema.tables[source].is_optional {
+    return Job { source, through, sweep: none, stage: :ready }
+  }
+
+  changed = inbox.net_change(through)
+  sweep = Sweep(schema, source, changed)
+  prove every history: History {
+    if inbox_is_true(inbox, source, schema, history, stamp) {
+      is_swept(sweep, source, through, schema, history, stamp)
+    }
+  } by {
+    starting_is_swept(sweep, changed, source, through, schema, history, stamp)
+  }
+
+  Job { source, through, sweep, stage: :ready }
+}
+
+// Returns none if the sweep is finished.
+fn Job.next_question(self, schema: Schema, inbox: Inbox) -> Question? {
+  sweep = @sweep else return gaps.question_about(schema, @source, inbox.net_change(@through))
+  sweep.next_question(schema)
+}
+
+// Corrects the changed source's own counts, which say what its change does to the gaps.
+fn Job.take_counts(
+  edit self,
+  schema: Schema,
+  inbox: Inbox,
+  take reply: Reply,
+  intrusions: Delta,
+  stamp: ProofOnly<List<Int>>,
+) {
+  claim every history: History {
+    if (old self).can_take(old reply, intrusions, schema, history, stamp)
+        and (old reply).question.wants_counts
+        and inbox_is_true(inbox, (old reply).question.source, schema, history, stamp) {
+      @is_true_to(schema, history, stamp)
+    }
+  }
+
+  spec sent = reply
+  var counts = take reply.counts, changed = inbox.net_change(@through)
+  spec plain = changed
+  rows.undo_counts(edit counts, reply.question.columns, intrusions)
+  gaps.add_edits(edit changed, schema, reply.question, counts)
+  sweep = Sweep(schema, @source, changed)
+  prove every history: History {
+    if (old self).can_take(sent, intrusions, schema, history, stamp)
+        and sent.question.wants_counts
+        and inbox_is_true(inbox, sent.question.source, schema, history, stamp) {
+      is_swept(sweep, @source, @through, schema, history, stamp)
+    }
+  } by {
+    (past, applied) = (history[@source], stamp[@source])
+    gaps.counts_are_corrected(
+      counts, sent.counts, intrusions, sent.question, past, applied, sent.position,
+    )
+    gaps.gaps_are_exact(changed, plain, schema, sent.question, counts, past, applied, @through)
+    starting_is_swept(sweep, changed, @source, @through, schema, history, stamp)
+  }
+
+  @sweep = sweep
+}
+
+// Corrects another source's rows, and joins them.
+fn Job.take_rows(
+  edit self,
+  schema: Schema,
+  take reply: Reply,
+  intrusions: Delta,
+  stamp: ProofOnly<List<Int>>,
+) {
+  claim every history: History {
+    if (old self).can_take(old reply, intrusions, schema, history, stamp)
+        and not (old reply).question.wants_counts {
+      @is_true_to(schema, history, stamp)
+    }
+  }
+
+  edit sweep = @sweep else panic("a job with no sweep only asks for counts")
+  source = reply.question.source
+  spec sent = reply
+  var answer = take reply.rows
+  rows.undo(edit answer, intrusions)
+  spec before = sweep
+  spec corrected = answer
+  if schema.must_match(sweep.heard, source) {
+    sweep.join(schema, source, answer)
+  } else {
+    sweep.join_optional(schema, source, answer)
+  }
+
+  prove every history: History {
+    if (old self).can_take(sent, intrusions, schema, history, stamp)
+        and not sent.question.wants_counts {
+      is_swept(sweep, (old self).source, (old self).through, schema, history, stamp)
+    }
+  } by {
+    answering_is_swept(
+      before,
+      sweep,
+      sent.question,
+      corrected,
+      (old self).source,
+      (old self).through,
+      schema,
+      history,
+      stamp,
+    )
+  }
 }

@@ -1,7 +1,7 @@
 // What headquarters and the sources send each other. A source's position is the number of changes
 // that it has made.
-import ./rows { Counts, Delta, Row, values_in }
-import ./truth { History, Past, edit_between, held }
+import ./rows { Counts, Delta, Row, count_for, values_in }
+import ./truth { History, Past, edit_between, held, matches_at }
 
 // Announces a source's change. Each source numbers its own from 1.
 pub data Notice { source: Int, number: Int, delta: Delta }
@@ -39,13 +39,29 @@ pub spec fn answers(found: Set<Row>, question: Question, past: Past, position: I
   }
 }
 
+// Each of the question's keys is counted exactly, in the table at this position.
+pub spec fn tallies(counts: Counts, question: Question, past: Past, position: Int) -> Bool {
+  every key: Row {
+    if question.keys.has(key) {
+      count_for(counts, key) == matches_at(past, position, question.columns, key).size()
+    }
+  }
+}
+
 // The source really made this change.
 pub spec fn Notice.is_from(self, history: History) -> Bool {
   0 <= @source < history.size and describes(@delta, history[@source], @number - 1, @number)
 }
 
-// The source really had these rows, at the position that it gives.
+// The source really had these rows, or this many, at the position that it gives.
+pub spec fn Reply.is_true_to(self, past: Past) -> Bool {
+  if @question.wants_counts {
+    tallies(@counts, @question, past, @position)
+  } else {
+    answers(@rows, @question, past, @position)
+  }
+}
+
 pub spec fn Reply.is_from(self, history: History) -> Bool {
-  0 <= @question.source < history.size
-    and answers(@rows, @question, history[@question.source], @position)
+  0 <= @question.source < history.size and @is_true_to(history[@question.source])
 }

@@ -10,7 +10,15 @@ pub type Delta = Map<Row, Edit>
 // Rows, by their values in some columns.
 pub type Index = Map<Row, Set<Row>>
 
-pub fn is_complete(row: Row) -> Bool { row.all(value => value is not none) }
+pub fn is_complete(row: Row) -> Bool {
+  claim result == has_every_value(row)
+
+  row.all(value => value is not none)
+}
+
+pub spec fn has_every_value(row: Row) -> Bool {
+  every at in 0..row.size { row[at] is not none }
+}
 
 // The order that rows are printed in. A missing value comes before every value, even an empty one.
 pub fn is_before(row: Row, other: Row) -> Bool {
@@ -38,7 +46,9 @@ pub spec fn values_in(row: Row, columns: [Int]) -> Row {
     if 0 <= columns[at] < row.size { result[at] == row[columns[at]] }
   }
 
-  columns.map(column => if 0 <= column < row.size { row[column] } else { none })
+  claim if has_every_value(row) { has_every_value(result) }
+
+  columns.map(column => if 0 <= column < row.size { row[column] } else { some("") })
 }
 
 // How many rows have each key. One that's left out has none.
@@ -46,10 +56,30 @@ pub type Counts = Map<Row, Int>
 
 pub fn count_for(counts: Counts, key: Row) -> Int { counts.get(key) else 0 }
 
+pub spec fn gain_of(edits: [MapEntry<Row, Edit>], columns: [Int], key: Row) -> Int {
+  edits.sum(each => if values_in(each.key, columns) != key {
+    0
+  } else if each.value is :insert {
+    1
+  } else {
+    -1
+  })
+}
+
 // Returns how many rows a change adds to each key in these columns, less those that it takes away.
 pub fn gains(delta: Delta, columns: [Int]) -> Counts {
+  claim every key, _ in result { key.size == columns.size }
+  claim every key: Row {
+    count_for(result, key) == gain_of(delta.entry_list(), columns, key)
+  }
+
   var gained = Counts()
   for row, change in delta {
+    invariant every key: Row {
+      count_for(gained, key) + gain_of(_rest.entry_list(), columns, key)
+        == gain_of(delta.entry_list(), columns, key)
+    }
+
     gained.get_or_insert(project(row, columns), 0) += if change is :insert { 1 } else { -1 }
   }
 
@@ -58,6 +88,10 @@ pub fn gains(delta: Delta, columns: [Int]) -> Counts {
 
 // Takes a change back out of counts that include it.
 pub fn undo_counts(edit counts: Counts, columns: [Int], delta: Delta) {
+  claim every key: Row {
+    count_for(counts, key) == count_for(old counts, key) - gain_of(delta.entry_list(), columns, key)
+  }
+
   for key, gain in gains(delta, columns) { counts.get_or_insert(key, 0) -= gain }
 }
 

@@ -104,17 +104,55 @@ pub fn Schema.column_names(self, source: Int) -> List<Text> {
 
 // Returns whether this is one of an optional source's own columns, which are missing in its gaps.
 pub fn Schema.owns(self, source: Int, column: Int) -> Bool {
+  claim result == @is_own(source, column)
+
   @tables[source].columns.has(column) and not is_shared(@tables, source, column)
+}
+
+// `owns` for claims: the source has the column, and only optional sources from it on do.
+pub spec fn Schema.is_own(self, source: Int, column: Int) -> Bool {
+  0 <= source < @tables.size
+    and @tables[source].columns.has(column)
+    and every other in 0..@tables.size {
+      if @tables[other].columns.has(column) { @tables[other].is_optional and other >= source }
+    }
+}
+
+// What `init` checks, in the claims' terms.
+pub proof fn can_be_optional(schema: Schema, source: Int) {
+  require 0 <= source < schema.tables.size and schema.tables[source].is_optional
+  claim any other in 0..schema.tables.size { not schema.tables[other].is_optional }
+  claim any at in 0..schema.tables[source].columns.size {
+    schema.is_own(source, schema.tables[source].columns[at])
+  }
 }
 
 // Returns the positions of a source's shared columns in its table.
 pub fn Schema.key_columns(self, source: Int) -> List<Int> {
+  claim result == @shared_in(source)
+
   var positions = List<Int>()
   for at, column in @tables[source].columns {
     if not @owns(source, column) { positions.push(at) }
   }
 
   positions
+}
+
+// `key_columns` for claims.
+pub spec fn Schema.shared_in(self, source: Int) -> [Int] {
+  claim result.all_distinct(at => at)
+  claim if 0 <= source < @tables.size {
+    every at: Int {
+      result.has(at)
+        == (0 <= at < @tables[source].columns.size
+          and not @is_own(source, @tables[source].columns[at]))
+    }
+  }
+
+  if not (0 <= source < @tables.size) { return [] }
+  range_list(0, @tables[source].columns.size)
+    .filter(at => not @is_own(source, @tables[source].columns[at]))
 }
 
 // Returns whether one of these sources has this column of the view.
@@ -139,16 +177,26 @@ pub spec fn Schema.covers(self, sources: [Int], column: Int) -> Bool {
 // optional source has to if the row has a value in one of its own columns, as a delivery's does in
 // `shipment`.
 pub fn Schema.must_match(self, joined: [Int], source: Int) -> Bool {
+  claim result == @is_needed(joined, source)
+
   not @tables[source].is_optional
     or @tables[source].columns.any(column => @owns(source, column) and @is_held_by(joined, column))
+}
+
+// `must_match` for claims.
+pub spec fn Schema.is_needed(self, joined: [Int], source: Int) -> Bool {
+  0 <= source < @tables.size
+    and (not @tables[source].is_optional or any column in @tables[source].columns {
+      @is_own(source, column) and @covers(joined, column)
+    })
 }
 
 // Picks a source to join next, or none if all that must match are joined. One that shares a column
 // with the joined ones comes first, since any other would have to send its whole table.
 pub fn Schema.next_to_join(self, joined: [Int]) -> Int? {
-  claim if result is some(source) { 0 <= source < @tables.size and not joined.has(source) }
+  claim if result is some(source) { @is_needed(joined, source) and not joined.has(source) }
   claim if result is none {
-    every source in 0..@tables.size { joined.has(source) }
+    every source in 0..@tables.size { joined.has(source) or not @is_needed(joined, source) }
   }
 
   var unrelated: Int? = none
@@ -163,6 +211,9 @@ pub fn Schema.next_to_join(self, joined: [Int]) -> Int? {
 
 // Returns the first source that isn't joined, or none if all are.
 pub fn Schema.first_unjoined(self, joined: [Int]) -> Int? {
+  claim if result is some(source) { 0 <= source < @tables.size and not joined.has(source) }
+  claim every source in 0..(result else @tables.size) { joined.has(source) }
+
   for source in 0..@tables.size {
     if not joined.has(source) { return source }
   }

@@ -1,9 +1,11 @@
 // A subsidiary's table, with every change that it has made. It can only answer from the table as it
 // is now, which is why headquarters has to correct its replies.
-import ./messages { Question, Reply, answers, describes }
-import ./rows { Counts, Delta, Edit, Index, Row, is_filed, is_index_of, values_in }
+import ./messages { Question, Reply, describes }
+import ./rows {
+  Counts, Delta, Edit, Index, Row, count_for, has_every_value, is_filed, is_index_of, values_in,
+}
 import ./schema { Schema }
-import ./truth { History, Past, held }
+import ./truth { History, Past, held, matches_at }
 import ./view { View }
 
 pub type Source {
@@ -11,8 +13,9 @@ pub type Source {
   pub readonly rows: Set<Row> = Set(),
   pub readonly changes: List<Delta> = [],  // Change number n is at n - 1.
   indexes: Map<List<Int>, Index> = Map(),  // One for each list of columns that was asked about.
-  pub readonly past: ProofOnly<Past> = proof_only(Past { tables: [[]] }),
+  pub readonly past: ProofOnly<Past> = proof_only(Past { tables: [Set()] }),
 }
+  claim every row in @rows { has_every_value(row) }
   claim every columns, index in @indexes { is_index_of(index, @rows, columns) }
   claim @past.tables.size == @changes.size + 1 and tell_of(@changes, @past)
   claim every past: Past {
@@ -74,7 +77,7 @@ pub fn Source.change(edit self, take delta: Delta) -> Bool {
   if not rows.apply_if_fits(edit @rows, delta) { return false }
   for columns, edit index in @indexes { update_index(edit index, columns, delta) }
   @changes.push(delta)
-  @past = proof_only(Past { tables: @past.tables + [@rows.keys()] })
+  @past = proof_only(Past { tables: @past.tables + [@rows] })
   prove every row: Row { held(@past, @changes.size, row) == @rows.has(row) }
   prove every row: Row {
     held(old @past, @changes.size - 1, row) == (old @rows).has(row)
@@ -127,12 +130,14 @@ fn update_index(edit index: Index, columns: [Int], delta: Delta) {
 pub fn Source.answer(edit self, take question: Question) -> Reply {
   claim identical(@rows, old @rows) and identical(@changes, old @changes)
   claim identical(result.question, old question) and result.position == @changes.size
-  claim every row: Row {
-    result.rows.has(row) == (result.question.asks_for(row) and @rows.has(row))
+  claim if not result.question.wants_counts {
+    every row: Row {
+      result.rows.has(row) == (result.question.asks_for(row) and @rows.has(row))
+    }
   }
 
   claim every past: Past {
-    if tell_of(@changes, past) { answers(result.rows, result.question, past, result.position) }
+    if tell_of(@changes, past) { result.is_true_to(past) }
   }
 
   if not @indexes.has(question.columns) {
@@ -142,6 +147,16 @@ pub fn Source.answer(edit self, take question: Question) -> Reply {
   index = @indexes[question.columns]
   if question.wants_counts {
     counts = count_in(index, question.keys)
+    prove every past: Past {
+      if tell_of(@changes, past) {
+        every key: Row {
+          size_of_group(index, key) == matches_at(past, @changes.size, question.columns, key).size()
+        }
+      }
+    } by {
+      groups_are_matches(index, @rows, question.columns, past, @changes.size)
+    }
+
     return Reply { question, position: @position(), rows: Set(), counts }
   }
 
@@ -161,10 +176,37 @@ pub fn Source.answer(edit self, take question: Question) -> Reply {
 }
 
 fn count_in(index: Index, keys: Set<Row>) -> Counts {
+  claim every key in keys { count_for(result, key) == size_of_group(index, key) }
+
   var counts = Counts()
   for key in keys {
     if index.get(key) is some(group) { counts[key] = group.size }
   }
 
   counts
+}
+
+spec fn size_of_group(index: Index, key: Row) -> Int {
+  if index.get(key) is some(group) { group.size } else { 0 }
+}
+
+proof fn groups_are_matches(
+  index: Index,
+  all_rows: Set<Row>,
+  columns: [Int],
+  past: Past,
+  position: Int,
+) {
+  require is_index_of(index, all_rows, columns)
+  require every row: Row { all_rows.has(row) == held(past, position, row) }
+  claim every key: Row {
+    size_of_group(index, key) == matches_at(past, position, columns, key).size()
+  } by {
+    matches = matches_at(past, position, columns, key)
+    prove every row: Row { matches.has(row) == is_filed(index, key, row) }
+    if index.get(key) is some(group) {
+      pigeonhole(group.keys(), row => row, matches.keys())
+      pigeonhole(matches.keys(), row => row, group.keys())
+    }
+  }
 }

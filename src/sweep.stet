@@ -9,6 +9,7 @@
 import ./messages { Question }
 import ./rows { Delta, Edit, Row, values_in }
 import ./schema { Schema, Table }
+import ./truth { is_gap }
 
 part proofs/sweep
 
@@ -66,10 +67,12 @@ spec fn Sweep.has_partial_rows(self, schema: Schema) -> Bool {
   every row, _ in @delta { is_partial(row, schema, @joined()) }
 }
 
-// Nothing is left deferred once every source has answered.
+// Nothing is left deferred once every source that must match has answered.
 pub spec fn Sweep.is_well_formed(self, schema: Schema) -> Bool {
   @has_partial_rows(schema)
-    and (@deferred.is_empty() or any source in 0..schema.tables.size { not @heard.has(source) })
+    and (@deferred.is_empty() or any source in 0..schema.tables.size {
+      not @heard.has(source) and schema.is_needed(@heard, source)
+    })
 }
 
 // Returns a row of the view with a table's row written into that table's columns.
@@ -83,15 +86,24 @@ fn overlay(partial: Row, of_table: Table, row: Row) -> Row {
   merged
 }
 
+// It stands for just this change, which nobody has been asked about.
+pub spec fn Sweep.starts_from(self, changed: Delta, schema: Schema, source: Int) -> Bool {
+  0 <= source < schema.tables.size
+    and @heard == [source]
+    and @deferred.is_empty()
+    and @is_well_formed(schema)
+    and every whole: Row {
+      if whole.size == schema.columns.size {
+        @delta.get(part_of(whole, schema, [source]))
+          == changed.get(values_in(whole, schema.tables[source].columns))
+      }
+    }
+}
+
+// An optional source's change has to include what it does to the gaps.
 pub fn Sweep.new(schema: Schema, source: Int, changed: Delta) -> Sweep {
   require 0 <= source < schema.tables.size
-  claim result.heard == [source] and result.deferred.is_empty() and result.is_well_formed(schema)
-  claim every whole: Row {
-    if whole.size == schema.columns.size {
-      result.delta.get(part_of(whole, schema, [source]))
-        == changed.get(values_in(whole, schema.tables[source].columns))
-    }
-  }
+  claim result.starts_from(changed, schema, source)
 
   blank: Row = List.filled(schema.columns.size, none)
   var delta = Delta()
@@ -118,6 +130,7 @@ data Link { in_table: List<Int>, in_view: List<Int> }
 fn link_between(schema: Schema, joined: [Int], source: Int) -> Link {
   require 0 <= source < schema.tables.size
   claim is_link(result, schema, joined, schema.tables[source].columns)
+  claim if is_due(schema, joined, source) { result.in_table == schema.shared_in(source) }
 
   var link = Link { in_table: [], in_view: [] }
   for at, column in schema.tables[source].columns {
@@ -133,6 +146,7 @@ fn link_between(schema: Schema, joined: [Int], source: Int) -> Link {
 // The question leaves out no row that could join with the change and the answers so far.
 pub spec fn Sweep.is_served_by(self, schema: Schema, question: Question) -> Bool {
   0 <= question.source < schema.tables.size
+    and not question.wants_counts
     and not @heard.has(question.source)
     and every whole: Row {
       if whole.size == schema.columns.size and @edit_to(schema, whole) is not none {
@@ -141,9 +155,28 @@ pub spec fn Sweep.is_served_by(self, schema: Schema, question: Question) -> Bool
     }
 }
 
+// The joined sources hold all of this one's shared columns, and none of its own.
+pub spec fn is_due(schema: Schema, joined: [Int], source: Int) -> Bool {
+  0 <= source < schema.tables.size and every column in schema.tables[source].columns {
+    schema.covers(joined, column) != schema.is_own(source, column)
+  }
+}
+
+// A source that needn't match is asked by just its shared columns, so no rows means a gap.
+pub spec fn Sweep.can_tell_gaps_by(self, schema: Schema, question: Question) -> Bool {
+  schema.is_needed(@heard, question.source)
+    or (@deferred.is_empty()
+      and is_due(schema, @heard, question.source)
+      and question.columns == schema.shared_in(question.source))
+}
+
 // Returns what to ask next, or none if `delta` is the change to the whole view.
 pub fn Sweep.next_question(self, schema: Schema) -> Question? {
   claim if result is some(question) { @is_served_by(schema, question) }
+  claim if result is some(question) and @is_well_formed(schema) {
+    @can_tell_gaps_by(schema, question)
+  }
+
   claim if result is none {
     @delta.is_empty() or every source in 0..schema.tables.size { @heard.has(source) }
   }
@@ -171,7 +204,10 @@ pub fn Sweep.next_question(self, schema: Schema) -> Question? {
 // The keys come from the delta, or from the last linked answer if that has more of them.
 fn Sweep.question_for(self, schema: Schema, source: Int) -> Question {
   require 0 <= source < schema.tables.size and not @heard.has(source)
-  claim @is_served_by(schema, result)
+  claim @is_served_by(schema, result) and result.source == source
+  claim if @deferred.is_empty() and is_due(schema, @heard, source) {
+    result.columns == schema.shared_in(source)
+  }
 
   link = link_between(schema, @joined(), source)
   var keys = Set<Row>()
@@ -194,7 +230,7 @@ fn last_linked(schema: Schema, answers: [Answer], source: Int) -> Int? {
 // Asks for the rows of `source` that match one of these.
 fn Answer.question_for(self, schema: Schema, source: Int) -> Question {
   require 0 <= source < schema.tables.size
-  claim result.source == source
+  claim result.source == source and not result.wants_counts
   claim every whole: Row {
     if whole.size == schema.columns.size and @backs(schema, whole) {
       result.asks_for(values_in(whole, schema.tables[source].columns))
@@ -251,23 +287,128 @@ pub fn Sweep.join(
 // one.
 pub fn Sweep.join_optional(edit self, schema: Schema, source: Int, take answer: Set<Row>) {
   require 0 <= source < schema.tables.size and @deferred.is_empty()
+  claim @heard == old @heard + [source]
+  claim if (old self).is_well_formed(schema) and is_due(schema, old @heard, source) {
+    @is_well_formed(schema) and every whole: Row {
+      if whole.size == schema.columns.size {
+        @edit_to(schema, whole)
+          == if has_or_lacks(
+            old answer,
+            schema.shared_in(source),
+            values_in(whole, schema.tables[source].columns),
+          ) {
+            (old self).edit_to(schema, whole)
+          } else {
+            none
+          }
+      }
+    }
+  }
 
+  proof keeping(schema, @heard, source)
   if not answer.is_empty() {
-    lookup = Lookup(schema, @heard, Answer { source, rows: answer })
-    @delta = lookup.join_or_keep(replace(edit @delta, Delta()), schema.tables[source])
+    @delta =
+      join_or_keep(replace(edit @delta, Delta()), schema, @heard, Answer { source, rows: answer })
   }
 
   @heard.push(source)
+  prove @joined() == @heard and (old self).joined() == old @heard
 }
 
-fn Lookup.join_or_keep(self, take delta: Delta, of_table: Table) -> Delta {
+// The row is one of these, or else it's the gap of a key that none of them has.
+pub spec fn has_or_lacks(found: Set<Row>, key_columns: [Int], row: Row) -> Bool {
+  found.has(row)
+    or (is_gap(row, key_columns)
+      and every other in found { values_in(other, key_columns) != values_in(row, key_columns) })
+}
+
+fn join_or_keep(take delta: Delta, schema: Schema, joined: [Int], answer: Answer) -> Delta {
+  require 0 <= answer.source < schema.tables.size
+  spec columns = schema.tables[answer.source].columns
+  spec wider = joined + [answer.source]
+  spec is_sound = is_due(schema, joined, answer.source)
+    and every row, _ in old delta { is_partial(row, schema, joined) }
+  claim if is_sound {
+    every row, _ in result { is_partial(row, schema, wider) }
+  }
+
+  claim if is_sound {
+    every whole: Row {
+      if whole.size == schema.columns.size {
+        result.get(part_of(whole, schema, wider))
+          == if has_or_lacks(
+            answer.rows,
+            schema.shared_in(answer.source),
+            values_in(whole, columns),
+          ) {
+            (old delta).get(part_of(whole, schema, joined))
+          } else {
+            none
+          }
+      }
+    }
+  }
+
+  lookup = Lookup(schema, joined, answer)
+  proof keys_agree(schema, joined, answer.source, lookup.link)
+  proof keeping(schema, joined, answer.source)
   var extended = Delta()
   extended.reserve(delta.size)
-  for partial, change in take delta {
-    if @by_key.get(rows.project(partial, @link.in_view)) is some(partners) {
-      for row in partners { extended[overlay(partial, of_table, row)] = change }
-    } else {
+  for at, (partial, change) in take delta.into_list() {
+    invariant if is_sound {
+      every row, _ in extended { is_partial(row, schema, wider) }
+    }
+
+    invariant if is_sound {
+      every whole: Row {
+        if whole.size == schema.columns.size {
+          extended.get(part_of(whole, schema, wider))
+            == if has_or_lacks(answer.rows, lookup.link.in_table, values_in(whole, columns))
+                and (old delta).position(part_of(whole, schema, joined)) is some(place)
+                and place < at {
+                  (old delta).get(part_of(whole, schema, joined))
+                } else {
+                  none
+                }
+        }
+      }
+    }
+
+    prove (old delta).position(partial) == at and (old delta).get(partial) == change
+    key = rows.project(partial, lookup.link.in_view)
+    prove every row: Row {
+      is_listed(lookup.by_key, key, row)
+        == (answer.rows.has(row) and values_in(row, lookup.link.in_table) == key)
+    }
+
+    partners = lookup.by_key.get(key) else {
       extended[partial] = change
+      continue
+    }
+
+    spec earlier = extended
+    for done, row in partners {
+      invariant if is_sound {
+        every seen, _ in extended { is_partial(seen, schema, wider) }
+      }
+
+      invariant if is_sound {
+        every whole: Row {
+          if whole.size == schema.columns.size {
+            extended.get(part_of(whole, schema, wider))
+              == if part_of(whole, schema, joined) == partial
+                  and partners[..done].has(values_in(whole, columns)) {
+                    some(change)
+                  } else {
+                    earlier.get(part_of(whole, schema, wider))
+                  }
+          }
+        }
+      }
+
+      merged = overlay(partial, schema.tables[answer.source], row)
+      proof next_overlay(schema, joined, answer.source, lookup.link, partial, row, merged)
+      extended[merged] = change
     }
   }
 
@@ -321,6 +462,10 @@ data Lookup { link: Link, by_key: Map<Row, List<Row>> }
 fn Lookup.new(schema: Schema, before: [Int], answer: Answer) -> Lookup {
   require 0 <= answer.source < schema.tables.size
   claim result.is_for(answer, schema, before)
+  claim every _, group in result.by_key { group.size > 0 }
+  claim if is_due(schema, before, answer.source) {
+    result.link.in_table == schema.shared_in(answer.source)
+  }
 
   link = link_between(schema, before, answer.source)
   var by_key = Map<Row, List<Row>>()

@@ -73,6 +73,24 @@ proof fn next_overlay(
   }
 }
 
+// A partial row that's kept as it is becomes the part of just those whole rows that have a gap.
+proof fn keeping(schema: Schema, joined: [Int], source: Int) {
+  require 0 <= source < schema.tables.size
+  claim every partial: Row {
+    if is_partial(partial, schema, joined) { is_partial(partial, schema, joined + [source]) }
+  }
+
+  claim every whole: Row {
+    if is_due(schema, joined, source) and whole.size == schema.columns.size {
+      if is_gap(values_in(whole, schema.tables[source].columns), schema.shared_in(source)) {
+        part_of(whole, schema, joined + [source]) == part_of(whole, schema, joined)
+      } else {
+        not is_partial(part_of(whole, schema, joined + [source]), schema, joined)
+      }
+    }
+  }
+}
+
 spec fn is_listed(by_key: Map<Row, List<Row>>, key: Row, row: Row) -> Bool {
   by_key.get(key) is some(group) and group.has(row)
 }
