@@ -3,6 +3,8 @@
 import ./rows { Edit, Row, has_every_value, values_in }
 import ./schema { Schema }
 
+part proofs/truth
+
 // One source's table at each of its positions, from 0.
 pub spec data Past { tables: List<Set<Row>> }
 
