@@ -203,7 +203,6 @@ proof fn groups_are_matches(
     size_of_group(index, key) == matches_at(past, position, columns, key).size()
   } by {
     matches = matches_at(past, position, columns, key)
-    prove every row: Row { matches.has(row) == is_filed(index, key, row) }
     if index.get(key) is some(group) {
       pigeonhole(group.keys(), row => row, matches.keys())
       pigeonhole(matches.keys(), row => row, group.keys())

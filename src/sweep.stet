@@ -381,6 +381,13 @@ fn join_or_keep(take delta: Delta, schema: Schema, joined: [Int], answer: Answer
         == (answer.rows.has(row) and values_in(row, lookup.link.in_table) == key)
     }
 
+    // No other row is at this place in the delta, and it has partners unless its key has a gap.
+    prove every other: Row { ((old delta).position(other) == at) == (other == partial) }
+    prove (lookup.by_key.get(key) is none)
+        == every row in answer.rows { values_in(row, lookup.link.in_table) != key } by {
+      if lookup.by_key.get(key) is some(group) { prove is_listed(lookup.by_key, key, group[0]) }
+    }
+
     partners = lookup.by_key.get(key) else {
       extended[partial] = change
       continue

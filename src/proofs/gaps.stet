@@ -15,19 +15,6 @@ spec fn is_key(key: Row, columns: [Int], width: Int) -> Bool {
     and columns.all_distinct(column => column)
 }
 
-// A gap is known by its key.
-proof fn gap_is_unique(gap: Row, key: Row, columns: [Int]) {
-  claim if is_key(key, columns, gap.size)
-      and is_gap(gap, columns)
-      and every at in 0..columns.size { gap[columns[at]] == key[at] } {
-    values_in(gap, columns) == key and every row: Row {
-      if row.size == gap.size and is_gap(row, columns) and values_in(row, columns) == key {
-        row == gap
-      }
-    }
-  }
-}
-
 // What happens to a key's gap, if the change is made to rows that have these counts.
 spec fn gap_edit(changed: Delta, columns: [Int], counts: Counts, key: Row) -> Edit? {
   before = count_for(counts, key)
@@ -92,9 +79,6 @@ proof fn gain_is_growth(
     }
 
     gain_is_growth(edits[..edits.size - 1], columns, key, before, undone)
-  } else {
-    pigeonhole(before.keys(), row => row, after.keys())
-    pigeonhole(after.keys(), row => row, before.keys())
   }
 }
 
@@ -181,9 +165,6 @@ pub proof fn gaps_are_exact(
       not has_every_value(row)
     }
 
-    if not question.keys.has(key) {
-      prove every other: Row { before.has(other) == after.has(other) }
-      gain_is_growth([], question.columns, key, before, after)
-    }
+    if not question.keys.has(key) { gain_is_growth([], question.columns, key, before, after) }
   }
 }

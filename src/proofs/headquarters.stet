@@ -185,10 +185,8 @@ proof fn changes_have_keys(schema: Schema, source: Int, past: Past, from: Int, t
     key = values_in(row, columns)
     position = if offers(schema, source, past, to, row) { from } else { to }
     matches = matches_at(past, position, columns, key)
-    prove matches.size() > 0
     other = matches.keys()[0]
     prove matches.has(other)
-    prove has_every_value(key)
   }
 }
 
@@ -229,11 +227,6 @@ proof fn answering_is_swept(
 
   source = question.source
   answer_is_enough(answer, question, before.heard, schema, history, stamp[source])
-  prove every whole: Row {
-    others_back(after.heard, changed, schema, history, stamp, whole)
-      == (others_back(before.heard, changed, schema, history, stamp, whole)
-        and backs(schema, history, source, stamp[source], whole))
-  }
 }
 
 // How a sweep tells from an answer whether the source offers this row.

@@ -88,23 +88,22 @@ proof fn goes_on(schema: Schema, history: History, stamp: [Int], next: Int) {
     (columns, key_columns) = (schema.tables[next].columns, schema.shared_in(next))
     own = values_in(whole, columns)
     matches = matches_at(history[next], stamp[next], key_columns, values_in(own, key_columns))
-    if not schema.tables[next].is_optional {
-      prove is_joined_up_to(next + 1, schema, history, stamp, whole)
-        and agree_up_to(next, schema, whole, whole)
-    } else if matches.size() > 0 {
-      row = matches.keys()[0]
-      prove matches.has(row)
-      wider = with_own(schema, next, whole, row)
-      prove values_in(wider, columns) == row
-      prove agree_up_to(next, schema, whole, wider)
-      prove is_joined_up_to(next + 1, schema, history, stamp, wider)
-    } else {
-      wider = with_own(schema, next, whole, [])
-      prove values_in(values_in(wider, columns), key_columns) == values_in(own, key_columns)
-      prove is_gap(values_in(wider, columns), key_columns)
-      prove agree_up_to(next, schema, whole, wider)
-      prove is_joined_up_to(next + 1, schema, history, stamp, wider)
+    row: Row = if matches.size() > 0 { matches.keys()[0] } else { [] }
+    wider = with_own(schema, next, whole, row)
+    prove agree_up_to(next, schema, whole, wider)
+    if schema.tables[next].is_optional {
+      if matches.size() > 0 {
+        prove matches.has(row)
+        prove values_in(wider, columns) == row
+      } else {
+        prove values_in(values_in(wider, columns), key_columns) == values_in(own, key_columns)
+        prove is_gap(values_in(wider, columns), key_columns)
+      }
+
+      prove backs(schema, history, next, stamp[next], wider)
     }
+
+    prove is_joined_up_to(next + 1, schema, history, stamp, wider)
   }
 }
 
