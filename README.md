@@ -26,7 +26,7 @@ Each line of a run has the tick, the stamp, and how many rows came and went. Add
 |-|-|
 | `init STORE SCHEMA` | Makes a store in a folder |
 | `run STORE [SCRIPT]` | Plays a script (`-` for standard input) until the view has caught up. With no script it only catches up. `--trace` prints every message and row, `--until TICK` stops early, and `--commit-every N` syncs after N changes and publications (10,000 by default) |
-| `show STORE [--source NAME]` | Prints the stamp, columns and sorted rows of the view, or of one source |
+| `show STORE` | Prints the stamp, columns and sorted rows of the view. `--missing NAME` keeps just the rows that an optional source has no match for, and `--source NAME` prints one source instead |
 | `status STORE` | Prints how far the view is behind each source |
 | `verify STORE` | Joins the sources afresh at the view's stamp, and compares |
 | `compact STORE` | Replaces the view's log with a snapshot. A run does this too, when the log has doubled |
@@ -47,10 +47,29 @@ A script that isn't empty has to end with a newline, whatever its last line hold
 
 Each source numbers its changes from 1, and a later script carries on from there. Changes that were already made are skipped, so **after a crash, run the same script again.**
 
+## Optional sources
+A `?` right after a name in the schema makes that source optional, so that an order is in the view before it has stock or a shipment.
+
+    orders       order item
+    stock?       item depot
+    shipments?   shipment order
+    deliveries?  shipment day
+
+The required sources are joined first, and then each optional one in the schema's order. Its *shared* columns are those that a required source or an earlier optional one has, and the rest are its *own*. It needs at least one of each. A row that it has no match for is kept once, with a *gap*: its own columns are missing. A missing value matches nothing, sorts first and prints as a bare `?`, while the text `?` prints as `'?'`.
+
+    $ tmp/main show tmp/chase --missing shipments
+    # orders:3 stock:2 shipments:7 deliveries:1
+    order item depot shipment day
+    o1 bolt Hull ? ?
+    o2 nut ? ? ?
+
+When an optional source changes, headquarters first asks it how many rows it has for each key that changed, and corrects those counts back to the stamp like any reply. That says which gaps close or open, in the same publication as the rows.
+
 ## What's proved
 These hold for any schema, script and delays, and for messages that arrive in any order and any number of times. src/truth.stet defines the terms.
-- **Exact views.** If a run finds an exact view, every view that it publishes or adds to the log is the exact join at its stamp. A new store's view is exact. This goes from the sources' tables, through their notices and replies and the links that carry them, to the log's records.
-- **Corrections.** In such a run, of the rows that a question asked for, a correction undoes just what happened between the view's position and the reply's.
+- **Exact views.** If a run finds an exact view, every view that it publishes or adds to the log is the exact join at its stamp, gaps included. A new store's view is exact. This goes from the sources' tables, through their notices and replies and the links that carry them, to the log's records.
+- **Gaps.** That join keeps every row of the required sources' join, and every match for it. A row only has a missing value in a gap, where an optional source has no match at the stamp, so it never has both. No source holds a missing value. How one is printed and sorted is only tested.
+- **Corrections.** In such a run, of the rows that a question asked for or about, a correction undoes just what happened between the view's position and the reply's.
 - **No notice twice.** A publication moves one source's position forward from just where it was. Replaying the view's records accepts them only in that order.
 - **Restarts.** The records that a run adds, snapshots included, replay to just the view that it published and the changes that the sources made. After a start or a restart, the notices in transit are just those after the view's stamp.
 - A run prints only after a commit has returned.
@@ -65,15 +84,18 @@ The proofs stop at a log's list of records. Each record is proved to decode as i
 - A script's `restart` checks that it read back the view that was just saved.
 
 ## What's only tested
-- That a script's changes and restarts happen, that the view catches up, and that what's printed is what was published. Random scripts on seven shapes of join are compared with a slow model at every correction and publication, and so is what the commands print for them.
+- That a script's changes and restarts happen, that the view catches up, and that what's printed is what was published. Random scripts on twelve shapes of join, five with optional sources, are compared with a slow model at every correction and publication, and so is what the commands print for them.
 - That a commit is durable, as is whatever a command finds, and that no crash leaves the view ahead of a source. There's a kill, a power cut or a disk fault at the file operations of `init`, `run` and `compact`. The runs commit at several intervals, start from an empty, a lagging or a compacted store, and compact on their own.
 - Commands at the same time, and a store that's moved or replaced during a command, or copied by hard links.
 - That damage is reported: each byte of a small log, each file of a store lost, cut or changed, files from another store, another source or a copy, and any set of logs put back from a backup.
-- Reading schemas and scripts, including a script that's cut at each byte, and `verify`. That a refused script changes no file.
-- That `run` and `verify` fit in little memory when two of the tables match in many ways, in each shape of join and whichever is loaded last, and when messages are sent again behind a slow link. test/crowded.sh plays such scripts with 50,000 orders. Their memory was measured by hand, at under 100 MB.
+- Reading schemas and scripts, including a script that's cut at each byte, `verify` and `show --missing`. That a refused script changes no file.
+- That `run` and `verify` fit in little memory when two of the tables match in many ways, in each shape of required sources and whichever is loaded last, and when messages are sent again behind a slow link. test/crowded.sh plays such scripts with 50,000 orders. Their memory was measured by hand, at under 100 MB.
+- That `run` doesn't hold an optional source's matches for rows that a required one rules out. test/gaps.sh plays 100,000 orders with optional stock and shipments, and compares the view and its gaps with a join by awk.
 - test/large.sh kills a long run of the built program, and compares what's left with a join by awk.
 
 ## What it costs
 A run holds its script, the view and the sources' whole history in memory, and sources' logs are never trimmed. A script of 1.2 million lines took 14 seconds and 1 GB. Memory follows the script, the tables and the view for any shape of schema, since matches that another source rules out are never held, beyond about 2 MB of them.
 
 Time can still follow those matches if the sources' shared columns form a ring, as when shipments name both an order and a depot, and stock links depots to the orders' items. It does so too if a table is loaded as many small changes that are applied one by one, since each asks for its own matches. Each restart also takes time for all the notices that the view hasn't applied.
+
+With 100,000 orders for 5,000 items, 80,000 shipments and 10,000 changes to the stock, a run took about 2.4 seconds and 220 MB with stock and shipments optional. That's 1.2 to 1.7 times the time with both required, by the order of loading, and under 1.1 times the memory. The difference is mostly the extra rows that are published, so it grows if each change to the stock touches many unshipped orders. With 100 of those for each item, it's about twice the time. These were measured by hand.
