@@ -1,7 +1,7 @@
 # Notes
 
 ## Open questions
-None.
+- Is `""` right for an empty value in `show --csv`? Written as it is, it would be an empty field, just like a missing value, which rule 11 forbids. So it's quoted, in every column. A spreadsheet may still show both as blank, so `--missing NAME` is the sure list to chase.
 
 ## Rules that must always hold
 1. Every published view is the exact join of the sources at the positions in its stamp.
@@ -15,6 +15,7 @@ None.
 9. A source never loses a change from a finished commit without my being told, unless I put back the view as well.
 10. Every published view has each row of the required sources' join: for each optional source, either with all its matches at the stamp or once with a gap, never both and never neither.
 11. A missing value is never taken for a value, nor a value for a missing one.
+12. The CSV has exactly the rows that `show` has at that stamp, and no value ever spills into another column or row.
 
 ## Other rules
 - Tables and the view are sets, so two shipments that are otherwise alike need a column that tells them apart.
@@ -22,8 +23,10 @@ None.
 - An optional source's shared columns are those that a required source or an earlier optional one has, and the rest are its own. A row that it has no match for is kept once, with its own columns missing. A missing value matches nothing, and an optional source's row that matches nothing isn't in the view.
 - A gap comes or goes in the same publication as the match that it stands in for, and a publication's rows are just the difference between the two views.
 - A `?` right after a source's name makes it optional, even inside quotes, and is no part of the name anywhere else. `init` refuses a schema with no required source, or with an optional one that has no shared column or none of its own, and gives the line and name of the first such source. Any other mistake in the schema is reported before those.
-- A missing value prints as a bare `?`, and sorts before every value. The text `?` prints as `'?'`, and in a script `?` is only ever that text.
+- Outside the CSV, a missing value prints as a bare `?`. It sorts before every value. The text `?` prints as `'?'`, and in a script `?` is only ever that text.
 - `show --missing NAME` keeps the rows in which that optional source's own columns are missing, even if that's because an earlier source's are. An unknown or required name is refused, and with `--source` it's a wrong command line.
+- In the CSV, the first column's name is also quoted if it begins with U+FEFF, which would be a byte order mark, or if it's empty and the only one, which would leave a blank line for a reader to skip. Any other empty name is an empty field.
+- `show --csv` writes the stamp once nothing can be refused, and before the CSV, so it's there even if the output is closed or full. It's no error if standard error can't be written.
 - Notices of one source that are waiting together are applied together, so a stamp may skip numbers.
 - Values are text, and match only if they're the same bytes. An empty value is a value like any other, and no value can hold a NUL.
 - A source's name has only a to z, 0 to 9 and _. Required sources that share no column are joined as a cross product.
