@@ -42,7 +42,8 @@ test "a lost schema is damage, and init doesn't hide it" with scenarios {
     write_file("source", "0 delay stock notice 5\n0 insert stock:1 a b\n")
     _ = output_of(each("run db both", "run db source --until 0", "compact db"))
     remove_file("db/schema")
-    for command in full_readers + ["show db", "init db trading", "init db narrow"] {
+    for command in full_readers
+        + ["show db", "show db --csv", "init db trading", "init db narrow"] {
       expect_damage(command, "db/schema", "it's missing")
     }
   })
@@ -84,7 +85,8 @@ test "a source from another store, or another source of this one, is damage" wit
   with_rival(() => {
     replace_folder("db/sources/stock", each("rival/sources/stock", "db/sources/orders"))
     write_file("more", each("0 insert shipments:2 s2 o1\n", "0 delete orders:2 o1 bolt\n"))
-    for command in full_readers + ["run db more", "show db --source stock"] {
+    for command in full_readers
+        + ["run db more", "show db --source stock", "show db --source stock --csv"] {
       expect_damage(command, "db/sources/stock", foreign)
     }
 
@@ -104,7 +106,9 @@ test "a view or a schema from another store is damage" with scenarios {
       write_file("db/schema", files_in(other)["{other}/schema"])
     }
 
-    for command in full_readers + ["show db"] { expect_damage(command, "db/view", foreign) }
+    for command in full_readers + ["show db", "show db --csv"] {
+      expect_damage(command, "db/view", foreign)
+    }
   })
 }
 

@@ -6,6 +6,7 @@ import ./audit
 import ./gaps
 import ./lines { Mistake }
 import ./report
+import ./rows { Row }
 import ./run
 import ./schema { Schema }
 import ./script
@@ -27,6 +28,7 @@ type Command =
 data Show {
   source: Text?,   // print this source's table instead
   missing: Text?,  // print only the rows that this optional source has no match for
+  csv: Bool,       // print CSV, with the stamp on standard error
 } where source is none or missing is none, "--source and --missing can't be used together"
 
 Options is cli.Cli { command as "COMMAND" }
@@ -41,6 +43,17 @@ fn find_optional(declared: Schema, name: Str) -> Int {
   source
 }
 
+fn print_rows(stamp: Str, columns: [Text], take all_rows: Set<Row>, as_csv: Bool) {
+  var in_order = all_rows.into_list()
+  in_order.sort_with(rows.is_before)
+  if as_csv {
+    io.print_error(report.stamp_line(stamp))
+    io.write_stdout(report.csv_listing(columns, in_order))
+  } else {
+    io.write_stdout(report.listing(stamp, columns, in_order))
+  }
+}
+
 fn show(folder: Path, options: Show) {
   top = store.open_to_read(folder)
   identity = store.read_identity(top)
@@ -50,13 +63,13 @@ fn show(folder: Path, options: Show) {
     var saved = store.read_view(top, identity)
     if chased is some(source) { gaps.keep_unmatched(edit saved.rows, declared, source) }
     stamp = report.stamp(declared, saved.stamp)
-    return io.write_stdout(report.listing(stamp, declared.columns, take saved.rows))
+    return print_rows(stamp, declared.columns, take saved.rows, as_csv: options.csv)
   }
 
   index = declared.find(name) else fail NoSuchSource { name }
   source = store.read_source(top, identity, index)
   stamp = report.position(declared, index, source.position())
-  io.write_stdout(report.listing(stamp, declared.column_names(index), source.rows))
+  print_rows(stamp, declared.column_names(index), source.rows, as_csv: options.csv)
 }
 
 fn verify(folder: Path) {

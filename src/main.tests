@@ -465,3 +465,116 @@ test "a trace shows a count being corrected, and a gap giving way to a match" wi
       """
   })
 }
+
+fn csv_result(stamp: Str, stdout: Str) -> CommandResult {
+  CommandResult { exit_code: 0, stdout, stderr: "# {stamp}\n" }
+}
+
+const awkward_script = """
+  1 insert stock:1 '3" bolt' 'Hull, 4'
+  1 insert stock:1 nut '#4'
+  2 insert orders:1 o1 'Acme Ltd' '3" bolt'
+  2 insert orders:1 o2 "O'Neil" nut
+  2 insert orders:1 o3 ? washer
+  2 insert orders:1 o4 $'Café\\nNord' nut
+  3 insert shipments:1 s1 o1
+  3 insert shipments:1 s2 o1
+  3 insert shipments:1 s3 o3
+
+  """
+
+test "show prints the view, a list to chase or a source as CSV" with scenarios {
+  with_machine(() => {
+    write_file(
+      "schema",
+      "orders order customer item\nstock? item 'depot, bay'\nshipments? shipment order\n",
+    )
+    expect output_of("init db schema") == ""
+    heading = "order,customer,item,\"depot, bay\",shipment\n"
+    expect run_command("show db --csv") == csv_result("orders:0 stock:0 shipments:0", heading)
+
+    expect output_of("run db -", input: awkward_script) == """
+      1 published orders:0 stock:1 shipments:0 (+0 -0)
+      2 published orders:1 stock:1 shipments:0 (+4 -0)
+      3 published orders:1 stock:1 shipments:1 (+3 -2)
+
+      """
+    stamp = "orders:1 stock:1 shipments:1"
+    expect run_command("show db --csv") == csv_result(
+      stamp,
+      heading + """
+        o1,Acme Ltd,"3"" bolt","Hull, 4",s1
+        o1,Acme Ltd,"3"" bolt","Hull, 4",s2
+        o2,O'Neil,nut,#4,
+        o3,?,washer,,s3
+        o4,"Café
+        Nord",nut,#4,
+
+        """,
+    )
+    for options in ["db --missing shipments --csv", "--csv db --missing shipments"] {
+      expect run_command("show {options}")
+        == csv_result(stamp, heading + "o2,O'Neil,nut,#4,\no4,\"Café\nNord\",nut,#4,\n")
+    }
+
+    for options in ["--csv --source stock", "--source stock --csv"] {
+      expect run_command("show db {options}")
+        == csv_result("stock:1", "item,\"depot, bay\"\n\"3\"\" bolt\",\"Hull, 4\"\nnut,#4\n")
+    }
+
+    expect run_command("show db --csv --missing orders")
+      == failure(1, "orders is required, so it's never missing")
+    expect output_of("show db --missing stock")
+      == "# {stamp}\norder customer item 'depot, bay' shipment\no3 '?' washer ? s3\n"
+  })
+}
+
+test "in the CSV, an empty value and the text ? aren't taken for missing ones" with scenarios {
+  with_chasing_store(() => {
+    _ = output_of("run db -", input: chasing_script)
+    expect run_command("show db --csv") == csv_result(
+      "orders:3 stock:2 shipments:7 deliveries:1",
+      """
+        order,item,depot,shipment,day
+        o1,bolt,Hull,,
+        o1,bolt,Leeds,,
+        o2,nut,,,
+        o3,nut,,s1,Wed
+        o4,?,"",?,Tue
+
+        """,
+    )
+  })
+}
+
+test "what show refuses, it refuses in the same way with --csv" with scenarios {
+  with_chasing_store(() => {
+    (command, exit_code) = each(
+      ("show none", 1),
+      ("show db --source holds", 1),
+      ("show db --missing holds", 1),
+      ("show db --missing stock --source stock", 2),
+      ("show", 2),
+    )
+    refusal = run_command(command)
+    expect refusal.exit_code == exit_code and refusal.stdout == ""
+    expect run_command("{command} --csv") == refusal
+  })
+}
+
+test "no other command takes --csv" with scenarios {
+  with_store(() => {
+    command = each("init db trading", "run db", "status db", "verify db", "compact db")
+    result = run_command("{command} --csv")
+    expect result.exit_code == 2 and result.stdout == "" and result.stderr.contains("--csv")
+  })
+}
+
+test "a reader of the CSV that goes away leaves just the stamp" with scenarios {
+  with_store(() => {
+    process = start_command("show db --csv")
+    process.close_output()
+    expect process.wait_for_exit(1m) == 141
+    expect process.stderr() == "# orders:0 stock:0 shipments:0\n"
+  })
+}

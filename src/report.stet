@@ -1,4 +1,5 @@
 // What the commands print.
+import ./csv_lines
 import ./lines
 import ./rows { Delta, Row }
 import ./schema { Schema }
@@ -20,11 +21,19 @@ pub fn stamp(declared: Schema, positions: [Int]) -> Text {
   text
 }
 
-// The stamp, the columns and then the rows in order.
-pub fn listing(stamp_text: Str, columns: [Text], take all_rows: Set<Row>) -> Text {
-  var in_order = all_rows.into_list(), text = "# {stamp_text}\n{lines.join(columns)}\n"
-  in_order.sort_with(rows.is_before)
+pub fn stamp_line(stamp_text: Str) -> Text { "# {stamp_text}" }
+
+// The stamp, the columns and then the rows.
+pub fn listing(stamp_text: Str, columns: [Text], in_order: [Row]) -> Text {
+  var text = "{stamp_line(stamp_text)}\n{lines.join(columns)}\n"
   for row in in_order { text.add("{lines.join_row(row)}\n") }
+  text
+}
+
+// The columns and then the rows, with no stamp.
+pub fn csv_listing(columns: [Text], in_order: [Row]) -> Text {
+  var text = csv_lines.heading(columns)
+  for row in in_order { csv_lines.add_row(edit text, row) }
   text
 }
 

@@ -64,6 +64,11 @@ test "every view that's printed is exact, and the last is the one that's saved" 
       expect shown[0].words().filter_map(word => try word.cut(':').1?.to_int()) == reader.stamp
       in_order = reader.rows.keys().sorted_by(row => row.map(value => copy value else ""))
       expect shown[2..].map(line => row_of(line)) == in_order
+
+      // The model's values need no quotes, so the CSV differs only in its commas and blanks.
+      as_csv = run_command("show db --csv")
+      expect (as_csv.exit_code, as_csv.stderr) == (0, "{shown[0]}\n")
+      expect as_csv.stdout == (shown[1..].join("\n") + "\n").replace(" ", ",").replace("?", "")
     }
 
     reader.read(output_of("run db script --trace"), model)
