@@ -30,8 +30,12 @@ pub fn listing(stamp_text: Str, columns: [Text], in_order: [Row]) -> Text {
   text
 }
 
-// The columns and then the rows, with no stamp.
+// The columns and then the rows, with no stamp. No value spills into another column or row.
 pub fn csv_listing(columns: [Text], in_order: [Row]) -> Text {
+  claim if not columns.is_empty() and every row in in_order { row.size == columns.size } {
+    csv_lines.reads_as(result, columns, in_order)
+  }
+
   var text = csv_lines.heading(columns)
   for row in in_order { csv_lines.add_row(edit text, row) }
   text
