@@ -79,7 +79,6 @@ fn add_field(edit text: Text, word: Str, force_quotes: Bool) {
         mode: if word.is_empty() { :at_start } else { :bare },
       }
     } by {
-      reads_in_parts(nothing_read(), old text, word)
       reads_bare(before, word)
     }
   }
