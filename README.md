@@ -26,7 +26,7 @@ Each line of a run has the tick, the stamp, and how many rows came and went. Add
 |-|-|
 | `init STORE SCHEMA` | Makes a store in a folder |
 | `run STORE [SCRIPT]` | Plays a script (`-` for standard input) until the view has caught up. With no script it only catches up. `--trace` prints every message and row, `--until TICK` stops early, and `--commit-every N` syncs after N changes and publications (10,000 by default) |
-| `show STORE` | Prints the stamp, columns and sorted rows of the view. `--missing NAME` keeps just the rows that an optional source has no match for, and `--source NAME` prints one source instead |
+| `show STORE` | Prints the stamp, columns and sorted rows of the view. `--missing NAME` keeps just the rows that an optional source has no match for, and `--source NAME` prints one source instead. `--csv` prints any of those as CSV |
 | `status STORE` | Prints how far the view is behind each source |
 | `verify STORE` | Joins the sources afresh at the view's stamp, and compares |
 | `compact STORE` | Replaces the view's log with a snapshot. A run does this too, when the log has doubled |
@@ -65,13 +65,28 @@ The required sources are joined first, and then each optional one in the schema'
 
 When an optional source changes, headquarters first asks it how many rows it has for each key that changed, and corrects those counts back to the stamp like any reply. That says which gaps close or open, in the same publication as the rows.
 
+## CSV for a spreadsheet
+`show --csv` prints the same columns and rows as `show`, alone or with `--missing` or `--source`. The stamp goes to standard error.
+
+    $ tmp/main show tmp/chase --missing shipments --csv > chase.csv
+    # orders:3 stock:2 shipments:7 deliveries:1
+    $ cat chase.csv
+    order,item,depot,shipment,day
+    o1,bolt,Hull,,
+    o2,nut,,,
+
+A name or a value is written as it is, unless it holds a comma, a double quote, a carriage return or a line feed. Then it goes in double quotes, with its own doubled, so `3" bolt` is `"3"" bolt"`. A missing value is an empty field, and an empty value is `""`, though a spreadsheet may show both as blank. The text is UTF-8 with no byte order mark, and each line ends with a line feed.
+
+Nothing is escaped for the spreadsheet's sake, so it may run a value that begins with `=` as a formula, or read `007` as 7. Import the columns as text to prevent that.
+
 ## What's proved
 These hold for any schema, script and delays, and for messages that arrive in any order and any number of times. src/truth.stet defines the terms.
 - **Exact views.** If a run finds an exact view, every view that it publishes or adds to the log is the exact join at its stamp, gaps included. A new store's view is exact. This goes from the sources' tables, through their notices and replies and the links that carry them, to the log's records.
-- **Gaps.** That join keeps every row of the required sources' join, and every match for it. A row only has a missing value in a gap, where an optional source has no match at the stamp, so it never has both. No source holds a missing value. How one is printed and sorted is only tested.
+- **Gaps.** That join keeps every row of the required sources' join, and every match for it. A row only has a missing value in a gap, where an optional source has no match at the stamp, so it never has both. No source holds a missing value. How one is sorted, and printed outside the CSV, is only tested.
 - **Corrections.** In such a run, of the rows that a question asked for or about, a correction undoes just what happened between the view's position and the reply's.
 - **No notice twice.** A publication moves one source's position forward from just where it was. Replaying the view's records accepts them only in that order.
 - **Restarts.** The records that a run adds, snapshots included, replay to just the view that it published and the changes that the sources made. After a start or a restart, the notices in transit are just those after the view's stamp.
+- **CSV.** The CSV that's made from a list of rows reads back as the columns' names and then just those rows, in order, with each value in its own column. Among the rows, only a missing value is an empty field. The reader is in src/proofs/csv_lines.stet. That `show` picks the same rows with `--csv` as without, and just when quotes are used, are only tested.
 - A run prints only after a commit has returned.
 - A commit that returns has put in the view's head how far each source's log has got. Noticing from that that a source lost a change is only tested.
 
@@ -91,6 +106,7 @@ The proofs stop at a log's list of records. Each record is proved to decode as i
 - Reading schemas and scripts, including a script that's cut at each byte, `verify` and `show --missing`. That a refused script changes no file.
 - That `run` and `verify` fit in little memory when two of the tables match in many ways, in each shape of required sources and whichever is loaded last, and when messages are sent again behind a slow link. test/crowded.sh plays such scripts with 50,000 orders. Their memory was measured by hand, at under 100 MB.
 - That `run` doesn't hold an optional source's matches for rows that a required one rules out. test/gaps.sh plays 100,000 orders with optional stock and shipments, and compares the view and its gaps with a join by awk.
+- test/csv.sh prints 300,000 rows as CSV, and compares them with awk's.
 - test/large.sh kills a long run of the built program, and compares what's left with a join by awk.
 
 ## What it costs
@@ -99,3 +115,5 @@ A run holds its script, the view and the sources' whole history in memory, and s
 Time can still follow those matches if the sources' shared columns form a ring, as when shipments name both an order and a depot, and stock links depots to the orders' items. It does so too if a table is loaded as many small changes that are applied one by one, since each asks for its own matches. Each restart also takes time for all the notices that the view hasn't applied.
 
 With 100,000 orders for 5,000 items, 80,000 shipments and 10,000 changes to the stock, a run took about 2.4 seconds and 220 MB with stock and shipments optional. That's 1.2 to 1.7 times the time with both required, by the order of loading, and under 1.1 times the memory. The difference is mostly the extra rows that are published, so it grows if each change to the stock touches many unshipped orders. With 100 of those for each item, it's about twice the time. These were measured by hand.
+
+On a view of 300,000 rows, `show` took about 0.13 seconds and 70 MB, and no more with `--csv`. That was measured by hand too.
