@@ -80,17 +80,19 @@ A name or a value is written as it is, unless it holds a comma, a double quote, 
 Nothing is escaped for the spreadsheet's sake, so it may run a value that begins with `=` as a formula, or read `007` as 7. Import the columns as text to prevent that.
 
 ## What's proved
-These hold for any schema, script and delays, and for messages that arrive in any order and any number of times. src/truth.stet defines the terms.
-- **Exact views.** If a run finds an exact view, every view that it publishes or adds to the log is the exact join at its stamp, gaps included. A new store's view is exact. This goes from the sources' tables, through their notices and replies and the links that carry them, to the log's records.
-- **Gaps.** That join keeps every row of the required sources' join, and every match for it. A row only has a missing value in a gap, where an optional source has no match at the stamp, so it never has both. No source holds a missing value. How one is sorted, and printed outside the CSV, is only tested.
-- **Corrections.** In such a run, of the rows that a question asked for or about, a correction undoes just what happened between the view's position and the reply's.
-- **No notice twice.** A publication moves one source's position forward from just where it was. Replaying the view's records accepts them only in that order.
-- **Restarts.** The records that a run adds, snapshots included, replay to just the view that it published and the changes that the sources made. After a start or a restart, the notices in transit are just those after the view's stamp.
-- **CSV.** The CSV that's made from a list of rows reads back as the columns' names and then just those rows, in order, with each value in its own column. Among the rows, only a missing value is an empty field. The reader is in src/proofs/csv_lines.stet. That `show` picks the same rows with `--csv` as without, and just when quotes are used, are only tested.
-- A run prints only after a commit has returned.
-- A commit that returns has put in the view's head how far each source's log has got. Noticing from that that a source lost a change is only tested.
+These hold for any schema, script and delays, and for messages that arrive in any order and any number of times. A view is *exact* if it's the join of the sources at its stamp, gaps included, as src/truth.stet defines.
+- **Exact views.** A new store's view is exact. If a run starts from an exact view, every view that it publishes or adds to the log is exact too.
+- **Gaps.** An exact view keeps every row of the required sources' join, and every match for it. A value is only missing where an optional source has no match at the stamp, so no row has both a match and a gap. How a missing value is sorted, and printed outside the CSV, is only tested.
+- **Corrections.** In a run that starts from an exact view, a correction undoes just what happened to the rows in question between the view's position and the reply's.
+- **No notice twice.** Each publication moves one source's position forward from just where it was, and a log is only read back in that order. That's checked on every publication, along with whether its rows fit the view.
+- **Restarts.** The records that a run adds to the logs, snapshots included, lead back to just the view that it published and the changes that the sources made. After a start or a restart, the notices in transit are just those after the view's stamp.
+- **CSV.** The CSV of a list of rows reads back as the columns' names and then just those rows, in order, with each value in its own column. Among the rows, only a missing value is an empty field. That's by the reader in src/proofs/csv_lines.stet, and a spreadsheet's may differ. It's only tested that `show` picks the same rows with `--csv` as without, and that quotes are used just where this page says.
+- **Printing.** A run prints only after a commit has returned. That the commit covers all that's printed is only tested.
+- **Lost changes.** Each commit notes with the view how far each source's log has got. Noticing from that note that a source lost a change is only tested.
 
-The proofs stop at a log's list of records. Each record is proved to decode as it was encoded, but that the files give the list back is only tested, and with it that one run finds what the last one left. The proofs cover calls that return. They don't say that a script's lines are carried out, or that anything is ever published or committed.
+**Nothing is proved about the files.** The proofs are about the records and notes in memory, and that each record decodes as it was encoded. It's only tested that a commit gets them to disk, and that the next command finds them there.
+
+Nor is it proved that a run gets anywhere: that a script's lines are carried out, that anything is published or committed, or that no failed check stops it.
 
 ## What's checked at run time
 - Each file's checksum, that each log is this store's and in its own place, that each record fits those before it, and that the view's rows have the schema's width.
