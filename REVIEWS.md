@@ -53,3 +53,46 @@ README.md or NOTES.md names the first four as limits. I saw each happen, and eac
 - **`show` prints a view from a copy that went another way,** with exit 0, and with an order that this store's sources never had. `status` exits 3.
 - **Each `restart` takes time for the whole view.** 500 of them on a view of 300,000 rows took 59 s, with nothing left to apply. README.md's costs mention only the unapplied notices.
 - **A lone carriage return doesn't end a line, and isn't refused.** The script `# new order\r0 insert orders:2 a b\r\n` is all one comment, so it does nothing and exits 0. The schema `orders order item\rshipments shipment ord\r` makes one source with five columns.
+
+## 2027-01-08, a second look, at d5568ba
+I found no wrong view and no wrong CSV. There are two more bugs: a run that doesn't stop when a log is overwritten, and one of cost. The code hasn't changed since the review above, so its three are still open.
+
+### What I tried
+- 400 random stores made by builds of seven earlier commits, back to before there were ids, and passed through up to three of them, some lagging or compacted. This build opened and carried on each one, and its view agreed with a separate model.
+- `--trace` on 383 random schemas. The rows of each change and publication, and the ticks at which notices first arrived, agreed with the model. No correction undid anything from outside its two positions. `init` rightly refused 517 other schemas.
+- Every character but NUL as a value, through `show`, a script and `show --csv`. Odd numbers, escapes, paths and options, and closed standard streams.
+- Files cut, removed or overwritten while a run was going, backups taken during one, and a limit on the size of files.
+- A log of 4.5 GB, 300 sources, tables of 62 columns, 200,000 notices in reverse order, and tables that share two columns.
+
+### Bugs, worst first
+**4. A run carries on and exits 0 after a source's records are cut or overwritten, and the changes that it then prints can't be read back.** Here the pipe holds the run up at about change 850 of 5,000, while the file is emptied.
+
+    tmp/main init tmp/cut examples/trading.schema
+    awk 'BEGIN { for (o = 1; o <= 5000; o++) print o, "insert orders:" o, "o" o, "bolt" }' > orders.script
+    { tmp/main run tmp/cut orders.script --commit-every 100; echo "exit $?"; } |
+      { sleep 2; : > tmp/cut/sources/orders/records.0; tail -n 2; }
+
+- Right: stop at the next commit. NOTES.md says that "a writer whose logs are removed or overwritten stops at its next commit, with exit 2". README.md only excepts a copy in the middle of a commit, and this is between two.
+- Seen: about 4,150 more publications, up to `orders:5000`, and `exit 0`. Then `status`, `run` and `show --source orders` exit 3, with "its checksum is wrong". So the damage is reported, but only by the next command, and a job that trusts the exit code would throw its script away.
+- It's the same if a backup's `records.0` is copied over that file, or if `sources/stock/records.0`, which this script doesn't add to, is overwritten or removed. The run does stop if the source's whole folder is put back.
+
+**5. One change takes a minute and a half, or under two seconds if two lines of the schema are swapped.** Each customer orders one item and has a contract for another, so the view is empty. The stock is loaded last.
+
+    printf '%s\n' 'orders order customer item' 'customers customer region' \
+      'contracts customer item' 'stock item depot' > contracts.schema
+    awk 'BEGIN {
+      for (o = 0; o < 300000; o++) print "0 insert orders:1 o" o, "c" o % 1000, "item" o % 20
+      for (c = 0; c < 1000; c++) print "1 insert customers:1 c" c, "north"
+      for (c = 0; c < 1000; c++) print "2 insert contracts:1 c" c, "item" (c + 1) % 20
+      for (i = 0; i < 20; i++) for (d = 0; d < 1000; d++) print "3 insert stock:1 item" i, "depot" d
+      }' > contracts.script
+    tmp/main init tmp/contracts contracts.schema && tmp/main run tmp/contracts contracts.script
+
+- Right: a second or two. With `contracts` declared before `customers` it takes 1.6 s, and `verify` takes 0.3 s. README.md says that time follows the ruled-out matches only for a ring or for many small changes. Here each table is one change, and `orders` has every shared column, so there's no ring.
+- Seen: the right view after 88 s, and after 91 s on a second try. With `invoices invoice order customer` in place of `customers`, and 100,000 orders with an invoice each, it took 44 s.
+
+### For the owner to decide
+- **A second `--missing` replaces the first, with no warning.** `show --missing shipments --missing stock` lists just the rows with no stock, so it has orders that have shipped, and lacks unshipped ones that are in stock. It could be refused. A second `--source` does the same.
+- **A backup that's taken during a run may be damaged.** Of 195 taken by `tar`, 8 gave a store on which `status` exits 3. `tar` warned each time that a file had changed, but it also did for 26 good ones. NOTES.md says that a store can be copied whole, and nothing says to wait for the run.
+- **A shell's quoting changes ordinary values in silence.** `0 insert orders:1 O'Neil's C:\depot` stores `ONeils` and `C:depot`, with exit 0. That's as README.md says, but whatever writes a subsidiary's script has to quote every value.
+- **Each `resend` takes time for its whole change,** even one that's long since applied. 2,000 of them for a change of 100,000 rows took 11 s.
