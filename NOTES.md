@@ -16,6 +16,7 @@
 10. Every published view has each row of the required sources' join: for each optional source, either with all its matches at the stamp or once with a gap, never both and never neither.
 11. A missing value is never taken for a value, nor a value for a missing one.
 12. The CSV has exactly the rows that `show` has at that stamp, and no value ever spills into another column or row.
+13. A run never tells me of a publication after its logs were cut or removed between two commits.
 
 ## Other rules
 - Tables and the view are sets, so two shipments that are otherwise alike need a column that tells them apart.
@@ -41,7 +42,8 @@
 - `init`, `run` and `compact` wait for each other. The other commands never wait for them, and see what has been committed.
 - A store that has lost its `schema` file is damaged, and `init` won't replace the file. If its logs are all empty, it counts as an `init` that didn't finish, and so as no store.
 - Each store has a random id, and a log only counts in the store and the place that it was made for. A store can be copied or moved whole, and a copy may be made of hard links.
-- A command stays with the store that it opened, even if that's moved or another takes its name. A writer whose logs are removed or overwritten stops at its next commit, with exit 2.
+- A command stays with the store that it opened, even if that's moved or another takes its name.
+- If a log's head is changed or removed between two commits, or its records are removed or change in length, a writer stops at the next commit, with exit 2 and that log's name, and prints none of that commit's lines. That goes for every log, even one that it doesn't add to.
 - A store's own path may be a symbolic link, but a file or folder inside it may not.
 - Copies of a store share its id. A source is damaged if it doesn't begin with the changes that it had at the last finished commit, whether or not the view has applied them.
 - What a crash leaves is never damage. Nor is a whole store, or just its view, put back from its own backup. An older view is exact at its stamp, and the next run catches it up.

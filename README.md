@@ -97,13 +97,13 @@ Nor is it proved that a run gets anywhere: that a script's lines are carried out
 ## What's checked at run time
 - Each file's checksum, that each log is this store's and in its own place, that each record fits those before it, and that the view's rows have the schema's width.
 - `run`, `compact`, `status` and `verify` check that no source is behind the view, and that each begins with the changes that it had at the last finished commit, applied or not. So a source that's put back from a backup is reported if it lost a change, unless the view is put back too. That's by size and CRC-32C, which catches a mix-up but not a forgery.
-- Before each commit or compaction, a writer checks that its logs weren't removed or overwritten. That can miss a copy over the store in the middle of a commit.
+- Before each commit or compaction, a writer checks that every log has the head that it left, and records of the length that it left. If not, it stops with exit 2, and prints none of that commit's lines. **Damage that keeps the records' length isn't seen until the next command,** so the run may go on and exit 0. The same goes for a cut or a copy over the store in the middle of a commit.
 - A script's `restart` checks that it read back the view that was just saved.
 
 ## What's only tested
 - That a script's changes and restarts happen, that the view catches up, and that what's printed is what was published. Random scripts on twelve shapes of join, five with optional sources, are compared with a slow model at every correction and publication, and so is what the commands print for them.
 - That a commit is durable, as is whatever a command finds, and that no crash leaves the view ahead of a source. There's a kill, a power cut or a disk fault at the file operations of `init`, `run` and `compact`. The runs commit at several intervals, start from an empty, a lagging or a compacted store, and compact on their own.
-- Commands at the same time, and a store that's moved or replaced during a command, or copied by hard links.
+- Commands at the same time, and a store that's moved or replaced during a command, or copied by hard links. That a run stops if a log's file is removed, cut or added to between two commits.
 - That damage is reported: each byte of a small log, each file of a store lost, cut or changed, files from another store, another source or a copy, and any set of logs put back from a backup.
 - Reading schemas and scripts, including a script that's cut at each byte, `verify` and `show --missing`. That a refused script changes no file.
 - That `run` and `verify` fit in little memory when two of the tables match in many ways, in each shape of required sources and whichever is loaded last, and when messages are sent again behind a slow link. test/crowded.sh plays such scripts with 50,000 orders. Their memory was measured by hand, at under 100 MB.

@@ -30,6 +30,7 @@ Head is Bytes { is_saved = true }
 pub type Log<T> {
   place: Text,
   head: Head,                      // as it was last read or saved
+  file_size: Size,                 // of `records.N`, which a crash may have left past the head's
   pub readonly basis: List<Mark>,  // for the next head
   uncommitted: List<u8> = [],
   pub readonly records: ProofOnly<List<T>> = proof_only([]),  // all that were read, and then added
@@ -85,12 +86,14 @@ pub fn open<T>(top: io.Folder, place: Str, label: Str) -> Reader<T> {
   }
 
   path = records_path(place, head.generation)
+  file_size = file.size()
   contents = file.read_exact(0, head.size) else fail sealed.damaged(top, path, "it's cut short")
   if crc.crc32c(0, contents) != head.checksum {
     fail sealed.damaged(top, path, "its checksum is wrong")
   }
 
-  Reader { log: Log { place, basis: head.basis, head }, file_name: top.name_of(path), contents }
+  log = Log<T> { place, file_size, basis: head.basis, head }
+  Reader { log, file_name: top.name_of(path), contents }
 }
 
 pub fn Reader.damaged<T>(self, take reason: Text) -> sealed.Damaged {
@@ -126,13 +129,14 @@ fn Log.save_head(edit self, top: io.Folder, take head: Head) {
 
 // Records are written in place, so a file that a copy of the store has a hard link to is replaced
 // with one of this log's own. A link that's made later is safe, since its own writer will do this.
-fn Log.unshare(self, top: io.Folder) {
+fn Log.unshare(edit self, top: io.Folder) {
   path = records_path(@place, @head.generation)
   file = top.open(path)
   if file_details.metadata_of(file).links == 1 { return }
 
   contents = file.read_exact(0, @head.size) else fail sealed.damaged(top, path, "it's cut short")
   top.save(path, contents)
+  @file_size = contents.size
 }
 
 // A writer has to call this before it builds on what it read. The last writer may have stopped
@@ -141,14 +145,20 @@ pub fn Log.recover(edit self, top: io.Folder) {
   claim identical(@records, old @records)
 
   @unshare(top)
+  @check_unchanged(top)
   @save_head(top, @head)
   top.remove(records_path(@place, @head.generation - 1))
   top.remove(records_path(@place, @head.generation + 1))
 }
 
-// Fails if something other than this writer has replaced or removed the log, as a restore would.
+// Fails if something other than this writer has replaced, cut or removed the log, as a restore
+// would. Of the records it only checks the size, since reading them would slow every commit.
 pub fn Log.check_unchanged(self, top: io.Folder) {
-  if sealed.peek<Head>(top, head_path(@place)) != @head { fail top.error(@place, :changed) }
+  head = sealed.peek<Head>(top, head_path(@place)) catch sealed.Damaged(_) { none }
+  has_its_size = top.stat(records_path(@place, @head.generation)) is some(found)
+    and found.kind is :file
+    and found.size == @file_size
+  if head != @head or not has_its_size { fail top.error(@place, :changed) }
 }
 
 pub fn Log.mark(self) -> Mark { Mark { size: @head.size, checksum: @head.checksum } }
@@ -187,15 +197,15 @@ pub fn Log.commit(edit self, top: io.Folder) {
   }
 
   file = top.open_to_write(records_path(@place, @head.generation), create: false)
+
+  // If it was cut while other logs were committing, `resize` would hide that with zeros.
+  if file.size() != @file_size { fail top.error(@place, :changed) }
   file.resize(@head.size)
   file.write_at(@head.size, @uncommitted)
+  @file_size = @head.size + @uncommitted.size
   file.sync()
 
-  head = Head {
-    ..@head,
-    size: @head.size + @uncommitted.size,
-    checksum: crc.crc32c(@head.checksum, @uncommitted),
-  }
+  head = Head { ..@head, size: @file_size, checksum: crc.crc32c(@head.checksum, @uncommitted) }
 
   @save_head(top, head)
   @uncommitted.clear()
@@ -223,6 +233,7 @@ pub fn Log.rewrite<T: Bytes<Anywhere>>(edit self, top: io.Folder, summary: T) {
 
   top.save(records_path(@place, head.generation), contents)
   @save_head(top, head)
+  @file_size = contents.size
   @records = proof_only([summary])
   top.remove(records_path(@place, @head.generation - 1))
 }

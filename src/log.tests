@@ -43,6 +43,29 @@ test "what a crash left past the head is ignored, and then written over" {
   expect read_all() == ["a", "b"]
 }
 
+test "what a crash left past the head isn't taken for a change by something else" {
+  create(top(), "log", "mine")
+  Fs.files["log/records.0"].extend("half of a record")
+  var log = opened()
+  log.recover(top())
+  for record in ["a", "b"] {
+    expect log.check_unchanged(top()) succeeds
+    log.add(record)
+    log.commit(top())
+  }
+}
+
+test "records that are cut after they were read are never built on" {
+  create(top(), "log", "mine")
+  append(["a"])
+  var log = opened()
+  Fs.files["log/records.0"].clear()
+  log.add("b")
+  expect log.recover(top()) fails io.Error { reason: :changed, .. }
+  expect log.commit(top()) fails io.Error { reason: :changed, .. }
+  expect Fs.files["log/records.0"].is_empty()
+}
+
 test "a power cut keeps all of a commit or none" {
   create(top(), "log", "mine")
   append(["a"])

@@ -90,7 +90,10 @@ pub fn play(folder: Path, script_text: Str, options: Options) {
         }
         :stopped => {
           commit_and_print(edit writer, world.headquarters.view, edit unprinted)
-          restart(edit world, writer.top, writer.identity)
+          restart(edit world, writer.top, writer.identity) catch failure {
+            writer.check_unchanged()  // If that's the cause, it's reported as a commit would.
+            fail failure
+          }
         }
         else => {}  // Messages in transit and work in progress aren't saved.
       }

@@ -345,6 +345,8 @@ pub fn Writer.commit(edit self) {
   @uncommitted_count = 0
 }
 
+pub fn Writer.check_unchanged(self) { @logs.check_unchanged(@top) }
+
 pub fn Writer.is_due_for_compaction(self) -> Bool { @logs.view.is_due_for_rewrite() }
 
 // Replaces the view's log with a snapshot.
@@ -354,6 +356,6 @@ pub fn Writer.compact(edit self, take committed: View) {
   claim @carries_on(old self) and identical(@logs.sources, old @logs.sources)
   claim @holds_view(old committed)
 
-  @logs.check_unchanged(@top)
+  @check_unchanged()
   @logs.view.rewrite(@top, ViewRecord.snapshot(committed))
 }
