@@ -58,6 +58,39 @@ test "empty logs with no schema are an init that didn't finish" with scenarios {
   })
 }
 
+// Every file and folder on the machine.
+fn whole_disk() -> (Map<Text, List<u8>>, Map<Text, Bool>) {
+  main_host().edit_disk(disk => (copy disk.files, copy disk.folders))
+}
+
+// The init names the file that's in its way, and makes and changes nothing.
+fn expect_in_the_way(command: Str, file: Str) {
+  before = whole_disk()
+  expect run_command(command) == CommandResult {
+    exit_code: 1,
+    stderr: "viewkeeper: {file} is in the way, and init won't replace it\n",
+  }
+
+  expect whole_disk() == before
+}
+
+test "init doesn't replace a file of mine" with scenarios {
+  with_store(() => {
+    path = each("u/view/head", "u/sources/stock/head")
+    write_file(path, "my list of heads of department\n")
+    expect_in_the_way("init u trading", path)
+  })
+}
+
+test "init doesn't take another store's source for its view" with scenarios {
+  with_store(() => {
+    write_file("first", "view k a\nother k b\n")
+    _ = output_of("init outer first")
+    expect_in_the_way("init outer/sources trading", "outer/sources/view/head")
+    expect output_of("show outer --source view") == "# view:0\nk a\n"
+  })
+}
+
 fn replace_folder(target: Str, origin: Str) {
   for path, _ in files_in(target) { remove_file(path) }
   for path, contents in files_in(origin) { write_file(target + path[origin.size..], contents) }
