@@ -91,6 +91,51 @@ test "init doesn't take another store's source for its view" with scenarios {
   })
 }
 
+// Stores in these folders, with sources of these names, want the same names for their files.
+const nested_folders: List<Text> = ["d", "d/sources", "d/view", "d/sources/sources"]
+const awkward_names: List<Text> = ["view", "sources", "a"]
+
+type Tenant =
+  | store(folder: u8, source: u8, is_used: Bool)
+  | note(folder: u8, source: u8?, is_empty: Bool)  // where a source's head would be, or the view's
+  | stray_head(folder: u8)                         // of a view that has records elsewhere
+
+type Tenants = List<Tenant> where it.size <= 6
+
+fn pick(choices: [Text], choice: u8) -> Text { choices[Int(choice) % choices.size] }
+
+test "whatever is in a folder, init changes no file that was there" (tenants: Tenants)
+    with scenarios {
+  with_store(() => {
+    _ = output_of("run db -", input: intrusion)
+    for tenant in tenants {
+      match tenant {
+        :note(folder, source, is_empty) => {
+          place = if source is some(at) { "sources/{pick(awkward_names, at)}" } else { "view" }
+          write_file(
+            "{pick(nested_folders, folder)}/{place}/head",
+            if is_empty { "" } else { "mine" },
+          )
+        }
+        :stray_head(folder) =>
+          write_file("{pick(nested_folders, folder)}/view/head", files_in("db")["db/view/head"])
+        :store(folder, source, is_used) => {
+          (top, name) = (pick(nested_folders, folder), pick(awkward_names, source))
+          write_file("schema", "{name} x\n")
+          before = whole_disk()
+          exit_code = run_command("init {top} schema").exit_code
+          after = whole_disk()
+          expect before.0.all((path, contents) => after.0.get(path) == contents)
+          expect exit_code == 0 or after == before
+          if exit_code == 0 and is_used {
+            _ = run_command("run {top} -", input: "0 insert {name}:1 k\n")
+          }
+        }
+      }
+    }
+  })
+}
+
 fn replace_folder(target: Str, origin: Str) {
   for path, _ in files_in(target) { remove_file(path) }
   for path, contents in files_in(origin) { write_file(target + path[origin.size..], contents) }
