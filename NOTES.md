@@ -17,6 +17,7 @@
 11. A missing value is never taken for a value, nor a value for a missing one.
 12. The CSV has exactly the rows that `show` has at that stamp, and no value ever spills into another column or row.
 13. A run never tells me of a publication after its logs were cut or removed between two commits.
+14. `init` never replaces a file of mine or of another store.
 
 ## Other rules
 - Tables and the view are sets, so two shipments that are otherwise alike need a column that tells them apart.
@@ -41,6 +42,8 @@
 - Only the latest view can be read. Earlier ones are only seen in what a run prints.
 - `init`, `run` and `compact` wait for each other. The other commands never wait for them, and see what has been committed.
 - A store that has lost its `schema` file is damaged, and `init` won't replace the file. If its logs are all empty, it counts as an `init` that didn't finish, and so as no store.
+- In a folder with no store, `init` only replaces the head of an unused log that was made for that same place, as an `init` that didn't finish leaves. Any other file with a head's name is refused, with exit 1 and that name, before anything is made or changed. Damage is reported first, so a `schema` of mine gives exit 3, as does a `records.N` that isn't empty. An empty `records.0` is kept, and becomes the log's.
+- A head from before there were ids doesn't say its place. `init` only replaces one if the folder has a `sources` that's neither a log nor a store. So one that an `init` of that time left before it made `sources` has to be removed by hand.
 - Each store has a random id, and a log only counts in the store and the place that it was made for. A store can be copied or moved whole, and a copy may be made of hard links.
 - A command stays with the store that it opened, even if that's moved or another takes its name.
 - If a log's head is changed or removed between two commits, or its records are removed or change in length, a writer stops at the next commit, with exit 2 and that log's name, and prints none of that commit's lines. That goes for every log, even one that it doesn't add to.

@@ -24,7 +24,7 @@ Each line of a run has the tick, the stamp, and how many rows came and went. Add
 
 | Command | What it does |
 |-|-|
-| `init STORE SCHEMA` | Makes a store in a folder |
+| `init STORE SCHEMA` | Makes a store in a folder, unless it would have to replace a file of yours or of another store |
 | `run STORE [SCRIPT]` | Plays a script (`-` for standard input) until the view has caught up. With no script it only catches up. `--trace` prints every message and row, `--until TICK` stops early, and `--commit-every N` syncs after N changes and publications (10,000 by default) |
 | `show STORE` | Prints the stamp, columns and sorted rows of the view. `--missing NAME` keeps just the rows that an optional source has no match for, and `--source NAME` prints one source instead. `--csv` prints any of those as CSV |
 | `status STORE` | Prints how far the view is behind each source |
@@ -105,6 +105,7 @@ Nor is it proved that a run gets anywhere: that a script's lines are carried out
 - That a commit is durable, as is whatever a command finds, and that no crash leaves the view ahead of a source. There's a kill, a power cut or a disk fault at the file operations of `init`, `run` and `compact`. The runs commit at several intervals, start from an empty, a lagging or a compacted store, and compact on their own.
 - Commands at the same time, and a store that's moved or replaced during a command, or copied by hard links. That a run stops if a log's file is removed, cut or added to between two commits.
 - That damage is reported: each byte of a small log, each file of a store lost, cut or changed, files from another store, another source or a copy, and any set of logs put back from a backup.
+- That `init` changes no file that was there, among stores inside each other and files of the user's, even one that comes while it's at work.
 - Reading schemas and scripts, including a script that's cut at each byte, `verify` and `show --missing`. That a refused script changes no file.
 - That `run` and `verify` fit in little memory when two of the tables match in many ways, in each shape of required sources and whichever is loaded last, and when messages are sent again behind a slow link. test/crowded.sh plays such scripts with 50,000 orders. Their memory was measured by hand, at under 100 MB.
 - That `run` doesn't hold an optional source's matches for rows that a required one rules out. test/gaps.sh plays 100,000 orders with optional stock and shipments, and compares the view and its gaps with a join by awk.

@@ -1,6 +1,8 @@
 // The real main, on stores whose files were lost or mixed up with other stores'.
+import io
 import server/scenarios { CommandResult, main_host, remove_file, run_command, write_file }
 import ./fixtures { trading_schema_text }
+import ./log
 import ./main
 
 const intrusion: [u8] = embed "../examples/intrusion.script"
@@ -88,6 +90,19 @@ test "init doesn't take another store's source for its view" with scenarios {
     _ = output_of("init outer first")
     expect_in_the_way("init outer/sources trading", "outer/sources/view/head")
     expect output_of("show outer --source view") == "# view:0\nk a\n"
+  })
+}
+
+test "an init that didn't finish can be run again, and other files are left alone" with scenarios {
+  with_store(() => {
+    others: List<Text> = ["db/notes.txt", "db/view/head.txt", "db/sources/holds/head"]
+    for path in others { write_file(path, "mine") }
+    if each(false, true) { _ = output_of("run db") }
+    remove_file("db/schema")
+    if each(false, true) { remove_file("db/sources/stock/head") }
+    _ = output_of("init db trading")
+    _ = output_of("run db -", input: intrusion)
+    expect others.all(path => files_in("db")[path] == "mine".bytes)
   })
 }
 
@@ -351,6 +366,32 @@ test "a store from before ids still works" with scenarios {
     _ = output_of("compact db")
     expect output_of("show db")
       == "# orders:1 stock:2 shipments:2\norder item depot ship\no1 bolt Hull s1\no1 bolt Hull s2\n"
+  })
+}
+
+// Makes empty logs as `init` did before there were ids.
+fn make_unlabeled_logs(places: [Text]) {
+  for place in places { log.create(io.Folder.open_to_edit("."), place, "") }
+}
+
+test "an init from before ids that didn't finish can be run again" with scenarios {
+  with_store(() => {
+    make_unlabeled_logs(["old/view", "old/sources/orders"])
+    expect output_of("init old trading") == "" and output_of("run old") == ""
+  })
+}
+
+test "init doesn't take a log of a store from before ids for its own" with scenarios {
+  with_store(() => {
+    make_unlabeled_logs(["old/view", "old/sources/view"])
+    write_file("old/schema", files_in("db")["db/schema"])
+    if each(false, true) { make_unlabeled_logs(["old/sources/sources"]) }
+    expect_in_the_way("init old/sources trading", "old/sources/view/head")
+
+    make_unlabeled_logs(["new/sources/view"])
+    write_file("new/sources/schema", files_in("db")["db/schema"])
+    write_file("first", "view k a\n")
+    expect_in_the_way("init new first", "new/sources/view/head")
   })
 }
 

@@ -46,14 +46,32 @@ pub fn has_records(top: io.Folder, place: Str) -> Bool {
   entries.any(entry => entry.name.starts_with("records.") and entry.stat.size > 0)
 }
 
-// Makes an empty log. It's safe to repeat after a crash, and never discards a record.
+// A new log needs this file's name.
+pub data InTheWay { file: Text }
+
+// Returns whether there's an abandoned log here: one with such a label, which knows of no record.
+// Fails if any other file has the name of its head.
+pub fn is_abandoned<E>(top: io.Folder, place: Str, is_own_label: fn(Str) -> Bool fails E) -> Bool {
+  path = head_path(place)
+  in_the_way = InTheWay { file: top.name_of(path) }
+  found = sealed.peek<Head>(top, path) catch sealed.Damaged(_) { fail in_the_way }
+  head = found else return false
+  is_unused = head.size == 0 and head.basis.all(mark => mark.size == 0)
+  if not is_unused or not is_own_label(head.label) { fail in_the_way }
+  true
+}
+
+// Makes way for `create`, where a log `is_abandoned`.
+pub fn discard(top: io.Folder, place: Str) { top.remove(head_path(place)) }
+
+// Makes an empty log, and never replaces a file.
 pub fn create(top: io.Folder, place: Str, take label: Text) {
   top.make_folders(place)
   if has_records(top, place) { fail top.error(place, :not_empty) }
 
   _ = top.open_to_write(records_path(place, 0))
   head = Head { generation: 0, first_size: 0, size: 0, checksum: 0, label }
-  sealed.save(top, head_path(place), head)
+  sealed.save_new(top, head_path(place), head)
 }
 
 fn read_head(top: io.Folder, place: Str) -> Head {

@@ -125,6 +125,7 @@ test "a log has passed its own earlier marks, and no others" {
   }
 
   Fs.files["log/records.0"].clear()
+  discard(top(), "log")
   create(top(), "log", "mine")
   append(["a", "x"])
   log = opened()

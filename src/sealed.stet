@@ -10,10 +10,17 @@ pub fn damaged(top: io.Folder, path: Str, take reason: Text) -> Damaged {
   Damaged { file: top.name_of(path), reason }
 }
 
-// The file is durable when this returns, and a crash leaves the old one or the new one.
-pub fn save<T: Bytes<Anywhere>>(top: io.Folder, path: Str, value: T) {
+fn seal<T: Bytes<Anywhere>>(value: T) -> List<u8> {
   payload = bytes.encode(value)
-  top.save(path, concat([crc.crc32c(0, payload).le_bytes(), payload]))
+  concat([crc.crc32c(0, payload).le_bytes(), payload])
+}
+
+// The file is durable when this returns, and a crash leaves the old one or the new one.
+pub fn save<T: Bytes<Anywhere>>(top: io.Folder, path: Str, value: T) { top.save(path, seal(value)) }
+
+// Like `save`, but fails if anything has the name.
+pub fn save_new<T: Bytes<Anywhere>>(top: io.Folder, path: Str, value: T) {
+  top.save_new(path, seal(value))
 }
 
 // Returns none if there's no such file. What it returns is durable, even if the save that it came

@@ -72,19 +72,34 @@ fn load_identity(top: io.Folder) -> Identity? {
 pub fn create(folder: Path, declared: Schema) {
   top = io.Folder.open_or_create(folder)
   _lock = top.lock()
-  identity = load_identity(top) else create_logs(top, declared)
+  identity =
+    load_identity(top) else return sealed.save_new(top, identity_path, create_logs(top, declared))
+
   if identity.schema != declared { fail Refusal.other_schema }
   sealed.save(top, identity_path, identity)
 }
 
-fn create_logs(top: io.Folder, declared: Schema) -> Identity {
-  identity = Identity { id: uuid.v4(Random.bytes(16)), schema: declared }
-  log.create(top, view_place, identity.label(view_place))
-  for source in 0..declared.tables.size {
-    place = source_place(declared, source)
-    log.create(top, place, identity.label(place))
-  }
+// Returns whether a log with this label was made for a store in this folder. If one store is in
+// another's folder `sources`, its view has the same path as the other's source named `view`.
+fn is_made_here(top: io.Folder, place: Str, label: Str) -> Bool {
+  if label.cut('/') is (_, some(made_for)) { return made_for == place }
 
+  // Before ids there were no labels, so there has to be a `sources` that's neither a log nor a
+  // store.
+  top.exists("sources") and not top.exists("sources/head") and not top.exists("sources/schema")
+}
+
+// Nothing is made or changed until every place is known to be free, or to hold just what an `init`
+// that didn't finish left there.
+fn create_logs(top: io.Folder, declared: Schema) -> Identity {
+  var places: List<Text> = [view_place]
+  for source in 0..declared.tables.size { places.push(source_place(declared, source)) }
+  abandoned =
+    places.filter(place => log.is_abandoned(top, place, label => is_made_here(top, place, label)))
+  for place in abandoned { log.discard(top, place) }
+
+  identity = Identity { id: uuid.v4(Random.bytes(16)), schema: declared }
+  for place in places { log.create(top, place, identity.label(place)) }
   identity
 }
 

@@ -1,4 +1,4 @@
-// The real main, while something else changes the files that a run is writing to.
+// The real main, while something else changes the files that it's writing to.
 import io
 import sim
 import server/scenarios {
@@ -122,5 +122,31 @@ test "whatever is cut or removed between two commits, a run stops and tells of n
         }
       }
     }
+  })
+}
+
+test "init doesn't replace a file of mine that comes while it's at work" with scenarios {
+  with_script("", () => {
+    path: Path = each("db/view/head", "db/sources/stock/head", "db/schema")
+    var operation = 1
+    loop {
+      io.remove_tree("db")
+      (result, written) = sim.pause_at_file_operation(
+        operation,
+        1m,
+        () => run_command("init db trading"),
+        _ => {
+          is_free = not io.exists(path)
+          if is_free { write_file("{path}", "mine") }
+          is_free
+        },
+      )
+
+      if written != true { break }
+      expect result.exit_code != 0 and io.read_text(path) == "mine"
+      operation += 1
+    }
+
+    expect operation > 5
   })
 }
