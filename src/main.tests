@@ -420,6 +420,14 @@ test "show lists the rows that one optional source has no match for" with scenar
   })
 }
 
+test "a second --missing doesn't give the wrong list to chase" with scenarios {
+  with_chasing_store(() => {
+    _ = output_of("run db -", input: chasing_script)
+    result = run_command("show db --missing shipments --missing stock")
+    expect (result.exit_code, result.stdout) == (2, "") and result.stderr.contains("--missing")
+  })
+}
+
 test "a trace shows a count being corrected, and a gap giving way to a match" with scenarios {
   script = """
     0 insert a:1 k
