@@ -428,6 +428,31 @@ test "a second --missing doesn't give the wrong list to chase" with scenarios {
   })
 }
 
+data Selection { is_source: Bool, is_stock: Bool, is_joined: Bool }
+type Selections = List<Selection> where it.size <= 4
+
+test "show picks rows by at most one name, and never ignores another" (
+  selections: Selections,
+  as_csv: Bool,
+) with scenarios {
+  with_chasing_store(() => {
+    options = selections.map(each => if each.is_source { "--source" } else { "--missing" })
+    var command = if as_csv { "show db --csv" } else { "show db" }
+    for at, selection in selections {
+      command.add(" {options[at]}{if selection.is_joined { "=" } else { " " }}")
+      command.add(if selection.is_stock { "stock" } else { "shipments" })
+    }
+
+    result = run_command(command)
+    if selections.size <= 1 {
+      expect result.exit_code == 0
+    } else {
+      expect (result.exit_code, result.stdout) == (2, "")
+      expect options.any(option => result.stderr.lines()[0].contains(option))
+    }
+  })
+}
+
 test "a trace shows a count being corrected, and a gap giving way to a match" with scenarios {
   script = """
     0 insert a:1 k
