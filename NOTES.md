@@ -27,6 +27,7 @@
 - A `?` right after a source's name makes it optional, even inside quotes, and is no part of the name anywhere else. `init` refuses a schema with no required source, or with an optional one that has no shared column or none of its own, and gives the line and name of the first such source. Any other mistake in the schema is reported before those.
 - Outside the CSV, a missing value prints as a bare `?`. It sorts before every value. The text `?` prints as `'?'`, and in a script `?` is only ever that text.
 - `show --missing NAME` keeps the rows in which that optional source's own columns are missing, even if that's because an earlier source's are. An unknown or required name is refused, and with `--source` it's a wrong command line.
+- Giving `--missing` or `--source` twice is a wrong command line, even with the same name. Any other option may be repeated, and its last value counts.
 - In the CSV, the first column's name is also quoted if it begins with U+FEFF, which would be a byte order mark, or if it's empty and the only one, which would leave a blank line for a reader to skip. Any other empty name is an empty field.
 - `show --csv` writes the stamp once nothing can be refused, and before the CSV, so it's there even if the output is closed or full. It's no error if standard error can't be written.
 - Notices of one source that are waiting together are applied together, so a stamp may skip numbers.

@@ -26,7 +26,7 @@ Each line of a run has the tick, the stamp, and how many rows came and went. Add
 |-|-|
 | `init STORE SCHEMA` | Makes a store in a folder, unless it would have to replace a file of yours or of another store |
 | `run STORE [SCRIPT]` | Plays a script (`-` for standard input) until the view has caught up. With no script it only catches up. `--trace` prints every message and row, `--until TICK` stops early, and `--commit-every N` syncs after N changes and publications (10,000 by default) |
-| `show STORE` | Prints the stamp, columns and sorted rows of the view. `--missing NAME` keeps just the rows that an optional source has no match for, and `--source NAME` prints one source instead. `--csv` prints any of those as CSV |
+| `show STORE` | Prints the stamp, columns and sorted rows of the view. `--missing NAME` keeps just the rows that an optional source has no match for, and `--source NAME` prints one source instead. Only one of those may be given, and only once. `--csv` prints any of those as CSV |
 | `status STORE` | Prints how far the view is behind each source |
 | `verify STORE` | Joins the sources afresh at the view's stamp, and compares |
 | `compact STORE` | Replaces the view's log with a snapshot. A run does this too, when the log has doubled |

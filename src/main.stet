@@ -116,8 +116,16 @@ fn exit_with(code: u8, message: Str) -> u8 {
   io.report(code, "viewkeeper: {system.unquoted_line(message)}")
 }
 
+// A second name for `show` would replace the first, and give other rows than were asked for. The
+// options of `run` may be repeated.
+fn read_options() -> Options {
+  options = cli.read<Options>("viewkeeper")
+  if options.command is not :show(_, _) { return options }
+  cli.read<Options>("viewkeeper", reject_repeats: true)
+}
+
 fn main() -> u8 {
-  options = cli.read<Options>("viewkeeper") catch e { return cli.report(e) }
+  options = read_options() catch e { return cli.report(e) }
   carry_out(options.command) catch failure {
     return match failure {
       Mistake(mistake) => exit_with(refused, "line {mistake.line}: {mistake.message}")

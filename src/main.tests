@@ -420,11 +420,15 @@ test "show lists the rows that one optional source has no match for" with scenar
   })
 }
 
-test "a second --missing doesn't give the wrong list to chase" with scenarios {
+test "a second --missing or --source doesn't give the wrong list" with scenarios {
   with_chasing_store(() => {
     _ = output_of("run db -", input: chasing_script)
-    result = run_command("show db --missing shipments --missing stock")
-    expect (result.exit_code, result.stdout) == (2, "") and result.stderr.contains("--missing")
+    (option, arguments) = each(
+      ("--missing", "--missing shipments --missing stock"),
+      ("--source", "--source stock --csv --source stock"),
+    )
+    result = run_command("show db {arguments}")
+    expect (result.exit_code, result.stdout) == (2, "") and result.stderr.contains(option)
   })
 }
 
@@ -450,6 +454,15 @@ test "show picks rows by at most one name, and never ignores another" (
       expect (result.exit_code, result.stdout) == (2, "")
       expect options.any(option => result.stderr.lines()[0].contains(option))
     }
+  })
+}
+
+test "the other options may still be repeated" with scenarios {
+  with_store(() => {
+    write_file("script", intrusion)
+    _ = output_of("run db script --until 0 --until 99 --commit-every 1 --commit-every 2")
+    expect output_of("show db") == final_view
+    expect run_command("show db --csv --csv") == run_command("show db --csv")
   })
 }
 
