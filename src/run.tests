@@ -1,7 +1,8 @@
 // Random scripts through the real main, a few ticks at a time, against the model.
 import system { FakeDisk }
+import tasks
 import server/scenarios { run_command }
-import ./fixtures { row_of }
+import ./fixtures { chasing_schema_text, row_of }
 import ./main
 import ./model { Model, Shape }
 import ./schema
@@ -86,4 +87,32 @@ test "headquarters only restarts from the view that it saved"
     file: "db/view",
     ..,
   }
+}
+
+// Plays a script on a new store, in far less memory than all that it publishes would take.
+fn play_in_little_memory(declarations: Str, script_text: Str, options: Options) -> View {
+  store.create("db", schema.parse(declarations))
+  tasks.isolated(limits: tasks.Limits { memory: 64 << 20 }, () => play("db", script_text, options))
+  store.read("db").view
+}
+
+// There are orders for bolts, whose depot has a name of this many bytes, and keeps changing.
+fn moves_script(order_count: Int, name_size: Int, move_count: Int) -> Text {
+  depots = ["a".repeat(name_size), "b".repeat(name_size)]
+  var text = "0 insert stock:1 bolt {depots[0]}\n"
+  for order in 0..order_count { text.add("0 insert orders:1 o{order} bolt\n") }
+  for move in 1..=move_count {
+    text.add("{move} delete stock:{move + 1} bolt {depots[(move - 1) % 2]}\n")
+    text.add("{move} insert stock:{move + 1} bolt {depots[move % 2]}\n")
+  }
+
+  text
+}
+
+test "an item that keeps moving doesn't fill the memory"
+    with Fs, Disk, FileInfo, FileControl = FakeDisk.new() {
+  script_text = moves_script(100, 5000, 200)
+  view =
+    play_in_little_memory(chasing_schema_text, script_text, Options { trace: false, until: none })
+  expect view.stamp == [1, 201, 0, 0] and view.rows.size == 100
 }
