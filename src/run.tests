@@ -1,5 +1,5 @@
 // Random scripts through the real main, a few ticks at a time, against the model.
-import system { FakeDisk }
+import system { FakeDisk, FakeStdout }
 import tasks
 import server/scenarios { run_command }
 import ./fixtures { chasing_schema_text, row_of }
@@ -110,9 +110,20 @@ fn moves_script(order_count: Int, name_size: Int, move_count: Int) -> Text {
 }
 
 test "an item that keeps moving doesn't fill the memory"
-    with Fs, Disk, FileInfo, FileControl = FakeDisk.new() {
+    with Fs, Disk, FileInfo, FileControl = FakeDisk.new(), Stdout, Console = FakeStdout.new() {
   script_text = moves_script(100, 5000, 200)
   view =
     play_in_little_memory(chasing_schema_text, script_text, Options { trace: false, until: none })
   expect view.stamp == [1, 201, 0, 0] and view.rows.size == 100
+}
+
+test "whatever a run publishes or traces, its memory doesn't grow with all of it"
+    with Fs, Disk, FileInfo, FileControl = FakeDisk.new(), Stdout, Console = FakeStdout.new() {
+  set_time_limit(120s)
+  declarations = each("orders order item\nstock item depot", chasing_schema_text)
+  (order_count, name_size) = each((20, 20_000), (800, 500))
+  options = Options { trace: each(false, true), until: none, commit_every: each(10_000, 1 << 40) }
+  view = play_in_little_memory(declarations, moves_script(order_count, name_size, 120), options)
+  expect view.stamp[..2] == [1, 121] and view.rows.size == order_count
+  expect Stdout.out.split('\n').filter(line => line.contains(" published ")).size == 122
 }
