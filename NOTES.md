@@ -40,6 +40,7 @@
 - Ticks aren't real time. Each run begins at tick 0 with no delays, and within a tick the script's lines come before any message arrives.
 - A restart drops the question or reply that's in transit, so a change's questions begin again. If restarts keep coming faster than those are answered, the view waits until they stop.
 - A run prints its lines only after the commit that makes them durable. A crash may leave more saved than was printed, and never less.
+- A run also commits once 16 MB of records and lines are waiting, whatever `--commit-every` says.
 - Only the latest view can be read. Earlier ones are only seen in what a run prints.
 - `init`, `run` and `compact` wait for each other. The other commands never wait for them, and see what has been committed.
 - A store that has lost its `schema` file is damaged, and `init` won't replace the file. If its logs are all empty, it counts as an `init` that didn't finish, and so as no store.

@@ -25,7 +25,7 @@ Each line of a run has the tick, the stamp, and how many rows came and went. Add
 | Command | What it does |
 |-|-|
 | `init STORE SCHEMA` | Makes a store in a folder, unless it would have to replace a file of yours or of another store |
-| `run STORE [SCRIPT]` | Plays a script (`-` for standard input) until the view has caught up. With no script it only catches up. `--trace` prints every message and row, `--until TICK` stops early, and `--commit-every N` syncs after N changes and publications (10,000 by default) |
+| `run STORE [SCRIPT]` | Plays a script (`-` for standard input) until the view has caught up. With no script it only catches up. `--trace` prints every message and row, `--until TICK` stops early, and `--commit-every N` syncs after N changes and publications (10,000 by default), or sooner if they're large |
 | `show STORE` | Prints the stamp, columns and sorted rows of the view. `--missing NAME` keeps just the rows that an optional source has no match for, and `--source NAME` prints one source instead. Only one of those may be given, and only once. `--csv` prints any of those as CSV |
 | `status STORE` | Prints how far the view is behind each source |
 | `verify STORE` | Joins the sources afresh at the view's stamp, and compares |
@@ -109,6 +109,7 @@ Nor is it proved that a run gets anywhere: that a script's lines are carried out
 - Reading schemas and scripts, including a script that's cut at each byte, `verify` and `show --missing`. That a refused script changes no file.
 - That `run` and `verify` fit in little memory when two of the tables match in many ways, in each shape of required sources and whichever is loaded last, and when messages are sent again behind a slow link. test/crowded.sh plays such scripts with 50,000 orders. Their memory was measured by hand, at under 100 MB.
 - That `run` doesn't hold an optional source's matches for rows that a required one rules out. test/gaps.sh plays 100,000 orders with optional stock and shipments, and compares the view and its gaps with a join by awk.
+- That a run's memory doesn't grow with all that it publishes or traces. test/moves.sh plays large publications on a view of 100,000 rows, and compares that with awk's.
 - test/csv.sh prints 300,000 rows as CSV, and compares them with awk's.
 - test/large.sh kills a long run of the built program, and compares what's left with a join by awk.
 
@@ -116,6 +117,8 @@ Nor is it proved that a run gets anywhere: that a script's lines are carried out
 A run holds its script, the view and the sources' whole history in memory, and sources' logs are never trimmed. A script of 1.2 million lines took 14 seconds and 1 GB. Memory follows the script, the tables and the view for any shape of schema, since matches that another source rules out are never held, beyond about 2 MB of them.
 
 Time can still follow those matches if the sources' shared columns form a ring, as when shipments name both an order and a depot, and stock links depots to the orders' items. It does so too if a table is loaded as many small changes that are applied one by one, since each asks for its own matches. Each restart also takes time for all the notices that the view hasn't applied.
+
+What a run publishes is only held until about 16 MB of it is waiting for a commit. With 100,000 orders for 20 items, 80,000 shipments and 5,000 moves of an item to another depot, a run took 270 MB, just as with no moves, and 220 MB with every source required. Each move still adds about 450 bytes of script and history, so that run would pass 400 MB at about 290,000 moves. These were measured by hand.
 
 With 100,000 orders for 5,000 items, 80,000 shipments and 10,000 changes to the stock, a run took about 2.4 seconds and 220 MB with stock and shipments optional. That's 1.2 to 1.7 times the time with both required, by the order of loading, and under 1.1 times the memory. The difference is mostly the extra rows that are published, so it grows if each change to the stock touches many unshipped orders. With 100 of those for each item, it's about twice the time. These were measured by hand.
 

@@ -205,6 +205,8 @@ pub fn Log.add<T: Bytes<Anywhere>>(edit self, record: T) {
   @records = proof_only(@records + [record])
 }
 
+pub fn Log.uncommitted_bytes(self) -> Size { @uncommitted.size }
+
 // Makes the added records and the basis durable. A crash or a failure keeps all of them or none.
 pub fn Log.commit(edit self, top: io.Folder) {
   claim identical(@records, old @records)

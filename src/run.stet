@@ -14,10 +14,14 @@ type RecordCount = Int where it >= 1
 pub data Options {
   trace: Bool,                         // print every message, correction and row
   until: Ticks?,                       // stop after this tick, and drop the messages in transit
-  commit_every: RecordCount = 10_000,  // sync to disk after this many changes and publications
+  commit_every: RecordCount = 10_000,  // sync after at most this many changes and publications
 }
 
 pub Options is cli.Cli { until as "--until TICK" }
+
+// Records and lines wait in memory for their commit, and one publication may have any number of
+// rows. So a run also commits once this many bytes are waiting.
+const max_waiting_bytes = 16 << 20
 
 // Nothing is printed until it's durable, so no crash takes back what the user was told.
 fn commit_and_print(edit writer: Writer, latest: View, edit unprinted: Text) {
@@ -105,7 +109,8 @@ pub fn play(folder: Path, script_text: Str, options: Options) {
       }
     }
 
-    if writer.uncommitted_count >= options.commit_every {
+    waiting_bytes = writer.uncommitted_bytes() + unprinted.size
+    if writer.uncommitted_count >= options.commit_every or waiting_bytes >= max_waiting_bytes {
       commit_and_print(edit writer, world.headquarters.view, edit unprinted)
     }
   }

@@ -353,6 +353,10 @@ pub fn Writer.add_publication(edit self, take publication: Publication) {
   @uncommitted_count += 1
 }
 
+pub fn Writer.uncommitted_bytes(self) -> Int {
+  @logs.view.uncommitted_bytes() + @logs.sources.sum(source_log => source_log.uncommitted_bytes())
+}
+
 pub fn Writer.commit(edit self) {
   claim @carries_on(old self) and @logs.are_as(old @logs)
 
