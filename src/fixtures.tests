@@ -1,4 +1,5 @@
 // Short ways to write the values that tests share.
+import random
 import ./rows { Delta, Edit, Row }
 import ./schema { Schema }
 
@@ -22,3 +23,29 @@ pub const chasing_schema_text =
   "orders order item\nstock? item depot\nshipments? shipment order\ndeliveries? shipment day\n"
 
 pub fn trading_schema() -> Schema { schema.parse(trading_schema_text) }
+
+// Draws a schema with no ring, and its lines in any order. Each source has some columns of an
+// earlier one, and maybe a new one. Up to two are optional.
+pub fn ringless_schema(edit rng: random.Rng) -> Schema {
+  required_count = 2 + rng.below(5)
+  var tables: List<List<Text>> = [["a", "b", "c"]], declared: List<Text> = ["s0 a b c"]
+  for source in 1..required_count + rng.below(3) {
+    parent = copy tables[rng.below(source)]
+    var columns = parent.filter(_ => rng.below(3) > 0)
+    is_optional = source >= required_count
+    if is_optional and columns.is_empty() { columns = parent }
+    if is_optional or columns.is_empty() or rng.below(4) > 0 { columns.push("own{source}") }
+    line = "s{source}{if is_optional { "?" } else { "" }} {columns.join(" ")}"
+    declared.insert(if is_optional { source } else { rng.below(source + 1) }, line)
+    tables.push(columns)
+  }
+
+  schema.parse(declared.join("\n"))
+}
+
+// Draws a table for each source, with so few values that many rows match and many don't.
+pub fn small_tables(declared: Schema, edit rng: random.Rng) -> List<Set<Row>> {
+  declared.tables.map(each => {
+    Set.of(List.filled_by(1 + rng.below(12), _ => each.columns.map(_ => some("{rng.below(2)}"))))
+  })
+}

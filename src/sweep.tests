@@ -1,4 +1,8 @@
-import ./fixtures { chasing_schema_text, delta_of, keys_of, row_of, rows_of, trading_schema }
+import random
+import ./fixtures {
+  chasing_schema_text, delta_of, keys_of, ringless_schema, row_of, rows_of, small_tables,
+  trading_schema,
+}
 import ./gaps
 import ./model { Model, Shape }
 import ./rows { Edit }
@@ -155,4 +159,53 @@ test "rows that lead nowhere are dropped, however far on they end" {
   expect sweep.delta.keys() == [row_of("1 ? ? ?")]
   expect sweep.deferred.map(answer => answer.rows.keys())
     == [[["1", "p"]], [["p", "k"]], [["k", "end"]]]
+}
+
+// Returns the rows that are begun on the way to the whole join, by the first deferred answers.
+fn Sweep.begun_rows(self, declared: Schema, answer_count: Int) -> List<Row> {
+  var begun = Sweep {
+    heard: @heard[..@joined().size + answer_count],
+    delta: @delta,
+    deferred: @deferred[..answer_count],
+  }
+
+  if answer_count > 0 { begun.join_deferred(declared, begun.lookups(declared)) }
+  begun.delta.keys()
+}
+
+// Sweeps one source's whole table, up to the last answer that must match.
+fn expect_no_dead_end(declared: Schema, tables: [Set<Row>], changed: Int, max_bytes: Int) {
+  var sweep =
+    Sweep(declared, changed, Map.of(tables[changed].keys(), row => (copy row, Edit.insert)))
+  while sweep.next_question(declared) is some(question)
+      and declared.must_match(sweep.heard, question.source) {
+    var answer = copy tables[question.source], last = copy sweep
+    answer.retain(row => question.matches(row))
+    sweep.join(declared, question.source, copy answer, max_bytes)
+    if not sweep.deferred.is_empty() or last.deferred.is_empty() { continue }
+
+    last.heard.push(question.source)
+    last.deferred.push(Answer { source: question.source, rows: answer })
+    last.drop_dead_ends(declared)
+    for answer_count in 0..last.deferred.size {
+      for begun in last.begun_rows(declared, answer_count) {
+        expect sweep.delta.any((whole, _) => {
+          every column in 0..begun.size { begun[column] is none or begun[column] == whole[column] }
+        })
+      }
+    }
+  }
+}
+
+test "with no ring, every row that a large join begins is finished" (seed: u32) {
+  var rng = random.new(seed)
+  for _ in 0..10 {
+    declared = ringless_schema(edit rng)
+    tables = small_tables(declared, edit rng)
+    for changed in 0..tables.size {
+      for max_bytes in [0, rng.below(10_000)] {
+        expect_no_dead_end(declared, tables, changed, max_bytes)
+      }
+    }
+  }
 }
