@@ -35,7 +35,7 @@
 - A source's name has only a to z, 0 to 9 and _. Required sources that share no column are joined as a cross product.
 - A schema can't be changed, even by a `?`. `init` with the same one again succeeds and keeps the data.
 - A script is checked whole before it's played, and before the store is tidied up after a crash. Inserting a row that's there, deleting one that isn't, naming a row twice in a change, skipping a number, and repeating a number with other rows are all mistakes.
-- Headquarters next asks the source whose question has the most keys, and the schema's order breaks ties. A source that shares no column with those already asked comes last. Once a change's join passes about 2 MB, a question's keys come from the join so far or from one reply, and not from all of them together.
+- Headquarters next asks the source whose question has the most keys, and the schema's order breaks ties. But a source waits while another has all of its columns that are known so far, and more, so one that shares no column with those already asked comes last. Once a change's join passes about 2 MB, a question's keys come from the join so far or from one reply, and not from all of them together.
 - That order is among the required sources, and any optional one whose own column the change's rows already have a value in. The other optional sources are asked afterward, in the schema's order. A change to an optional source begins with a question to that source itself, which only counts its rows for each key, so that source's delays hold the change up too.
 - Ticks aren't real time. Each run begins at tick 0 with no delays, and within a tick the script's lines come before any message arrives.
 - A restart drops the question or reply that's in transit, so a change's questions begin again. If restarts keep coming faster than those are answered, the view waits until they stop.

@@ -191,6 +191,40 @@ pub spec fn Schema.is_needed(self, joined: [Int], source: Int) -> Bool {
     })
 }
 
+// Returns whether every source that must match is joined.
+pub fn Schema.has_all_needed(self, joined: [Int]) -> Bool {
+  claim result
+    == every source in 0..@tables.size { joined.has(source) or not @is_needed(joined, source) }
+
+  for source in reverse 0..@tables.size {
+    if not joined.has(source) and @must_match(joined, source) { return false }
+  }
+
+  true
+}
+
+// Returns whether another source that must match has all the columns that link this one to the
+// joined ones, and more. If that one always goes first, then unless there's a ring, each source's
+// whole link is in a single earlier source, whose rows it can rule out before any are joined.
+pub fn Schema.is_behind(self, joined: [Int], source: Int) -> Bool {
+  if joined.size + 1 == @tables.size { return false }
+
+  var is_held = List.filled(@columns.size, false)
+  for earlier in joined {
+    for column in @tables[earlier].columns { is_held[column] = true }
+  }
+
+  ours = @tables[source].columns
+  for other, candidate in @tables {
+    theirs = candidate.columns
+    has_more = theirs.any(column => is_held[column] and not ours.has(column))
+      and ours.all(column => not is_held[column] or theirs.has(column))
+    if has_more and not joined.has(other) and @must_match(joined, other) { return true }
+  }
+
+  false
+}
+
 // Picks a source to join next, or none if all that must match are joined. One that shares a column
 // with the joined ones comes first, since any other would have to send its whole table.
 pub fn Schema.next_to_join(self, joined: [Int]) -> Int? {
@@ -202,7 +236,8 @@ pub fn Schema.next_to_join(self, joined: [Int]) -> Int? {
   var unrelated: Int? = none
   for source, candidate in @tables {
     if joined.has(source) or not @must_match(joined, source) { continue }
-    if candidate.columns.any(column => @is_held_by(joined, column)) { return source }
+    is_linked = candidate.columns.any(column => @is_held_by(joined, column))
+    if is_linked and not @is_behind(joined, source) { return source }
     if unrelated is none { unrelated = source }
   }
 

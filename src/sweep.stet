@@ -195,7 +195,7 @@ pub fn Sweep.next_question(self, schema: Schema) -> Question? {
     if best.keys.size == most_keys { break }
     if @heard.has(source) or not schema.must_match(@heard, source) { continue }
     other = @question_for(schema, source)
-    if other.keys.size > best.keys.size { best = other }
+    if other.keys.size > best.keys.size and not schema.is_behind(@heard, source) { best = other }
   }
 
   best
@@ -272,7 +272,7 @@ pub fn Sweep.join(
   is_empty = answer.is_empty()
   @heard.push(source)
   @deferred.push(Answer { source, rows: answer })
-  is_last = is_empty or schema.next_to_join(@heard) is none
+  is_last = is_empty or schema.has_all_needed(@heard)
   if @deferred.size > 1 {
     if not is_last { return }
     @drop_dead_ends(schema)
@@ -424,16 +424,28 @@ fn join_or_keep(take delta: Delta, schema: Schema, joined: [Int], answer: Answer
 
 // Drops the rows that have no match in a later answer, working back from the last, as Yannakakis's
 // algorithm does. Unless the sources' links form a ring, each row that's begun can then be
-// finished.
+// finished. That relies on the order of the questions, which `Schema.is_behind` explains.
 fn Sweep.drop_dead_ends(edit self, schema: Schema) {
   claim @is_trimmed_from(old self, schema)
 
-  for later in reverse 0..@deferred.size {
-    match last_linked(schema, @deferred[..later], @deferred[later].source) {
-      some(earlier) => @trim_answer(schema, earlier, later)
-      none => @trim_delta(schema, later)
-    }
+  for later in reverse 0..@deferred.size { @trim_before(schema, later) }
+}
+
+// Trims each answer that this one is linked to, back to one that has the whole link. A row may
+// match on each column of the link and still not on all of them together.
+fn Sweep.trim_before(edit self, schema: Schema, later: Int) {
+  require 0 <= later < @deferred.size
+  claim @is_trimmed_from(old self, schema)
+
+  link = link_between(schema, @heard[..@joined().size + later], @deferred[later].source).in_view
+  for earlier in reverse 0..later {
+    held = link.count(column => schema.is_held_by([@deferred[earlier].source], column))
+    if held == 0 { continue }
+    @trim_answer(schema, earlier, later)
+    if held == link.size { return }
   }
+
+  @trim_delta(schema, later)
 }
 
 // Keeps those of the earlier answer's rows that match one of the later's.

@@ -209,3 +209,21 @@ test "with no ring, every row that a large join begins is finished" (seed: u32) 
     }
   }
 }
+
+test "orders that no contract covers are dropped, in any order of the schema's lines" {
+  var sources: List<(Text, List<Text>)> = [
+    ("orders order customer item", ["o1 ann bolt", "o2 bo nut", "o3 bo bolt"]),
+    ("customers customer region", ["ann north", "bo north"]),
+    ("contracts customer item", ["ann nut", "bo bolt"]),
+    ("stock item depot", ["bolt Hull", "nut Hull"]),
+  ]
+
+  for at in 0..3 { sources.swap(at, each(at..4)) }
+  declared = schema.parse(sources.map(source => copy source.0).join("\n"))
+  expect_no_dead_end(declared, sources.map(source => rows_of(source.1)), each(0..4), 0)
+}
+
+test "a source waits for one that has more of the columns that are known" {
+  declared = schema.parse("a x p\nb x q\nc x p m\nd x m q")
+  expect Sweep(declared, 0, delta_of(["+1 2"])).next_question(declared)?.source == 2
+}
