@@ -1,7 +1,8 @@
 # Notes
 
 ## Open questions
-- Is `""` right for an empty value in `show --csv`? Written as it is, it would be an empty field, just like a missing value, which rule 11 forbids. So it's quoted, in every column. A spreadsheet may still show both as blank, so `--missing NAME` is the sure list to chase.
+- Does a run have to stay under 400 MB for hundreds of thousands of moves? What they publish no longer adds up, but a run holds its script and the sources' history, at about 450 bytes a move. So the view of 100,000 rows passes 400 MB at about 290,000 moves. Going further means trimming the sources' history, which is what lets a script be run again.
+- Should a second `--until` or `--commit-every` be refused, as a second `--missing` is? For now its last value counts.
 
 ## Rules that must always hold
 1. Every published view is the exact join of the sources at the positions in its stamp.
@@ -14,7 +15,7 @@
 8. A script that's refused changes nothing.
 9. A source never loses a change from a finished commit without my being told, unless I put back the view as well.
 10. Every published view has each row of the required sources' join: for each optional source, either with all its matches at the stamp or once with a gap, never both and never neither.
-11. A missing value is never taken for a value, nor a value for a missing one.
+11. A missing value is never taken for a value, nor a value for a missing one. So in the CSV, an empty value is `""` in every column, and only a missing one is an empty field.
 12. The CSV has exactly the rows that `show` has at that stamp, and no value ever spills into another column or row.
 13. A run never tells me of a publication after its logs were cut or removed between two commits.
 14. `init` never replaces a file of mine or of another store.

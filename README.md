@@ -108,6 +108,7 @@ Nor is it proved that a run gets anywhere: that a script's lines are carried out
 - That `init` changes no file that was there, among stores inside each other and files of the user's, even one that comes while it's at work.
 - Reading schemas and scripts, including a script that's cut at each byte, `verify` and `show --missing`. That a refused script changes no file.
 - That `run` and `verify` fit in little memory when two of the tables match in many ways, in each shape of required sources and whichever is loaded last, and when messages are sent again behind a slow link. test/crowded.sh plays such scripts with 50,000 orders. Their memory was measured by hand, at under 100 MB.
+- That with no ring, a run finishes every row that a large join begins, on random schemas of up to eight sources. test/contracts.sh plays a load of 300,000 orders under a time limit.
 - That `run` doesn't hold an optional source's matches for rows that a required one rules out. test/gaps.sh plays 100,000 orders with optional stock and shipments, and compares the view and its gaps with a join by awk.
 - That a run's memory doesn't grow with all that it publishes or traces. test/moves.sh plays large publications on a view of 100,000 rows, and compares that with awk's.
 - test/csv.sh prints 300,000 rows as CSV, and compares them with awk's.
@@ -116,7 +117,14 @@ Nor is it proved that a run gets anywhere: that a script's lines are carried out
 ## What it costs
 A run holds its script, the view and the sources' whole history in memory, and sources' logs are never trimmed. A script of 1.2 million lines took 14 seconds and 1 GB. Memory follows the script, the tables and the view for any shape of schema, since matches that another source rules out are never held, beyond about 2 MB of them.
 
-Time can still follow those matches if the sources' shared columns form a ring, as when shipments name both an order and a depot, and stock links depots to the orders' items. It does so too if a table is loaded as many small changes that are applied one by one, since each asks for its own matches. Each restart also takes time for all the notices that the view hasn't applied.
+A run's time doesn't follow those matches either, in any order of the schema's lines, but for the first two cases below and the last. A load of 300,000 orders, which contracts rule out for all of 1,000 depots, took 0.7 to 1.4 seconds in each of its schema's 24 orders. That was measured by hand. These can still be slow:
+- **A ring** of shared columns, as when shipments name both an order and a depot, and stock links depots to the orders' items. An optional source that has all of a ring's columns doesn't break the ring.
+- **Many small changes** that are applied one by one, since each asks for its own matches.
+- **Large publications.** Each takes time for its rows, even if the next takes them back. 5,000 moves of an item with 5,000 orders took about two minutes.
+- **A `restart`** takes time for the whole view, and for all the notices that it hasn't applied. 500 of them on a view of 300,000 rows took a minute.
+- **A `resend`** takes time for its whole change, even one that's been applied.
+- **A long history.** Every command but `init` and `show` reads all the changes that the sources ever made, and `show --source` reads that source's.
+- **`verify`** has a join of its own, which can take time for ruled-out matches with no ring. It took a minute and a half on 300,000 unshipped orders with 1,000 depots each, and 30,000 shipped ones that were out of stock. The first `run` or `compact` on a store from before there were ids makes that same check, once.
 
 What a run publishes is only held until about 16 MB of it is waiting for a commit. With 100,000 orders for 20 items, 80,000 shipments and 5,000 moves of an item to another depot, a run took 270 MB, just as with no moves, and 220 MB with every source required. Each move still adds about 450 bytes of script and history, so that run would pass 400 MB at about 290,000 moves. These were measured by hand.
 
