@@ -117,7 +117,9 @@ Nor is it proved that a run gets anywhere: that a script's lines are carried out
 ## What it costs
 A run holds its script, the view and the sources' whole history in memory, and sources' logs are never trimmed. A script of 1.2 million lines took 14 seconds and 1 GB. Memory follows the script, the tables and the view for any shape of schema, since matches that another source rules out are never held, beyond about 2 MB of them.
 
-A run's time doesn't follow those matches either, in any order of the schema's lines, but for the first two cases below and the last. A load of 300,000 orders, which contracts rule out for all of 1,000 depots, took 0.7 to 1.4 seconds in each of its schema's 24 orders. That was measured by hand. These can still be slow:
+In any order of the schema's lines, a change only takes time for those matches if there's a ring, or if it's one of many small ones. A load of 300,000 orders, which contracts rule out for all of 1,000 depots, took 0.7 to 1.4 seconds in each of its schema's 24 orders. That was measured by hand.
+
+These can still be slow:
 - **A ring** of shared columns, as when shipments name both an order and a depot, and stock links depots to the orders' items. An optional source that has all of a ring's columns doesn't break the ring.
 - **Many small changes** that are applied one by one, since each asks for its own matches.
 - **Large publications.** Each takes time for its rows, even if the next takes them back. 5,000 moves of an item with 5,000 orders took about two minutes.
