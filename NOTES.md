@@ -1,9 +1,5 @@
 # Notes
 
-## Open questions
-- Does a run have to stay under 400 MB for hundreds of thousands of moves? What they publish no longer adds up, but a run holds its script and the sources' history, at about 450 bytes a move. So the view of 100,000 rows passes 400 MB at about 290,000 moves. Going further means trimming the sources' history, which is what lets a script be run again.
-- Should a second `--until` or `--commit-every` be refused, as a second `--missing` is? For now its last value counts.
-
 ## Rules that must always hold
 1. Every published view is the exact join of the sources at the positions in its stamp.
 2. A reply is corrected for the changes that it includes and the view hasn't applied, and for no others.
