@@ -624,3 +624,64 @@ test "a reader of the CSV that goes away leaves just the stamp" with scenarios {
     expect process.stderr() == "# orders:0 stock:0 shipments:0\n"
   })
 }
+
+test "a store that's compacted while it lags catches up, and later scripts carry on"
+    with scenarios {
+  script = """
+    0 insert stock:1 bolt Leeds
+    1 insert orders:1 o1 bolt
+    5 delay stock question 4
+    5 insert orders:2 o2 bolt
+    6 delete stock:2 bolt Leeds
+    6 insert stock:2 bolt Hull
+
+    """
+  with_machine(() => {
+    write_file("pair", "orders order item\nstock item depot\n")
+    expect output_of("init db pair") == ""
+    expect output_of("run db - --until 7", input: script)
+      == "0 published orders:0 stock:1 (+0 -0)\n1 published orders:1 stock:1 (+1 -0)\n"
+    expect output_of("compact db") == ""
+    expect output_of("status db") == """
+      view orders:1 stock:1, 1 row
+      source orders:2, 2 rows, 1 unapplied
+      source stock:2, 1 row, 1 unapplied
+
+      """
+    expect output_of("run db --trace") == """
+      0 notice of orders:2 arrives
+      0 asking stock about 1 key
+      0 notice of stock:2 arrives
+      0 reply from stock:2 is sent, with 1 row
+      0 reply from stock:2 arrives
+      0 reply from stock:2 is corrected back to stock:1, by undoing
+          - bolt Leeds
+          + bolt Hull
+      0 published orders:2 stock:1 (+1 -0)
+          + o2 bolt Leeds
+      0 asking orders about 1 key
+      0 reply from orders:2 is sent, with 2 rows
+      0 reply from orders:2 arrives
+      0 reply from orders:2 needs no correction
+      0 published orders:2 stock:2 (+2 -2)
+          - o1 bolt Leeds
+          - o2 bolt Leeds
+          + o1 bolt Hull
+          + o2 bolt Hull
+
+      """
+    expect output_of("run db - --trace", input: script + "7 resend orders:2\n")
+      == "7 notice of orders:2 is a repeat, and is ignored\n"
+    expect run_command("run db -", input: "0 insert orders:3 o9 nut\n1 insert stock:2 bolt York\n")
+      == failure(1, "line 2: stock:2 was already made, with other rows")
+    expect output_of("run db - --commit-every 1 --until 0 --until 5", input: """
+      0 delay orders notice 5
+      0 insert orders:3 o3 bolt
+      1 delay orders notice 0
+      1 delete orders:4 o1 bolt
+      6 insert stock:3 bolt York
+
+      """)
+      == "5 published orders:4 stock:2 (+1 -1)\n"
+  })
+}
