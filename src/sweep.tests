@@ -1,7 +1,7 @@
 import random
 import ./fixtures {
   chasing_schema_text, delta_of, keys_of, ringless_schema, row_of, rows_of, small_tables,
-  trading_schema,
+  trading_schema, trading_schema_text,
 }
 import ./gaps
 import ./model { Model, Shape }
@@ -226,4 +226,26 @@ test "orders that no contract covers are dropped, in any order of the schema's l
 test "a source waits for one that has more of the columns that are known" {
   declared = schema.parse("a x p\nb x q\nc x p m\nd x m q")
   expect Sweep(declared, 0, delta_of(["+1 2"])).next_question(declared)?.source == 2
+}
+
+// Returns the sources in the order that they're asked, if every table has one row and all match.
+fn order_of_asking(declarations: Str, changed: Int) -> List<Int> {
+  declared = schema.parse(declarations)
+  only_rows: List<Row> = declared.tables.map(each => each.columns.map(_ => some("k")))
+  var sweep = Sweep(declared, changed, Map.of_pairs([(only_rows[changed], :insert)]))
+  while sweep.next_question(declared) is some(question) {
+    sweep.join(declared, question.source, Set.of([only_rows[question.source]]))
+  }
+
+  copy sweep.heard[1..]
+}
+
+test "a source that shares a column is asked before one that doesn't" {
+  expect order_of_asking(trading_schema_text, 1) == [0, 2]
+  expect order_of_asking("a x\nb y\nc x", 0) == [2, 1]
+}
+
+test "the schema's order breaks ties" {
+  expect order_of_asking("a x p\nb x q\nc x r\nd x s", 2) == [0, 1, 3]
+  expect order_of_asking("a x\nb y\nc z", 1) == [0, 2]
 }
