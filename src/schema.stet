@@ -203,47 +203,6 @@ pub fn Schema.has_all_needed(self, joined: [Int]) -> Bool {
   true
 }
 
-// Returns whether another source that must match has all the columns that link this one to the
-// joined ones, and more. If that one always goes first, then unless there's a ring, each source's
-// whole link is in a single earlier source, whose rows it can rule out before any are joined.
-pub fn Schema.is_behind(self, joined: [Int], source: Int) -> Bool {
-  if joined.size + 1 == @tables.size { return false }
-
-  var is_held = List.filled(@columns.size, false)
-  for earlier in joined {
-    for column in @tables[earlier].columns { is_held[column] = true }
-  }
-
-  ours = @tables[source].columns
-  for other, candidate in @tables {
-    theirs = candidate.columns
-    has_more = theirs.any(column => is_held[column] and not ours.has(column))
-      and ours.all(column => not is_held[column] or theirs.has(column))
-    if has_more and not joined.has(other) and @must_match(joined, other) { return true }
-  }
-
-  false
-}
-
-// Picks a source to join next, or none if all that must match are joined. One that shares a column
-// with the joined ones comes first, since any other would have to send its whole table.
-pub fn Schema.next_to_join(self, joined: [Int]) -> Int? {
-  claim if result is some(source) { @is_needed(joined, source) and not joined.has(source) }
-  claim if result is none {
-    every source in 0..@tables.size { joined.has(source) or not @is_needed(joined, source) }
-  }
-
-  var unrelated: Int? = none
-  for source, candidate in @tables {
-    if joined.has(source) or not @must_match(joined, source) { continue }
-    is_linked = candidate.columns.any(column => @is_held_by(joined, column))
-    if is_linked and not @is_behind(joined, source) { return source }
-    if unrelated is none { unrelated = source }
-  }
-
-  unrelated
-}
-
 // Returns the first source that isn't joined, or none if all are.
 pub fn Schema.first_unjoined(self, joined: [Int]) -> Int? {
   claim if result is some(source) { 0 <= source < @tables.size and not joined.has(source) }

@@ -170,7 +170,14 @@ pub spec fn Sweep.can_tell_gaps_by(self, schema: Schema, question: Question) -> 
       and question.columns == schema.shared_in(question.source))
 }
 
-// Returns what to ask next, or none if `delta` is the change to the whole view.
+// Returns what to ask next, or none if `delta` is the change to the whole view. A column is known
+// once a source that has it is heard. The sources go in this order, and the schema's breaks ties:
+//
+// 1. Those that must match and are ready: they have a known column, and don't have to wait for one
+//    that has more. The question with the most keys goes first. A reply's row is joined with each
+//    of the delta's rows that has its key, so more keys are likely to give a smaller result.
+// 2. Those that must match and have no known column, since they have to send their whole tables.
+// 3. The rest, which rule no row out. In the schema's order, each has all its shared columns known.
 pub fn Sweep.next_question(self, schema: Schema) -> Question? {
   claim if result is some(question) { @is_served_by(schema, question) }
   claim if result is some(question) and @is_well_formed(schema) {
@@ -183,22 +190,78 @@ pub fn Sweep.next_question(self, schema: Schema) -> Question? {
 
   if @delta.is_empty() { return none }  // Nothing can join with no rows.
 
-  // The rest go in the schema's order, so that each is asked about all its shared columns.
-  next =
-    schema.next_to_join(@heard) else return @question_for(schema, try schema.first_unjoined(@heard))
-  var best = @question_for(schema, next)
+  @question_for_needed(schema) else @question_for(schema, try schema.first_unjoined(@heard))
+}
 
-  // A reply's row is joined with each of the delta's rows that has its key. So the more keys those
-  // are spread over, the smaller the result is likely to be.
-  most_keys = max(@delta.size, @deferred.map(answer => answer.rows.size).max() else 0)
-  for source in best.source + 1..schema.tables.size {
-    if best.keys.size == most_keys { break }
-    if @heard.has(source) or not schema.must_match(@heard, source) { continue }
-    other = @question_for(schema, source)
-    if other.keys.size > best.keys.size and not schema.is_behind(@heard, source) { best = other }
+// Chooses among the sources that must match, or returns none if all of those have answered.
+fn Sweep.question_for_needed(self, schema: Schema) -> Question? {
+  claim if result is some(question) {
+    @is_served_by(schema, question) and schema.is_needed(@heard, question.source)
   }
 
-  best
+  claim if result is none {
+    every source in 0..schema.tables.size {
+      @heard.has(source) or not schema.is_needed(@heard, source)
+    }
+  }
+
+  var best: Question? = none, first_needed: Int? = none
+  for source in 0..schema.tables.size {
+    if not @still_needs(schema, source) { continue }
+    if first_needed is none { first_needed = source }
+
+    if best is some(earlier) {
+      // Most rivals lose on their keys, which among many sources is the quicker test.
+      rival = @question_for(schema, source)
+      if rival.keys.size > earlier.keys.size and @is_ready(schema, source) { best = rival }
+    } else if @is_ready(schema, source) {
+      best = @question_for(schema, source)
+    }
+
+    if best is some(question) and @has_most_keys(question) { break }
+  }
+
+  best else @question_for(schema, try first_needed)
+}
+
+// Returns whether this source must match, and hasn't answered.
+fn Sweep.still_needs(self, schema: Schema, source: Int) -> Bool {
+  not @heard.has(source) and schema.must_match(@heard, source)
+}
+
+// Returns whether no other question could have more keys, since each comes from a row that's held.
+fn Sweep.has_most_keys(self, question: Question) -> Bool {
+  question.keys.size >= @delta.size
+    and @deferred.all(answer => question.keys.size >= answer.rows.size)
+}
+
+// Returns whether this source has a known column, and doesn't have to wait.
+fn Sweep.is_ready(self, schema: Schema, source: Int) -> Bool {
+  schema.tables[source].columns.any(column => schema.is_held_by(@heard, column))
+    and not @has_to_wait(schema, source)
+}
+
+// Returns whether another source that's still needed has all of this one's known columns, and more.
+// If that one always goes first, then unless there's a ring, each source's known columns are all in
+// a single earlier source, whose rows it can rule out before any are joined.
+fn Sweep.has_to_wait(self, schema: Schema, source: Int) -> Bool {
+  // The last source has no other to wait for. Many questions are last, so this saves a search.
+  if @heard.size + 1 == schema.tables.size { return false }
+
+  var is_known = List.filled(schema.columns.size, false)
+  for earlier in @heard {
+    for column in schema.tables[earlier].columns { is_known[column] = true }
+  }
+
+  ours = schema.tables[source].columns
+  for other, candidate in schema.tables {
+    theirs = candidate.columns
+    has_more = theirs.any(column => is_known[column] and not ours.has(column))
+      and ours.all(column => not is_known[column] or theirs.has(column))
+    if has_more and @still_needs(schema, other) { return true }
+  }
+
+  false
 }
 
 // The keys come from the delta, or from the last linked answer if that has more of them.
@@ -424,7 +487,7 @@ fn join_or_keep(take delta: Delta, schema: Schema, joined: [Int], answer: Answer
 
 // Drops the rows that have no match in a later answer, working back from the last, as Yannakakis's
 // algorithm does. Unless the sources' links form a ring, each row that's begun can then be
-// finished. That relies on the order of the questions, which `Schema.is_behind` explains.
+// finished. That relies on the order of the questions, which `has_to_wait` explains.
 fn Sweep.drop_dead_ends(edit self, schema: Schema) {
   claim @is_trimmed_from(old self, schema)
 
