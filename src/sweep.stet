@@ -23,16 +23,17 @@ pub type Sweep {
   // in the columns that none of them holds.
   pub readonly delta: Delta,
 
-  // The first answer that was too large to join, and all those after it.
-  pub readonly deferred: List<Answer> = [],
+  // The answers that have been heard and aren't joined yet. Most are joined as soon as they come,
+  // but one that's too large stays here, along with all those after it.
+  pub readonly pending: List<Answer> = [],
 }
-  claim @deferred.size <= @heard.size
-  claim every at in 0..@deferred.size {
-    @deferred[at].source == @heard[@heard.size - @deferred.size + at]
+  claim @pending.size <= @heard.size
+  claim every at in 0..@pending.size {
+    @pending[at].source == @heard[@heard.size - @pending.size + at]
   }
 
-// The sources that were heard from, but for those whose answers are deferred.
-pub fn Sweep.joined(self) -> [Int] { @heard[..@heard.size - @deferred.size] }
+// The sources that were heard from, but for those whose answers are pending.
+pub fn Sweep.joined(self) -> [Int] { @heard[..@heard.size - @pending.size] }
 
 // A source's rows at the view's stamp, or at least those that could join with the change.
 pub data Answer { source: Int, rows: Set<Row> }
@@ -69,10 +70,10 @@ spec fn Sweep.has_partial_rows(self, schema: Schema) -> Bool {
   every row, _ in @delta { is_partial(row, schema, @joined()) }
 }
 
-// Nothing is left deferred once every source that must match has answered.
+// Nothing is left pending once every source that must match has answered.
 pub spec fn Sweep.is_well_formed(self, schema: Schema) -> Bool {
   @has_partial_rows(schema)
-    and (@deferred.is_empty() or any source in 0..schema.tables.size {
+    and (@pending.is_empty() or any source in 0..schema.tables.size {
       not @heard.has(source) and schema.is_needed(@heard, source)
     })
 }
@@ -92,7 +93,7 @@ fn overlay(partial: Row, of_table: Table, row: Row) -> Row {
 pub spec fn Sweep.starts_from(self, changed: Delta, schema: Schema, source: Int) -> Bool {
   0 <= source < schema.tables.size
     and @heard == [source]
-    and @deferred.is_empty()
+    and @pending.is_empty()
     and @is_well_formed(schema)
     and every whole: Row {
       if whole.size == schema.columns.size {

@@ -89,7 +89,7 @@ test "no source's link tells more of the delta's rows apart than the one that's 
   }
 }
 
-test "whichever answers are deferred, the delta is how the model's join changes" (
+test "whichever answers are put off, the delta is how the model's join changes" (
   shape: Shape,
   seed: u32,
   max_bytes: u16,
@@ -129,7 +129,7 @@ test "whichever answers are deferred, the delta is how the model's join changes"
   }
 }
 
-test "a deferred answer gives the next question its keys" {
+test "a pending answer gives the next question its keys" {
   schema = trading_schema()
   var sweep = Sweep(schema, 1, delta_of(["+bolt Leeds"]))
   sweep.join(schema, 0, rows_of(["o1 bolt"]), max_bytes: 0)
@@ -137,7 +137,7 @@ test "a deferred answer gives the next question its keys" {
   expect sweep.next_question(schema) == Question { source: 2, columns: [1], keys: keys_of(["o1"]) }
 }
 
-test "nobody else is asked after an empty answer, even if an earlier one was deferred" {
+test "nobody else is asked after an empty answer, even if an earlier one was put off" {
   chain = schema.parse("a w\nb w x\nc x y\nd y z")
   var sweep = Sweep(chain, 0, delta_of(["+1"]))
   sweep.join(chain, 1, rows_of(["1 2"]), max_bytes: 0)
@@ -149,7 +149,7 @@ test "rows that lead nowhere are dropped, however far on they end" {
   chain = schema.parse("a w\nb w x\nc x y\nd y z")
   var sweep = Sweep(chain, 0, delta_of(["+1", "+2"]))
   sweep.heard = [0, 1, 2, 3]
-  sweep.deferred = [
+  sweep.pending = [
     Answer { source: 1, rows: rows_of(["1 p", "1 q", "2 r"]) },
     Answer { source: 2, rows: rows_of(["p k", "q m", "r m"]) },
     Answer { source: 3, rows: rows_of(["k end"]) },
@@ -157,19 +157,19 @@ test "rows that lead nowhere are dropped, however far on they end" {
 
   sweep.drop_dead_ends(chain)
   expect sweep.delta.keys() == [row_of("1 ? ? ?")]
-  expect sweep.deferred.map(answer => answer.rows.keys())
+  expect sweep.pending.map(answer => answer.rows.keys())
     == [[["1", "p"]], [["p", "k"]], [["k", "end"]]]
 }
 
-// Returns the rows that are begun on the way to the whole join, by the first deferred answers.
+// Returns the rows that are begun on the way to the whole join, by the first pending answers.
 fn Sweep.begun_rows(self, declared: Schema, answer_count: Int) -> List<Row> {
   var begun = Sweep {
     heard: @heard[..@joined().size + answer_count],
     delta: @delta,
-    deferred: @deferred[..answer_count],
+    pending: @pending[..answer_count],
   }
 
-  if answer_count > 0 { begun.join_deferred(declared, begun.lookups(declared)) }
+  if answer_count > 0 { begun.join_pending(declared, begun.lookups(declared)) }
   begun.delta.keys()
 }
 
@@ -182,12 +182,12 @@ fn expect_no_dead_end(declared: Schema, tables: [Set<Row>], changed: Int, max_by
     var answer = copy tables[question.source], last = copy sweep
     answer.retain(row => question.matches(row))
     sweep.join(declared, question.source, copy answer, max_bytes)
-    if not sweep.deferred.is_empty() or last.deferred.is_empty() { continue }
+    if not sweep.pending.is_empty() or last.pending.is_empty() { continue }
 
     last.heard.push(question.source)
-    last.deferred.push(Answer { source: question.source, rows: answer })
+    last.pending.push(Answer { source: question.source, rows: answer })
     last.drop_dead_ends(declared)
-    for answer_count in 0..last.deferred.size {
+    for answer_count in 0..last.pending.size {
       for begun in last.begun_rows(declared, answer_count) {
         expect sweep.delta.any((whole, _) => {
           every column in 0..begun.size { begun[column] is none or begun[column] == whole[column] }

@@ -91,6 +91,7 @@ proof fn keeping(schema: Schema, joined: [Int], source: Int) {
   }
 }
 
+// `rows.is_filed`, for the Lists of a Lookup.
 spec fn is_listed(by_key: Map<Row, List<Row>>, key: Row, row: Row) -> Bool {
   by_key.get(key) is some(group) and group.has(row)
 }
@@ -107,25 +108,25 @@ spec fn Lookup.is_for(self, answer: Answer, schema: Schema, before: [Int]) -> Bo
     }
 }
 
-// The sources that are joined before the deferred answer at this position.
+// The sources that are joined before the pending answer at this position.
 spec fn Sweep.before(self, at: Int) -> [Int] {
-  @heard[..(@heard.size - @deferred.size + at).clamp(0, @heard.size)]
+  @heard[..(@heard.size - @pending.size + at).clamp(0, @heard.size)]
 }
 
-// There's a lookup for each deferred answer.
+// There's a lookup for each pending answer.
 spec fn Sweep.is_indexed_by(self, lookups: [Lookup], schema: Schema) -> Bool {
-  lookups.size == @deferred.size
-    and every at in 0..lookups.size { lookups[at].is_for(@deferred[at], schema, @before(at)) }
+  lookups.size == @pending.size
+    and every at in 0..lookups.size { lookups[at].is_for(@pending[at], schema, @before(at)) }
 }
 
-// The deferred answers from this position on back the row.
+// The pending answers from this position on back the row.
 spec fn Sweep.is_backed_from(self, first: Int, schema: Schema, whole: Row) -> Bool {
-  every at in 0..@deferred.size {
-    if at >= first { @deferred[at].backs(schema, whole) }
+  every at in 0..@pending.size {
+    if at >= first { @pending[at].backs(schema, whole) }
   }
 }
 
-// Joining the partial row with the deferred answers from this position on gives the whole one's
+// Joining the partial row with the pending answers from this position on gives the whole one's
 // part.
 spec fn Sweep.leads_to(self, at: Int, partial: Row, schema: Schema, whole: Row) -> Bool {
   part_of(whole, schema, @before(at)) == partial and @is_backed_from(at, schema, whole)
@@ -140,7 +141,7 @@ spec fn Sweep.has_edits_of(self, other: Sweep, schema: Schema) -> Bool {
 // It has lost only rows that made no difference.
 spec fn Sweep.is_trimmed_from(self, other: Sweep, schema: Schema) -> Bool {
   @heard == other.heard
-    and @deferred.size == other.deferred.size
+    and @pending.size == other.pending.size
     and (every row, _ in @delta { other.delta.has(row) })
     and @has_edits_of(other, schema)
 }

@@ -29,27 +29,32 @@ pub fn Sweep.join(
 
   is_empty = answer.is_empty()
   @heard.push(source)
-  @deferred.push(Answer { source, rows: answer })
-  is_last = is_empty or schema.has_all_needed(@heard)
-  if @deferred.size > 1 {
-    if not is_last { return }
-    @drop_dead_ends(schema)
-  }
+  @pending.push(Answer { source, rows: answer })
 
-  lookups = @lookups(schema)
-  if is_last or lookups[0].joins_within(@delta, max_bytes) { @join_deferred(schema, lookups) }
+  // After this one, no answer can rule a row out.
+  is_last = is_empty or schema.has_all_needed(@heard)
+  if @pending.size == 1 {
+    // Nothing was put off, so this is joined now, unless it's large and worth putting off.
+    lookups = @lookups(schema)
+    if is_last or lookups[0].joins_within(@delta, max_bytes) { @join_pending(schema, lookups) }
+  } else if is_last {
+    // A large join was put off until now, when it's known which of its rows lead nowhere.
+    @drop_dead_ends(schema)
+    @join_pending(schema, @lookups(schema))
+  }
 }
 
 fn Sweep.lookups(self, schema: Schema) -> List<Lookup> {
   claim @is_indexed_by(result, schema)
 
-  List.filled_by(@deferred.size, at => Lookup(schema, @heard[..@joined().size + at], @deferred[at]))
+  List.filled_by(@pending.size, at => Lookup(schema, @heard[..@joined().size + at], @pending[at]))
 }
 
-fn Sweep.join_deferred(edit self, schema: Schema, lookups: [Lookup]) {
+// Joins the delta with all the pending answers.
+fn Sweep.join_pending(edit self, schema: Schema, lookups: [Lookup]) {
   require not lookups.is_empty()
   proved require @is_indexed_by(lookups, schema)
-  claim @heard == old @heard and @deferred.is_empty()
+  claim @heard == old @heard and @pending.is_empty()
   claim if (old self).has_partial_rows(schema) {
     @has_partial_rows(schema) and @has_edits_of(old self, schema)
   }
@@ -78,11 +83,11 @@ fn Sweep.join_deferred(edit self, schema: Schema, lookups: [Lookup]) {
   }
 
   @delta = extended
-  @deferred.clear()
+  @pending.clear()
   prove @joined() == @heard
 }
 
-// Adds each way of joining a partial row with the deferred answers from `at` on. It finishes one
+// Adds each way of joining a partial row with the pending answers from `at` on. It finishes one
 // row before it starts another, so it never holds the matches that a later answer rules out.
 fn Sweep.extend(
   self,
@@ -112,7 +117,7 @@ fn Sweep.extend(
     }
   }
 
-  (source, lookup) = (@deferred[at].source, lookups[at])
+  (source, lookup) = (@pending[at].source, lookups[at])
   spec columns = schema.tables[source].columns
   proof keys_agree(schema, @before(at), source, lookup.link)
   prove @before(at + 1) == @before(at) + [source]
@@ -121,7 +126,7 @@ fn Sweep.extend(
   key = rows.project(partial, lookup.link.in_view)
   prove every row: Row {
     is_listed(lookup.by_key, key, row)
-      == (@deferred[at].rows.has(row) and values_in(row, lookup.link.in_table) == key)
+      == (@pending[at].rows.has(row) and values_in(row, lookup.link.in_table) == key)
   }
 
   partners = lookup.by_key.get(key) else return

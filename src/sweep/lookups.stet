@@ -21,6 +21,11 @@ fn link_between(schema: Schema, joined: [Int], source: Int) -> Link {
 }
 
 // An answer's rows, by their values in the columns that it shares with the sources before it.
+//
+// This is nearly a `rows.Index`, and is kept apart for speed. An index has a Set for each key, so
+// that a source can delete from it. A lookup is only built and read, so a List will do, which saves
+// hashing every row again. With an index here, large loads took 2 to 7% more instructions, and more
+// memory.
 data Lookup { link: Link, by_key: Map<Row, List<Row>> }
 
 fn Lookup.new(schema: Schema, before: [Int], answer: Answer) -> Lookup {

@@ -5,7 +5,7 @@ part of sweep
 // that has no values in the source's own columns. No answer has a missing value, so none matches
 // one.
 pub fn Sweep.join_optional(edit self, schema: Schema, source: Int, take answer: Set<Row>) {
-  require 0 <= source < schema.tables.size and @deferred.is_empty()
+  require 0 <= source < schema.tables.size and @pending.is_empty()
   claim @heard == old @heard + [source]
   claim if (old self).is_well_formed(schema) and is_due(schema, old @heard, source) {
     @is_well_formed(schema) and every whole: Row {

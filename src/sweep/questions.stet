@@ -23,7 +23,7 @@ pub spec fn is_due(schema: Schema, joined: [Int], source: Int) -> Bool {
 // A source that needn't match is asked by just its shared columns, so no rows means a gap.
 pub spec fn Sweep.can_tell_gaps_by(self, schema: Schema, question: Question) -> Bool {
   schema.is_needed(@heard, question.source)
-    or (@deferred.is_empty()
+    or (@pending.is_empty()
       and is_due(schema, @heard, question.source)
       and question.columns == schema.shared_in(question.source))
 }
@@ -90,7 +90,7 @@ fn Sweep.still_needs(self, schema: Schema, source: Int) -> Bool {
 // Returns whether no other question could have more keys, since each comes from a row that's held.
 fn Sweep.has_most_keys(self, question: Question) -> Bool {
   question.keys.size >= @delta.size
-    and @deferred.all(answer => question.keys.size >= answer.rows.size)
+    and @pending.all(answer => question.keys.size >= answer.rows.size)
 }
 
 // Returns whether this source has a known column, and doesn't have to wait.
@@ -126,7 +126,7 @@ fn Sweep.has_to_wait(self, schema: Schema, source: Int) -> Bool {
 fn Sweep.question_for(self, schema: Schema, source: Int) -> Question {
   require 0 <= source < schema.tables.size and not @heard.has(source)
   claim @is_served_by(schema, result) and result.source == source
-  claim if @deferred.is_empty() and is_due(schema, @heard, source) {
+  claim if @pending.is_empty() and is_due(schema, @heard, source) {
     result.columns == schema.shared_in(source)
   }
 
@@ -136,8 +136,8 @@ fn Sweep.question_for(self, schema: Schema, source: Int) -> Question {
 
   proof keys_agree(schema, @joined(), source, link)
   question = Question { source, columns: link.in_table, keys: Frozen.of(keys) }
-  linked = last_linked(schema, @deferred, source) else return question
-  other = @deferred[linked].question_for(schema, source)
+  linked = last_linked(schema, @pending, source) else return question
+  other = @pending[linked].question_for(schema, source)
   if question.columns.is_empty() or other.keys.size > question.keys.size { other } else { question }
 }
 
