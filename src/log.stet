@@ -36,7 +36,7 @@ pub type Log<T> {
   pub readonly records: ProofOnly<List<T>> = proof_only([]),  // all that were read, and then added
 }
 
-fn head_path(place: Str) -> Text { "{place}/head" }
+pub fn head_path(place: Str) -> Text { "{place}/head" }
 
 fn records_path(place: Str, generation: Int) -> Text { "{place}/records.{generation}" }
 
@@ -46,22 +46,18 @@ pub fn has_records(top: io.Folder, place: Str) -> Bool {
   entries.any(entry => entry.name.starts_with("records.") and entry.stat.size > 0)
 }
 
-// A new log needs this file's name.
-pub data InTheWay { file: Text }
+// What has the name that a new log's head would need. An unused log knows of no record, in itself
+// or in another log.
+pub type Occupant = nothing | unused_log(label: Text) | other
 
-// Returns whether there's an abandoned log here: one with such a label, which knows of no record.
-// Fails if any other file has the name of its head.
-pub fn is_abandoned<E>(top: io.Folder, place: Str, is_own_label: fn(Str) -> Bool fails E) -> Bool {
-  path = head_path(place)
-  in_the_way = InTheWay { file: top.name_of(path) }
-  found = sealed.peek<Head>(top, path) catch sealed.Damaged(_) { fail in_the_way }
-  head = found else return false
+pub fn occupant_of(top: io.Folder, place: Str) -> Occupant {
+  found = sealed.peek<Head>(top, head_path(place)) catch sealed.Damaged(_) { return :other }
+  head = found else return :nothing
   is_unused = head.size == 0 and head.basis.all(mark => mark.size == 0)
-  if not is_unused or not is_own_label(head.label) { fail in_the_way }
-  true
+  if is_unused { :unused_log(label: head.label) } else { :other }
 }
 
-// Makes way for `create`, where a log `is_abandoned`.
+// Makes way for `create`, where there's an unused log.
 pub fn discard(top: io.Folder, place: Str) { top.remove(head_path(place)) }
 
 // Makes an empty log, and never replaces a file.
@@ -92,6 +88,12 @@ fn open_records(top: io.Folder, place: Str) -> (Head, io.File) {
   }
 }
 
+// Returns the first `size` bytes of the records at `path`. They were committed, so they have to be
+// there.
+fn read_committed(top: io.Folder, path: Str, file: io.File, size: Size) -> List<u8> {
+  file.read_exact(0, size) else fail sealed.damaged(top, path, "it's cut short")
+}
+
 // Goes through a log's committed records, and then gives the log.
 pub type Reader<T> { pub readonly log: Log<T>, file_name: Text, contents: List<u8>, at: Int = 0 }
 
@@ -105,7 +107,7 @@ pub fn open<T>(top: io.Folder, place: Str, label: Str) -> Reader<T> {
 
   path = records_path(place, head.generation)
   file_size = file.size()
-  contents = file.read_exact(0, head.size) else fail sealed.damaged(top, path, "it's cut short")
+  contents = read_committed(top, path, file, head.size)
   if crc.crc32c(0, contents) != head.checksum {
     fail sealed.damaged(top, path, "its checksum is wrong")
   }
@@ -152,7 +154,7 @@ fn Log.unshare(edit self, top: io.Folder) {
   file = top.open(path)
   if file_details.metadata_of(file).links == 1 { return }
 
-  contents = file.read_exact(0, @head.size) else fail sealed.damaged(top, path, "it's cut short")
+  contents = read_committed(top, path, file, @head.size)
   top.save(path, contents)
   @file_size = contents.size
 }
@@ -189,8 +191,7 @@ pub fn Log.has_passed(self, top: io.Folder, mark: Mark) -> Bool {
   if mark.size >= @head.size { return mark == @mark() }
 
   path = records_path(@place, @head.generation)
-  begun =
-    top.open(path).read_exact(0, mark.size) else fail sealed.damaged(top, path, "it's cut short")
+  begun = read_committed(top, path, top.open(path), mark.size)
   crc.crc32c(0, begun) == mark.checksum
 }
 

@@ -5,7 +5,6 @@ import system
 import ./audit
 import ./gaps
 import ./lines { Mistake }
-import ./log
 import ./report
 import ./rows { Row }
 import ./run
@@ -136,7 +135,7 @@ fn main() -> u8 {
         exit_with(refused, "there's no store there, so make one with init")
       store.Refusal(:other_schema) =>
         exit_with(refused, "there's a store with another schema there")
-      log.InTheWay(other) =>
+      store.InTheWay(other) =>
         exit_with(refused, "{other.file} is in the way, and init won't replace it")
       io.Error { reason: :closed, .. } => output_closed
       io.Error(error) => exit_with(io_failed, "{error.unquoted()}")

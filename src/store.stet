@@ -24,6 +24,9 @@ import ./view { Publication, View }
 
 pub type Refusal = no_store | other_schema
 
+// A new store needs this file's name.
+pub data InTheWay { file: Text }
+
 // What the file `schema` holds. A store that was made before there were ids has none.
 pub data Identity { id: Uuid?, schema: Schema }
 
@@ -67,16 +70,42 @@ fn load_identity(top: io.Folder) -> Identity? {
     else fail sealed.damaged(top, identity_path, "it's missing")
 }
 
-// Makes an empty store, unless there's one with this schema. The schema is saved last, so a store
-// that has one is whole.
+// Makes an empty store, unless there's one with this schema.
 pub fn create(folder: Path, declared: Schema) {
   top = io.Folder.open_or_create(folder)
   _lock = top.lock()
-  identity =
-    load_identity(top) else return sealed.save_new(top, identity_path, create_logs(top, declared))
+  if load_identity(top) is some(existing) {
+    if existing.schema != declared { fail Refusal.other_schema }
+    sealed.save(top, identity_path, existing)
+  } else {
+    create_new(top, declared)
+  }
+}
 
-  if identity.schema != declared { fail Refusal.other_schema }
-  sealed.save(top, identity_path, identity)
+// The schema is saved last, so a store that has one is whole.
+fn create_new(top: io.Folder, declared: Schema) {
+  var places: List<Text> = [view_place]
+  for source in 0..declared.tables.size { places.push(source_place(declared, source)) }
+  make_way(top, places)
+
+  identity = Identity { id: uuid.v4(Random.bytes(16)), schema: declared }
+  for place in places { log.create(top, place, identity.label(place)) }
+  sealed.save_new(top, identity_path, identity)
+}
+
+// Discards the logs that an `init` that didn't finish left in these places. If any other file is in
+// the way, it fails before it has changed anything.
+fn make_way(top: io.Folder, places: [Text]) {
+  var abandoned = List<Text>()
+  for place in places {
+    match log.occupant_of(top, place) {
+      :nothing => {}
+      :unused_log(label) if is_made_here(top, place, label) => abandoned.push(place)
+      :unused_log(_) | :other => fail InTheWay { file: top.name_of(log.head_path(place)) }
+    }
+  }
+
+  for place in abandoned { log.discard(top, place) }
 }
 
 // Returns whether a log with this label was made for a store in this folder. If one store is in
@@ -87,20 +116,6 @@ fn is_made_here(top: io.Folder, place: Str, label: Str) -> Bool {
   // Before ids there were no labels, so there has to be a `sources` that's neither a log nor a
   // store.
   top.exists("sources") and not top.exists("sources/head") and not top.exists("sources/schema")
-}
-
-// Nothing is made or changed until every place is known to be free, or to hold just what an `init`
-// that didn't finish left there.
-fn create_logs(top: io.Folder, declared: Schema) -> Identity {
-  var places: List<Text> = [view_place]
-  for source in 0..declared.tables.size { places.push(source_place(declared, source)) }
-  abandoned =
-    places.filter(place => log.is_abandoned(top, place, label => is_made_here(top, place, label)))
-  for place in abandoned { log.discard(top, place) }
-
-  identity = Identity { id: uuid.v4(Random.bytes(16)), schema: declared }
-  for place in places { log.create(top, place, identity.label(place)) }
-  identity
 }
 
 pub fn open_to_read(folder: Path) -> io.Folder {
