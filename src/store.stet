@@ -5,14 +5,15 @@
 //   view/           a log of the view: its last snapshot, and the publications since
 //
 // The logs commit separately, as they would at separate sites. So that they can't be mixed up, each
-// is labeled with the store's id, and the view's has a mark of how far each source's had got.
+// is labeled with the store's id, and the view's has a mark of how far each source's had got. The
+// oldest stores lack both, and before_ids.stet has all that's done about that.
 //
 // A command opens the store's folder once, as `top`, and reaches every file through that. So it
 // stays with the store that it locked and read, whatever its path comes to name.
 import bytes { Bytes }
 import io
 import uuid { Uuid }
-import ./audit
+import ./before_ids
 import ./log { Log }
 import ./replay { ViewRecord, has_after, is_in_order, leaves, stamp_after }
 import ./rows { Delta, Row }
@@ -38,7 +39,7 @@ pub Identity is Bytes {
 
 // Each log is labeled with its store and its place there.
 fn Identity.label(self, place: Str) -> Text {
-  if @id is some(id) { "{id}/{place}" } else { "" }
+  if @id is some(id) { "{id}/{place}" } else { before_ids.label }
 }
 
 // A record of a source's log. Its number is its place there.
@@ -111,11 +112,8 @@ fn make_way(top: io.Folder, places: [Text]) {
 // Returns whether a log with this label was made for a store in this folder. If one store is in
 // another's folder `sources`, its view has the same path as the other's source named `view`.
 fn is_made_here(top: io.Folder, place: Str, label: Str) -> Bool {
-  if label.cut('/') is (_, some(made_for)) { return made_for == place }
-
-  // Before ids there were no labels, so there has to be a `sources` that's neither a log nor a
-  // store.
-  top.exists("sources") and not top.exists("sources/head") and not top.exists("sources/schema")
+  (_, some(made_for)) = label.cut('/') else return before_ids.is_made_here(top)
+  made_for == place
 }
 
 pub fn open_to_read(folder: Path) -> io.Folder {
@@ -146,11 +144,7 @@ fn open_view(top: io.Folder, identity: Identity) -> (View, Log<ViewRecord>) {
     }
   }
 
-  // A store with no id has no labels to catch this.
-  if replayed.rows.any(row => row.size != declared.columns.size) {
-    fail sealed.damaged(top, view_place, "its rows don't have the schema's columns")
-  }
-
+  before_ids.check_width(top, declared, replayed)
   (replayed, reader.finish())
 }
 
@@ -264,7 +258,8 @@ fn open_all(top: io.Folder, identity: Identity) -> (Contents, Logs) {
     }
 
     // A copy of this store has the same labels, but may have gone on to other changes.
-    if view_log.basis.get(index) is some(mark) and not source_log.has_passed(top, mark) {
+    if before_ids.mark_if_any(view_log.basis, index) is some(mark)
+        and not source_log.has_passed(top, mark) {
       fail sealed.damaged(top, place, "its changes aren't those that the view was saved with")
     }
 
@@ -331,9 +326,7 @@ pub fn open_to_write<E>(folder: Path, check: fn(Contents) fails E) -> (Contents,
   identity = read_identity(top)  // It never changes, so this needs no lock.
   lock = top.lock()
   var (contents, logs) = open_all(top, identity)
-
-  // With no marks to tie the view to these sources, only a fresh join can. That's needed once.
-  if logs.view.basis.size != logs.sources.size { audit.check(contents) }
+  before_ids.audit_if_unmarked(logs.view.basis, contents)
   check(contents)
 
   for edit source_log in logs.sources { source_log.recover(top) }
