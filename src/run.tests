@@ -82,11 +82,8 @@ test "headquarters only restarts from the view that it saved"
   declared = schema.parse("a x")
   store.create("db", declared)
   var world = World(declared, [Source(1)], View { stamp: [0], rows: Set.of([["k"]]) }, [])
-  top = store.open_to_read("db")
-  expect restart(edit world, top, store.read_identity(top)) fails sealed.Damaged {
-    file: "db/view",
-    ..,
-  }
+  (_, writer) = store.open_to_write("db", _ => {})
+  expect restart(edit world, writer) fails sealed.Damaged { file: "db/view", .. }
 }
 
 // Plays a script on a new store, in far less memory than all that it publishes would take.
