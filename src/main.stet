@@ -11,7 +11,7 @@ import ./run
 import ./schema { Schema }
 import ./script
 import ./sealed { Damaged }
-import ./store
+import ./store { Identity }
 
 // Keeps one joined view of tables that separate sources keep changing.
 data Options { command: Command }
@@ -54,22 +54,29 @@ fn print_rows(stamp: Str, columns: [Text], take all_rows: Set<Row>, as_csv: Bool
   }
 }
 
-fn show(folder: Path, options: Show) {
-  top = store.open_to_read(folder)
-  identity = store.read_identity(top)
+fn show_view(top: io.Folder, identity: Identity, missing: Text?, as_csv: Bool) {
   declared = identity.schema
-  name = options.source else {
-    chased = options.missing.map(missing => find_optional(declared, missing))
-    var saved = store.read_view(top, identity)
-    if chased is some(source) { gaps.keep_unmatched(edit saved.rows, declared, source) }
-    stamp = report.stamp(declared, saved.stamp)
-    return print_rows(stamp, declared.columns, take saved.rows, as_csv: options.csv)
-  }
+  chased = missing.map(name => find_optional(declared, name))
+  var saved = store.read_view(top, identity)
+  if chased is some(source) { gaps.keep_unmatched(edit saved.rows, declared, source) }
+  print_rows(report.stamp(declared, saved.stamp), declared.columns, take saved.rows, as_csv)
+}
 
+fn show_source(top: io.Folder, identity: Identity, name: Str, as_csv: Bool) {
+  declared = identity.schema
   index = declared.find(name) else fail NoSuchSource { name }
   source = store.read_source(top, identity, index)
   stamp = report.position(declared, index, source.position())
-  print_rows(stamp, declared.column_names(index), source.rows, as_csv: options.csv)
+  print_rows(stamp, declared.column_names(index), source.rows, as_csv)
+}
+
+fn show(folder: Path, options: Show) {
+  top = store.open_to_read(folder)
+  identity = store.read_identity(top)
+  match options.source {
+    none => show_view(top, identity, options.missing, as_csv: options.csv)
+    some(name) => show_source(top, identity, name, as_csv: options.csv)
+  }
 }
 
 fn verify(folder: Path) {
