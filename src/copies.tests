@@ -4,27 +4,22 @@ import io
 import sim
 import server/scenarios { CommandResult, power_loss, run_command, write_file }
 import ./fixtures { delta_of }
-import ./main
+import ./machine { output_of, with_machine, with_store }
 import ./store
 
-fn output_of(arguments: Str, input: Str = "") -> Text {
-  result = run_command(arguments, input: input)
-  expect (result.exit_code, result.stderr) == (0, "")
-  result.stdout
-}
+const pair_schema_text = "a x\nb x y"
 
 // Runs a scene on a machine that has a store in db, with one row in its view.
-fn with_store(scene: fn()) {
-  scenarios.run(main.main, autostart: false, files: [("pair", "a x\nb x y")], () => {
-    _ = output_of("init db pair")
+fn with_one_row(scene: fn()) {
+  with_store(pair_schema_text, () => {
     _ = output_of("run db -", input: "0 insert a:1 k\n0 insert b:1 k first\n")
     scene()
   })
 }
 
 test "a run leaves alone a store that's moved into its place" with scenarios {
-  with_store(() => {
-    _ = output_of("init other pair")
+  with_one_row(() => {
+    _ = output_of("init other schema")
     _ = output_of("run other -", input: "0 insert a:1 m\n0 insert b:1 m theirs\n")
     write_file("script", List.filled_by(20, at => "{at} insert b:{at + 2} k v{at}\n").join(""))
     (_, swapped) = sim.pause_at_file_operation(
@@ -44,7 +39,7 @@ test "a run leaves alone a store that's moved into its place" with scenarios {
 
 // Makes a store whose view is behind, and whose rows hold this value.
 fn make_store(name: Str, value: Str) {
-  _ = output_of("init {name} pair")
+  _ = output_of("init {name} schema")
   _ = output_of("run {name} - --until 0", input: """
     0 insert a:1 k
     0 insert b:1 k {value}
@@ -60,7 +55,7 @@ fn state_of(name: Str) -> Text { output_of("status {name}") + output_of("show {n
 data Outcome { result: CommandResult, original: Text, newcomer: Text }
 
 const commands: List<Text> = [
-  "run STORE script", "compact STORE", "init STORE pair", "verify STORE", "show STORE",
+  "run STORE script", "compact STORE", "init STORE schema", "verify STORE", "show STORE",
 ]
 
 // Runs a command on db, which is the original until just before this file operation, and then the
@@ -93,8 +88,7 @@ fn outcome_of_swap(command: Str, is_link: Bool, operation: Int) -> Outcome? {
 
 test "whenever stores change places, a command works on one of them, whole" with scenarios {
   set_time_limit(120s)
-  files: List<(Str, [u8])> = [("pair", "a x\nb x y"), ("script", "1 restart\n2 insert b:3 k new\n")]
-  scenarios.run(main.main, autostart: false, files: files, () => {
+  with_machine(pair_schema_text, "1 restart\n2 insert b:3 k new\n", () => {
     (command, is_link) = (each(commands), each(false, true))
     make_store("ours", "ours")
     make_store("theirs", "theirs")
@@ -136,7 +130,7 @@ fn copy_by_links(from: Str, to: Str) {
 }
 
 test "a run on a copy made of hard links leaves the original alone" with scenarios {
-  with_store(() => {
+  with_one_row(() => {
     copy_by_links("db", "backup")
     _ = output_of("run db -", input: "0 insert b:2 k York\n")
     _ = output_of("run backup -", input: "0 insert b:2 k Bath\n")
@@ -148,7 +142,7 @@ type Deed = copy_by_links | change | change_and_lag | catch_up | compact
 type Deeds = List<(u8, Deed)> where it.size <= 10
 
 test "whatever is done to a store, its copies stay as they were" (deeds: Deeds) with scenarios {
-  with_store(() => {
+  with_one_row(() => {
     copy_by_links("db", "db1")
     var names: List<Text> = ["db", "db1"], positions: List<Int> = [1, 1]
     for turn, (choice, deed) in deeds {
@@ -181,7 +175,7 @@ test "whatever is done to a store, its copies stay as they were" (deeds: Deeds) 
 }
 
 test "a copy that's linked while a writer is at work is a store of its own" with scenarios {
-  with_store(() => {
+  with_one_row(() => {
     var (_, writer) = store.open_to_write("db", _ => {})
     copy_by_links("db", "backup")
     writer.add_change(1, delta_of(["+k York"]))
@@ -196,7 +190,7 @@ test "a copy that's linked while a writer is at work is a store of its own" with
 
 test "a fault in a run on a linked copy loses nothing from either store" with scenarios {
   set_time_limit(120s)
-  with_store(() => {
+  with_one_row(() => {
     copy_by_links("db", "backup")
     _ = output_of("run db -", input: "0 insert b:2 k York\n")
     io.sync_tree(".")

@@ -3,28 +3,10 @@ import server/scenarios {
   check_concurrent, main_host, power_loss, read_file_bytes, run_command, write_file,
 }
 import ./fixtures { row_of }
-import ./main
+import ./machine { output_of, stamp_in, with_machine, with_store }
 import ./model { Model, Shape }
 
-fn output_of(arguments: Str) -> Text {
-  result = run_command(arguments)
-  expect (result.exit_code, result.stderr) == (0, "")
-  result.stdout
-}
-
-fn with_store(script: Str, scene: fn()) { with_store_of(:chain, script, scene) }
-
-fn with_store_of(shape: Shape, script: Str, scene: fn()) {
-  files: List<(Str, [u8])> = [("schema", shape.declarations), ("script", script)]
-  scenarios.run(main.main, autostart: false, files: files, () => {
-    _ = output_of("init db schema")
-    scene()
-  })
-}
-
-fn stamp_in(line: Str) -> List<Int> {
-  line.words().filter_map(word => try word.cut(':').1?.to_int())
-}
+fn with_chain(script: Str, scene: fn()) { with_store(Shape.chain.declarations, script, scene) }
 
 // Stands in for the model's value v0, where a few rows have to fill the view's log.
 const wide_value: Text = "v0" + "_".repeat(12_000)
@@ -77,7 +59,7 @@ fn run_with_a_fault(model: Model, options: Str) {
 test "after any fault the view is exact, keeps what was printed, and catches up" with scenarios {
   set_time_limit(120s)
   model = eventful_model()
-  with_store(model.script, () => run_with_a_fault(model, "--commit-every {each(1, 4)}"))
+  with_chain(model.script, () => run_with_a_fault(model, "--commit-every {each(1, 4)}"))
 }
 
 // The view's log passes 64 KB at tick 4, once v0 is wide. At tick 3 it's behind two sources.
@@ -106,7 +88,7 @@ fn view_logs() -> List<Text> {
 test "a fault loses nothing from a store that has rows, and is behind its sources" with scenarios {
   set_time_limit(120s)
   model = Model.of(:chain, growing_script)
-  with_store(model.script, () => {
+  with_chain(model.script, () => {
     _ = output_of("run db script --until 3")
     if each(false, true) { _ = output_of("compact db") }
     expect checked_stamp(model) == [1, 1, 2]
@@ -131,7 +113,7 @@ const gaps_script = """
 test "a fault loses no gap, and brings none back" with scenarios {
   set_time_limit(120s)
   model = Model.of(:chased, gaps_script)
-  with_store_of(:chased, model.script, () => {
+  with_store(Shape.chased.declarations, model.script, () => {
     _ = output_of("run db script --until 2")
     if each(false, true) { _ = output_of("compact db") }
     expect checked_stamp(model) == [1, 0, 1, 0]
@@ -143,7 +125,7 @@ test "a fault loses no gap, and brings none back" with scenarios {
 const compacting_options: List<Text> = ["--commit-every 2", ""]
 
 test "the growing script makes a run compact before it ends" with scenarios {
-  with_store(growing_script.replace("v0", wide_value), () => {
+  with_chain(growing_script.replace("v0", wide_value), () => {
     _ = output_of("run db script {each(compacting_options)}")
     expect view_logs() == ["db/view/records.1"]
 
@@ -157,7 +139,7 @@ test "the growing script makes a run compact before it ends" with scenarios {
 test "a fault loses nothing from a run that compacts the view's log" with scenarios {
   set_time_limit(120s)
   model = Model.of(:chain, growing_script)
-  with_store(growing_script.replace("v0", wide_value), () => {
+  with_chain(growing_script.replace("v0", wide_value), () => {
     run_with_a_fault(model, each(compacting_options))
     expect view_logs().size == 1
   })
@@ -166,7 +148,7 @@ test "a fault loses nothing from a run that compacts the view's log" with scenar
 test "a run that builds on a failed one survives a power cut" with scenarios {
   set_time_limit(120s)
   model = eventful_model()
-  with_store(model.script, () => {
+  with_chain(model.script, () => {
     simulate(() => { _ = run_command("run db script") })
     _ = output_of("run db script")
     power_loss()
@@ -176,7 +158,7 @@ test "a run that builds on a failed one survives a power cut" with scenarios {
 
 test "commands at the same time act as if one ran after the other" with scenarios {
   set_time_limit(120s)
-  with_store("0 insert p:1 a b\n0 insert q:1 b c\n0 insert r:1 c d\n", () => {
+  with_chain("0 insert p:1 a b\n0 insert q:1 b c\n0 insert r:1 c d\n", () => {
     write_file("rival", "0 insert q:1 b x\n")
     check_concurrent("run db script", each("run db script", "run db rival", "show db"), reads: [
       "show db", "status db",
@@ -186,7 +168,7 @@ test "commands at the same time act as if one ran after the other" with scenario
 
 test "whatever fails, compaction leaves the view as it was" with scenarios {
   set_time_limit(120s)
-  with_store("0 insert p:1 a b\n0 insert q:1 b c\n0 insert r:1 c d\n", () => {
+  with_chain("0 insert p:1 a b\n0 insert q:1 b c\n0 insert r:1 c d\n", () => {
     _ = output_of("run db script")
     before = output_of("show db")
     simulate(() => { _ = run_command("compact db") })
@@ -198,7 +180,7 @@ test "whatever fails, compaction leaves the view as it was" with scenarios {
 }
 
 test "a reader isn't upset by a compaction" with scenarios {
-  with_store("0 insert p:1 a b\n0 insert q:1 b c\n0 insert r:1 c d\n", () => {
+  with_chain("0 insert p:1 a b\n0 insert q:1 b c\n0 insert r:1 c d\n", () => {
     _ = output_of("run db script")
     check_concurrent("show db", "compact db", reads: ["show db"])
   })
@@ -206,7 +188,7 @@ test "a reader isn't upset by a compaction" with scenarios {
 
 test "a run at the same time doesn't make the sources look damaged" with scenarios {
   set_time_limit(120s)
-  with_store("0 insert p:1 a b\n0 insert q:1 b c\n1 insert r:1 c d\n1 insert p:2 x b\n", () => {
+  with_chain("0 insert p:1 a b\n0 insert q:1 b c\n1 insert r:1 c d\n1 insert p:2 x b\n", () => {
     _ = output_of("run db script --until 0")
     check_concurrent("verify db", "run db script", reads: ["status db"])
   })
@@ -214,7 +196,7 @@ test "a run at the same time doesn't make the sources look damaged" with scenari
 
 test "a power cut doesn't take back a view that was shown after a run was killed" with scenarios {
   set_time_limit(120s)
-  with_store("0 insert p:1 a b\n", () => {
+  with_chain("0 insert p:1 a b\n", () => {
     simulate(only: [:crash], () => { _ = run_command("run db script") })
     shown = output_of("show db")
     power_loss()
@@ -224,8 +206,7 @@ test "a power cut doesn't take back a view that was shown after a run was killed
 
 test "whatever a command finds after a fault in another, it survives a power cut" with scenarios {
   set_time_limit(120s)
-  files: List<(Str, [u8])> = [("schema", "p a"), ("script", "0 insert p:1 k\n")]
-  scenarios.run(main.main, autostart: false, files: files, () => {
+  with_machine("p a", "0 insert p:1 k\n", () => {
     writers: List<Text> = ["init db schema", "run db script", "compact db"]
     faulty = each(0..writers.size)
     for earlier in writers[..faulty] { _ = output_of(earlier) }
@@ -244,8 +225,7 @@ test "whatever a command finds after a fault in another, it survives a power cut
 
 test "a run on a store whose init was killed survives a power cut" with scenarios {
   set_time_limit(120s)
-  files: List<(Str, [u8])> = [("schema", "p a"), ("script", "0 insert p:1 k\n")]
-  scenarios.run(main.main, autostart: false, files: files, () => {
+  with_machine("p a", "0 insert p:1 k\n", () => {
     simulate(only: [:crash], () => { _ = run_command("init db schema") })
     if each(false, true) { _ = output_of("init db schema") }
     if run_command("run db script").exit_code == 1 { return }  // There's no store yet.
@@ -257,7 +237,7 @@ test "a run on a store whose init was killed survives a power cut" with scenario
 test "a fault while the view lags is no damage, and losing a change that was printed is"
     with scenarios {
   set_time_limit(120s)
-  with_store("0 delay p notice 9\n0 insert p:1 a b\n1 insert p:2 c d\n", () => {
+  with_chain("0 delay p notice 9\n0 insert p:1 a b\n1 insert p:2 c d\n", () => {
     empty_head = read_file_bytes("db/sources/p/head") else panic("init makes it")
     printed = simulate(() => run_command("run db script --until 1 --commit-every 1 --trace").stdout)
     power_loss()

@@ -1,26 +1,9 @@
 // The real main, on stores whose files were lost or mixed up with other stores'.
 import io
-import server/scenarios { CommandResult, main_host, remove_file, run_command, write_file }
-import ./fixtures { trading_schema_text }
+import server/scenarios { main_host, remove_file, run_command, write_file }
+import ./fixtures { intrusion }
 import ./log
-import ./main
-
-const intrusion: [u8] = embed "../examples/intrusion.script"
-
-fn output_of(arguments: Str, input: [u8] = []) -> Text {
-  result = run_command(arguments, input: input)
-  expect (result.exit_code, result.stderr) == (0, "")
-  result.stdout
-}
-
-// Runs a scene on a machine that has an empty store of orders, stock and shipments in db.
-fn with_store(scene: fn()) {
-  files: List<(Str, [u8])> = [("trading", trading_schema_text), ("narrow", "a x\nb y\nc z")]
-  scenarios.run(main.main, autostart: false, files: files, () => {
-    _ = output_of("init db trading")
-    scene()
-  })
-}
+import ./machine { failure, output_of, with_machine, with_store }
 
 fn files_in(folder: Str) -> Map<Text, List<u8>> {
   main_host().edit_disk(disk => disk.files.filter((path, _) => path.starts_with("{folder}/")))
@@ -30,22 +13,25 @@ fn files_in(folder: Str) -> Map<Text, List<u8>> {
 fn expect_damage(command: Str, file: Str, reason: Str) {
   before = files_in("db")
   expect not before.is_empty()
-  expect run_command(command)
-    == CommandResult { exit_code: 3, stderr: "viewkeeper: {file} is damaged: {reason}\n" }
+  expect run_command(command) == failure(3, "{file} is damaged: {reason}")
   expect files_in("db") == before
 }
+
+// It has as many sources as the trading schema, with one column each.
+const narrow_schema_text = "a x\nb y\nc z"
 
 const full_readers: List<Text> = ["run db", "status db", "verify db", "compact db"]
 
 test "a lost schema is damage, and init doesn't hide it" with scenarios {
   with_store(() => {
+    write_file("narrow", narrow_schema_text)
+
     // With the second script only a source's log has a record, and the view's is empty.
     write_file("both", intrusion)
     write_file("source", "0 delay stock notice 5\n0 insert stock:1 a b\n")
     _ = output_of(each("run db both", "run db source --until 0", "compact db"))
     remove_file("db/schema")
-    for command in full_readers
-        + ["show db", "show db --csv", "init db trading", "init db narrow"] {
+    for command in full_readers + ["show db", "show db --csv", "init db schema", "init db narrow"] {
       expect_damage(command, "db/schema", "it's missing")
     }
   })
@@ -55,6 +41,7 @@ test "empty logs with no schema are an init that didn't finish" with scenarios {
   with_store(() => {
     remove_file("db/schema")
     expect run_command("show db").exit_code == 1
+    write_file("narrow", narrow_schema_text)
     _ = output_of("init db narrow")
     expect output_of("show db") == "# a:0 b:0 c:0\nx y z\n"
   })
@@ -68,11 +55,7 @@ fn whole_disk() -> (Map<Text, List<u8>>, Map<Text, Bool>) {
 // The init names the file that's in its way, and makes and changes nothing.
 fn expect_in_the_way(command: Str, file: Str) {
   before = whole_disk()
-  expect run_command(command) == CommandResult {
-    exit_code: 1,
-    stderr: "viewkeeper: {file} is in the way, and init won't replace it\n",
-  }
-
+  expect run_command(command) == failure(1, "{file} is in the way, and init won't replace it")
   expect whole_disk() == before
 }
 
@@ -80,7 +63,7 @@ test "init doesn't replace a file of mine" with scenarios {
   with_store(() => {
     path = each("u/view/head", "u/sources/stock/head")
     write_file(path, "my list of heads of department\n")
-    expect_in_the_way("init u trading", path)
+    expect_in_the_way("init u schema", path)
   })
 }
 
@@ -88,7 +71,7 @@ test "init doesn't take another store's source for its view" with scenarios {
   with_store(() => {
     write_file("first", "view k a\nother k b\n")
     _ = output_of("init outer first")
-    expect_in_the_way("init outer/sources trading", "outer/sources/view/head")
+    expect_in_the_way("init outer/sources schema", "outer/sources/view/head")
     expect output_of("show outer --source view") == "# view:0\nk a\n"
   })
 }
@@ -100,7 +83,7 @@ test "an init that didn't finish can be run again, and other files are left alon
     if each(false, true) { _ = output_of("run db") }
     remove_file("db/schema")
     if each(false, true) { remove_file("db/sources/stock/head") }
-    _ = output_of("init db trading")
+    _ = output_of("init db schema")
     _ = output_of("run db -", input: intrusion)
     expect others.all(path => files_in("db")[path] == "mine".bytes)
   })
@@ -162,7 +145,7 @@ const foreign = "it belongs to another store or source"
 fn with_rival(scene: fn()) {
   with_store(() => {
     _ = output_of("run db -", input: intrusion)
-    _ = output_of("init rival trading")
+    _ = output_of("init rival schema")
     _ = output_of("run rival -", input: """
       0 insert stock:1 nut A
       0 insert stock:2 bolt B
@@ -189,6 +172,7 @@ test "a source from another store, or another source of this one, is damage" wit
 
 test "a view or a schema from another store is damage" with scenarios {
   with_rival(() => {
+    write_file("narrow", narrow_schema_text)
     _ = output_of("init small narrow")
     _ = output_of("run small -", input: "0 insert a:1 p\n0 insert b:1 q\n0 insert c:1 r\n")
     other = each("rival", "small")
@@ -209,7 +193,7 @@ test "a store keeps its id when it's copied whole, or made again" with scenarios
   with_rival(() => {
     shown = output_of("show rival")
     replace_folder("db", "rival")
-    _ = output_of("init db trading")
+    _ = output_of("init db schema")
     expect output_of("run db") == "" and output_of("show db") == shown
   })
 }
@@ -353,7 +337,7 @@ test "any file that's lost, cut short or changed is reported" with scenarios {
 const unlabeled = embed "unlabeled/"
 
 fn with_unlabeled_stores(scene: fn()) {
-  scenarios.run(main.main, autostart: false, () => {
+  with_machine(() => {
     for (name, contents) in unlabeled { write_file(name, contents) }
     scene()
   })
@@ -377,7 +361,7 @@ fn make_unlabeled_logs(places: [Text]) {
 test "an init from before ids that didn't finish can be run again" with scenarios {
   with_store(() => {
     make_unlabeled_logs(["old/view", "old/sources/orders"])
-    expect output_of("init old trading") == "" and output_of("run old") == ""
+    expect output_of("init old schema") == "" and output_of("run old") == ""
   })
 }
 
@@ -386,7 +370,7 @@ test "init doesn't take a log of a store from before ids for its own" with scena
     make_unlabeled_logs(["old/view", "old/sources/view"])
     write_file("old/schema", files_in("db")["db/schema"])
     if each(false, true) { make_unlabeled_logs(["old/sources/sources"]) }
-    expect_in_the_way("init old/sources trading", "old/sources/view/head")
+    expect_in_the_way("init old/sources schema", "old/sources/view/head")
 
     make_unlabeled_logs(["new/sources/view"])
     write_file("new/sources/schema", files_in("db")["db/schema"])
@@ -407,10 +391,8 @@ test "a view with the wrong columns is damage, even with no id" with scenarios {
 test "verify notices a source that was swapped for another" with scenarios {
   with_unlabeled_stores(() => {
     replace_folder("db/sources/shipments", "rival/sources/shipments")
-    expect run_command("verify db") == CommandResult {
-      exit_code: 3,
-      stderr: "viewkeeper: the view isn't the join at its stamp: 1 missing, 1 extra\n",
-    }
+    expect run_command("verify db")
+      == failure(3, "the view isn't the join at its stamp: 1 missing, 1 extra")
   })
 }
 
@@ -425,11 +407,8 @@ test "no run builds on a swapped source, even with no id" with scenarios {
     }
 
     before = files_in("db")
-    expect run_command("run db more") == CommandResult {
-      exit_code: 3,
-      stderr: "viewkeeper: the view isn't the join at its stamp: 1 missing, 1 extra\n",
-    }
-
+    expect run_command("run db more")
+      == failure(3, "the view isn't the join at its stamp: 1 missing, 1 extra")
     expect files_in("db") == before
   })
 }

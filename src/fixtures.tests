@@ -22,6 +22,9 @@ pub const trading_schema_text = "orders order item\nstock item depot\nshipments 
 pub const chasing_schema_text =
   "orders order item\nstock? item depot\nshipments? shipment order\ndeliveries? shipment day\n"
 
+// A script for the trading schema, in which a change intrudes on a reply.
+pub const intrusion: [u8] = embed "../examples/intrusion.script"
+
 pub fn trading_schema() -> Schema { schema.parse(trading_schema_text) }
 
 // Draws a schema with no ring, and its lines in any order. Each source has some columns of an

@@ -3,34 +3,8 @@ import server/scenarios {
   CommandResult, check_all_or_nothing, check_concurrent, read_file_bytes, run_command,
   start_command, write_file,
 }
-import ./fixtures { chasing_schema_text, trading_schema_text }
-
-fn with_machine(scene: fn()) {
-  scenarios.run(
-    main,
-    autostart: false,
-    files: [("trading", trading_schema_text), ("other", "a x\n")],
-    scene,
-  )
-}
-
-fn output_of(arguments: Str, input: Str = "") -> Text {
-  result = run_command(arguments, input: input)
-  expect (result.exit_code, result.stderr) == (0, "")
-  result.stdout
-}
-
-// Runs a scene on a machine that has an empty store of orders, stock and shipments in db.
-fn with_store(scene: fn()) {
-  with_machine(() => {
-    expect output_of("init db trading") == ""
-    scene()
-  })
-}
-
-fn failure(exit_code: Int, message: Str) -> CommandResult {
-  CommandResult { exit_code, stderr: "viewkeeper: {message}\n" }
-}
+import ./fixtures { chasing_schema_text, intrusion }
+import ./machine { failure, output_of, with_machine, with_store }
 
 test "a new store is empty" with scenarios {
   with_store(() => {
@@ -48,7 +22,8 @@ test "a new store is empty" with scenarios {
 
 test "refusals and their exit codes" with scenarios {
   with_store(() => {
-    expect output_of("init db trading") == ""
+    write_file("other", "a x\n")
+    expect output_of("init db schema") == ""
     expect run_command("init db other") == failure(1, "there's a store with another schema there")
     expect run_command("show db --source x") == failure(1, "there's no source named x")
     expect run_command("status none") == failure(1, "there's no store there, so make one with init")
@@ -74,32 +49,32 @@ test "a schema with an optional source that can't be joined makes no store" with
     ),
     ("orders? order item\n", "line 1: orders is optional, but no source is required"),
   )
-  with_machine(() => {
-    write_file("schema", text)
+  with_machine(text, () => {
     expect run_command("init db schema") == failure(1, message)
     expect run_command("status db") == failure(1, "there's no store there, so make one with init")
   })
 }
 
 test "a schema that differs only in a ? is another schema" with scenarios {
-  with_machine(() => {
-    write_file("chasing", chasing_schema_text)
+  with_machine(chasing_schema_text, () => {
     write_file("other", chasing_schema_text.replace("stock?", "stock"))
-    expect output_of("init db chasing") == "" and output_of("init db chasing") == ""
+    expect output_of("init db schema") == "" and output_of("init db schema") == ""
     expect run_command("init db other") == failure(1, "there's a store with another schema there")
   })
 }
 
 test "whatever fails, init makes a whole store or none" with scenarios {
-  with_machine(() => check_all_or_nothing("init db trading", reads: ["status db"]))
+  with_machine(() => check_all_or_nothing("init db schema", reads: ["status db"]))
 }
 
 test "of two inits at once, one wins" with scenarios {
   set_time_limit(120s)
-  with_machine(() => check_concurrent("init db trading", "init db other", reads: ["status db"]))
+  with_machine(() => {
+    write_file("other", "a x\n")
+    check_concurrent("init db schema", "init db other", reads: ["status db"])
+  })
 }
 
-const intrusion: [u8] = embed "../examples/intrusion.script"
 const final_view = "# orders:1 stock:2 shipments:1\norder item depot ship\no1 bolt Hull s1\n"
 
 test "a run publishes each view, and running it again changes nothing" with scenarios {
@@ -147,9 +122,7 @@ test "a trace shows a correction, a restart and what's ignored after it" with sc
     2 resend a:1
 
     """
-  with_machine(() => {
-    write_file("pair", "a x\nb x")
-    _ = output_of("init db pair")
+  with_store("a x\nb x", () => {
     expect output_of("run db - --trace", input: script) == """
       0 change a:1
           + 'New York'
@@ -333,15 +306,6 @@ test "a reader that goes away ends the command quietly" with scenarios {
   })
 }
 
-// Runs a scene on a machine that has an empty store in db, in which only orders are required.
-fn with_chasing_store(scene: fn()) {
-  with_machine(() => {
-    write_file("chasing", chasing_schema_text)
-    expect output_of("init db chasing") == ""
-    scene()
-  })
-}
-
 const chasing_script = """
   0 insert orders:1 o1 bolt
   0 insert orders:1 o2 nut
@@ -369,7 +333,7 @@ const chasing_script = """
   """
 
 test "an order is kept with gaps, which come and go with its matches" with scenarios {
-  with_chasing_store(() => {
+  with_store(chasing_schema_text, () => {
     expect output_of("run db -", input: chasing_script) == """
       0 published orders:1 stock:0 shipments:0 deliveries:0 (+2 -0)
       1 published orders:1 stock:0 shipments:0 deliveries:1 (+0 -0)
@@ -404,7 +368,7 @@ test "an order is kept with gaps, which come and go with its matches" with scena
 }
 
 test "show lists the rows that one optional source has no match for" with scenarios {
-  with_chasing_store(() => {
+  with_store(chasing_schema_text, () => {
     _ = output_of("run db -", input: chasing_script)
     heading = "# orders:3 stock:2 shipments:7 deliveries:1\norder item depot shipment day\n"
     unshipped = "o1 bolt Hull ? ?\no1 bolt Leeds ? ?\no2 nut ? ? ?\n"
@@ -421,7 +385,7 @@ test "show lists the rows that one optional source has no match for" with scenar
 }
 
 test "a second --missing or --source doesn't give the wrong list" with scenarios {
-  with_chasing_store(() => {
+  with_store(chasing_schema_text, () => {
     _ = output_of("run db -", input: chasing_script)
     (option, arguments) = each(
       ("--missing", "--missing shipments --missing stock"),
@@ -439,7 +403,7 @@ test "show picks rows by at most one name, and never ignores another" (
   selections: Selections,
   as_csv: Bool,
 ) with scenarios {
-  with_chasing_store(() => {
+  with_store(chasing_schema_text, () => {
     options = selections.map(each => if each.is_source { "--source" } else { "--missing" })
     var command = if as_csv { "show db --csv" } else { "show db" }
     for at, selection in selections {
@@ -474,9 +438,7 @@ test "a trace shows a count being corrected, and a gap giving way to a match" wi
     2 insert b:2 k ''
 
     """
-  with_machine(() => {
-    write_file("pair", "a x\nb? x y")
-    _ = output_of("init db pair")
+  with_store("a x\nb? x y", () => {
     expect output_of("run db - --trace --until 3", input: script) == """
       0 change a:1
           + k
@@ -530,12 +492,8 @@ const awkward_script = """
   """
 
 test "show prints the view, a list to chase or a source as CSV" with scenarios {
-  with_machine(() => {
-    write_file(
-      "schema",
-      "orders order customer item\nstock? item 'depot, bay'\nshipments? shipment order\n",
-    )
-    expect output_of("init db schema") == ""
+  declarations = "orders order customer item\nstock? item 'depot, bay'\nshipments? shipment order\n"
+  with_store(declarations, () => {
     heading = "order,customer,item,\"depot, bay\",shipment\n"
     expect run_command("show db --csv") == csv_result("orders:0 stock:0 shipments:0", heading)
 
@@ -576,7 +534,7 @@ test "show prints the view, a list to chase or a source as CSV" with scenarios {
 }
 
 test "in the CSV, an empty value and the text ? aren't taken for missing ones" with scenarios {
-  with_chasing_store(() => {
+  with_store(chasing_schema_text, () => {
     _ = output_of("run db -", input: chasing_script)
     expect run_command("show db --csv") == csv_result(
       "orders:3 stock:2 shipments:7 deliveries:1",
@@ -594,7 +552,7 @@ test "in the CSV, an empty value and the text ? aren't taken for missing ones" w
 }
 
 test "what show refuses, it refuses in the same way with --csv" with scenarios {
-  with_chasing_store(() => {
+  with_store(chasing_schema_text, () => {
     (command, exit_code) = each(
       ("show none", 1),
       ("show db --source holds", 1),
@@ -610,7 +568,7 @@ test "what show refuses, it refuses in the same way with --csv" with scenarios {
 
 test "no other command takes --csv" with scenarios {
   with_store(() => {
-    command = each("init db trading", "run db", "status db", "verify db", "compact db")
+    command = each("init db schema", "run db", "status db", "verify db", "compact db")
     result = run_command("{command} --csv")
     expect result.exit_code == 2 and result.stdout == "" and result.stderr.contains("--csv")
   })
@@ -636,9 +594,7 @@ test "a store that's compacted while it lags catches up, and later scripts carry
     6 insert stock:2 bolt Hull
 
     """
-  with_machine(() => {
-    write_file("pair", "orders order item\nstock item depot\n")
-    expect output_of("init db pair") == ""
+  with_store("orders order item\nstock item depot\n", () => {
     expect output_of("run db - --until 7", input: script)
       == "0 published orders:0 stock:1 (+0 -0)\n1 published orders:1 stock:1 (+1 -0)\n"
     expect output_of("compact db") == ""

@@ -3,16 +3,10 @@ import system { FakeDisk, FakeStdout }
 import tasks
 import server/scenarios { run_command }
 import ./fixtures { chasing_schema_text, row_of }
-import ./main
+import ./machine { output_of, stamp_in, with_store }
 import ./model { Model, Shape }
 import ./schema
 import ./source { Source }
-
-fn output_of(arguments: Str) -> Text {
-  result = run_command(arguments)
-  expect (result.exit_code, result.stderr) == (0, "")
-  result.stdout
-}
 
 // What someone knows of the view who has read every trace so far.
 data Reader { stamp: List<Int>, rows: Set<List<Text?>> = Set() }
@@ -29,7 +23,7 @@ fn Reader.read(edit self, trace_text: Str, model: Model) {
     }
 
     if is_publishing { expect @rows == model.join_at(@stamp) }
-    stamp = words.filter_map(word => try word.cut(':').1?.to_int())
+    stamp = stamp_in(line)
     is_publishing = words[1] == "published"
     if is_publishing {
       moves = List.filled_by(stamp.size, source => stamp[source] - @stamp[source])
@@ -52,9 +46,7 @@ test "every view that's printed is exact, and the last is the one that's saved" 
   sittings: Sittings,
 ) with scenarios {
   model = Model(shape, seed, 60)
-  files: List<(Str, [u8])> = [("schema", shape.declarations), ("script", model.script)]
-  scenarios.run(main.main, autostart: false, files: files, () => {
-    _ = output_of("init db schema")
+  with_store(shape.declarations, model.script, () => {
     var reader = Reader { stamp: model.names.map(_ => 0) }
     for sitting in sittings {
       options = "--until {sitting.until % 64} --commit-every {sitting.commit_every}"
@@ -62,7 +54,7 @@ test "every view that's printed is exact, and the last is the one that's saved" 
       if sitting.is_compacted { _ = output_of("compact db") }
 
       shown = output_of("show db").lines().map(line => copy line)
-      expect shown[0].words().filter_map(word => try word.cut(':').1?.to_int()) == reader.stamp
+      expect stamp_in(shown[0]) == reader.stamp
       in_order = reader.rows.keys().sorted_by(row => row.map(value => copy value else ""))
       expect shown[2..].map(line => row_of(line)) == in_order
 

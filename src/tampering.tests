@@ -4,13 +4,7 @@ import sim
 import server/scenarios {
   CommandResult, read_file_bytes, remove_file, run_command, start_command, write_file,
 }
-import ./fixtures { trading_schema_text }
-import ./main
-
-fn with_script(script: Str, scene: fn()) {
-  files: List<(Str, [u8])> = [("trading", trading_schema_text), ("script", script)]
-  scenarios.run(main.main, autostart: false, files: files, scene)
-}
+import ./machine { with_machine }
 
 // What a run had printed when it was tampered with, and how it ended.
 data Outcome { told: Text, result: CommandResult }
@@ -19,7 +13,7 @@ data Outcome { told: Text, result: CommandResult }
 // none if the run ended first.
 fn run_tampered(operation: Int, tamper: concurrent fn()) -> Outcome? {
   io.remove_tree("db")
-  expect run_command("init db trading").exit_code == 0
+  expect run_command("init db schema").exit_code == 0
   process = start_command("run db script --commit-every 2")
   (ended, told) = sim.pause_at_file_operation(
     operation,
@@ -56,7 +50,7 @@ fn has_told_no_more(operation: Int, told: Str) -> Bool {
 }
 
 test "a run stops at its next commit once a source's records are emptied" with scenarios {
-  with_script("1 insert orders:1 o1 bolt\n2 insert orders:2 o2 bolt\n", () => {
+  with_machine(script: "1 insert orders:1 o1 bolt\n2 insert orders:2 o2 bolt\n", () => {
     outcome = run_tampered(
       operations_between_commits()[0],
       () => write_file("db/sources/orders/records.0", ""),
@@ -105,7 +99,7 @@ const varied_script = """
 test "whatever is cut or removed between two commits, a run stops and tells of nothing more"
     with scenarios {
   set_time_limit(120s)
-  with_script(varied_script, () => {
+  with_machine(script: varied_script, () => {
     log = each("sources/stock", "sources/orders", "view")
     operations = operations_between_commits()
     expect operations.size >= 4
@@ -126,7 +120,7 @@ test "whatever is cut or removed between two commits, a run stops and tells of n
 }
 
 test "init doesn't replace a file of mine that comes while it's at work" with scenarios {
-  with_script("", () => {
+  with_machine(() => {
     path: Path = each("db/view/head", "db/sources/stock/head", "db/schema")
     var operation = 1
     loop {
@@ -134,7 +128,7 @@ test "init doesn't replace a file of mine that comes while it's at work" with sc
       (result, written) = sim.pause_at_file_operation(
         operation,
         1m,
-        () => run_command("init db trading"),
+        () => run_command("init db schema"),
         _ => {
           is_free = not io.exists(path)
           if is_free { write_file("{path}", "mine") }

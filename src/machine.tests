@@ -1,0 +1,35 @@
+// What the tests of whole commands share. They run the real main on a simulated machine.
+import server/scenarios { CommandResult, run_command }
+import ./fixtures { trading_schema_text }
+import ./main
+
+// Runs a scene on a machine that has just the files `schema` and `script`.
+pub fn with_machine(schema: Str = trading_schema_text, script: Str = "", scene: fn()) {
+  files: List<(Str, [u8])> = [("schema", schema), ("script", script)]
+  scenarios.run(main.main, autostart: false, files: files, scene)
+}
+
+// Like `with_machine`, but there's also an empty store of that schema in db.
+pub fn with_store(schema: Str = trading_schema_text, script: Str = "", scene: fn()) {
+  with_machine(schema, script, () => {
+    expect output_of("init db schema") == ""
+    scene()
+  })
+}
+
+// Runs a command that has to succeed, and returns what it printed.
+pub fn output_of(arguments: Str, input: [u8] = []) -> Text {
+  result = run_command(arguments, input: input)
+  expect (result.exit_code, result.stderr) == (0, "")
+  result.stdout
+}
+
+// How a command ends that prints nothing but this message.
+pub fn failure(exit_code: Int, message: Str) -> CommandResult {
+  CommandResult { exit_code, stderr: "viewkeeper: {message}\n" }
+}
+
+// Returns the positions in a line such as "# orders:1 stock:2".
+pub fn stamp_in(line: Str) -> List<Int> {
+  line.words().filter_map(word => try word.cut(':').1?.to_int())
+}
