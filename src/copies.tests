@@ -4,7 +4,7 @@ import io
 import sim
 import server/scenarios { CommandResult, power_loss, run_command, write_file }
 import ./fixtures { delta_of }
-import ./machine { output_of, with_machine, with_store }
+import ./machine { Deed, output_of, with_machine, with_store }
 import ./store
 
 const pair_schema_text = "a x\nb x y"
@@ -138,34 +138,25 @@ test "a run on a copy made of hard links leaves the original alone" with scenari
   })
 }
 
-type Deed = copy_by_links | change | change_and_lag | catch_up | compact
-type Deeds = List<(u8, Deed)> where it.size <= 10
+type Turn = copy_by_links | deed(Deed)
+type Turns = List<(u8, Turn)> where it.size <= 20
 
-test "whatever is done to a store, its copies stay as they were" (deeds: Deeds) with scenarios {
+test "whatever is done to a store, its copies stay as they were" (turns: Turns) with scenarios {
   with_one_row(() => {
     copy_by_links("db", "db1")
     var names: List<Text> = ["db", "db1"], positions: List<Int> = [1, 1]
-    for turn, (choice, deed) in deeds {
+    for at, (choice, turn) in turns {
       chosen = Int(choice) % names.size
       name = copy names[chosen]
       others = names.filter(other => other != name)
       before = others.map(other => state_of(other))
-      match deed {
+      match turn {
         :copy_by_links => {
           copy_by_links(name, "db{names.size}")
           names.push("db{names.size}")
           positions.push(positions[chosen])
         }
-        :change | :change_and_lag => {
-          positions[chosen] += 1
-          _ = output_of("run {name} - --until 0", input: """
-            0 delay b notice {if deed is :change { 0 } else { 1 }}
-            0 insert b:{positions[chosen]} k v{turn}
-
-            """)
-        }
-        :catch_up => _ = output_of("run {name}")
-        :compact => _ = output_of("compact {name}")
+        :deed(deed) => deed.carry_out(name, "b", edit positions[chosen], "v{at}")
       }
 
       expect others.map(other => state_of(other)) == before

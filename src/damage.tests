@@ -3,7 +3,7 @@ import io
 import server/scenarios { main_host, remove_file, run_command, write_file }
 import ./fixtures { intrusion }
 import ./log
-import ./machine { failure, output_of, with_machine, with_store }
+import ./machine { Deed, failure, output_of, with_machine, with_store }
 
 fn files_in(folder: Str) -> Map<Text, List<u8>> {
   main_host().edit_disk(disk => disk.files.filter((path, _) => path.starts_with("{folder}/")))
@@ -248,26 +248,13 @@ test "a source that's put back is damage, though the view hadn't applied what it
 
 const source_names: List<Text> = ["orders", "stock", "shipments"]
 
-type Deed = change | change_and_lag | catch_up | compact
 type Deeds = List<(u8, Deed)> where it.size <= 4
 
 // Does these to db, and counts each source's changes in `positions`.
 fn carry_out(deeds: Deeds, edit positions: List<Int>) {
   for (choice, deed) in deeds {
     source = Int(choice) % source_names.size
-    name = source_names[source]
-    match deed {
-      :change | :change_and_lag => {
-        positions[source] += 1
-        _ = output_of("run db - --until 0", input: """
-          0 delay {name} notice {if deed is :change { 0 } else { 1 }}
-          0 insert {name}:{positions[source]} k v{positions[source]}
-
-          """)
-      }
-      :catch_up => _ = output_of("run db")
-      :compact => _ = output_of("compact db")
-    }
+    deed.carry_out("db", source_names[source], edit positions[source], "v{positions[source] + 1}")
   }
 }
 

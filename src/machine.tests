@@ -33,3 +33,23 @@ pub fn failure(exit_code: Int, message: Str) -> CommandResult {
 pub fn stamp_in(line: Str) -> List<Int> {
   line.words().filter_map(word => try word.cut(':').1?.to_int())
 }
+
+// Something that a user may do to a store. After `change_and_lag` the view is behind the source.
+pub type Deed = change | change_and_lag | catch_up | compact
+
+// A change goes to this source, which has two columns, and moves its `position` on. Its row holds
+// `value`.
+pub fn Deed.carry_out(self, store: Str, source: Str, edit position: Int, value: Str) {
+  match self {
+    :change | :change_and_lag => {
+      position += 1
+      _ = output_of("run {store} - --until 0", input: """
+        0 delay {source} notice {if self is :change { 0 } else { 1 }}
+        0 insert {source}:{position} k {value}
+
+        """)
+    }
+    :catch_up => _ = output_of("run {store}")
+    :compact => _ = output_of("compact {store}")
+  }
+}
