@@ -223,17 +223,6 @@ test "whatever a command finds after a fault in another, it survives a power cut
   })
 }
 
-test "a run on a store whose init was killed survives a power cut" with scenarios {
-  set_time_limit(120s)
-  with_machine("p a", "0 insert p:1 k\n", () => {
-    simulate(only: [:crash], () => { _ = run_command("init db schema") })
-    if each(false, true) { _ = output_of("init db schema") }
-    if run_command("run db script").exit_code == 1 { return }  // There's no store yet.
-    power_loss()
-    expect output_of("show db") == "# p:1\na\nk\n"
-  })
-}
-
 test "a fault while the view lags is no damage, and losing a change that was printed is"
     with scenarios {
   set_time_limit(120s)

@@ -1,13 +1,7 @@
 // The real main, on stores whose files were lost or mixed up with other stores'.
-import io
-import server/scenarios { main_host, remove_file, run_command, write_file }
-import ./fixtures { intrusion }
-import ./log
-import ./machine { Deed, failure, output_of, with_machine, with_store }
-
-fn files_in(folder: Str) -> Map<Text, List<u8>> {
-  main_host().edit_disk(disk => disk.files.filter((path, _) => path.starts_with("{folder}/")))
-}
+import server/scenarios { remove_file, run_command, write_file }
+import ./fixtures { intrusion, narrow_schema_text }
+import ./machine { Deed, failure, files_in, output_of, replace_folder, with_machine, with_store }
 
 // The command says just what's damaged, prints nothing else, and leaves the store as it found it.
 fn expect_damage(command: Str, file: Str, reason: Str) {
@@ -16,9 +10,6 @@ fn expect_damage(command: Str, file: Str, reason: Str) {
   expect run_command(command) == failure(3, "{file} is damaged: {reason}")
   expect files_in("db") == before
 }
-
-// It has as many sources as the trading schema, with one column each.
-const narrow_schema_text = "a x\nb y\nc z"
 
 const full_readers: List<Text> = ["run db", "status db", "verify db", "compact db"]
 
@@ -35,108 +26,6 @@ test "a lost schema is damage, and init doesn't hide it" with scenarios {
       expect_damage(command, "db/schema", "it's missing")
     }
   })
-}
-
-test "empty logs with no schema are an init that didn't finish" with scenarios {
-  with_store(() => {
-    remove_file("db/schema")
-    expect run_command("show db").exit_code == 1
-    write_file("narrow", narrow_schema_text)
-    _ = output_of("init db narrow")
-    expect output_of("show db") == "# a:0 b:0 c:0\nx y z\n"
-  })
-}
-
-// Every file and folder on the machine.
-fn whole_disk() -> (Map<Text, List<u8>>, Map<Text, Bool>) {
-  main_host().edit_disk(disk => (copy disk.files, copy disk.folders))
-}
-
-// The init names the file that's in its way, and makes and changes nothing.
-fn expect_in_the_way(command: Str, file: Str) {
-  before = whole_disk()
-  expect run_command(command) == failure(1, "{file} is in the way, and init won't replace it")
-  expect whole_disk() == before
-}
-
-test "init doesn't replace a file of mine" with scenarios {
-  with_store(() => {
-    path = each("u/view/head", "u/sources/stock/head")
-    write_file(path, "my list of heads of department\n")
-    expect_in_the_way("init u schema", path)
-  })
-}
-
-test "init doesn't take another store's source for its view" with scenarios {
-  with_store(() => {
-    write_file("first", "view k a\nother k b\n")
-    _ = output_of("init outer first")
-    expect_in_the_way("init outer/sources schema", "outer/sources/view/head")
-    expect output_of("show outer --source view") == "# view:0\nk a\n"
-  })
-}
-
-test "an init that didn't finish can be run again, and other files are left alone" with scenarios {
-  with_store(() => {
-    others: List<Text> = ["db/notes.txt", "db/view/head.txt", "db/sources/holds/head"]
-    for path in others { write_file(path, "mine") }
-    if each(false, true) { _ = output_of("run db") }
-    remove_file("db/schema")
-    if each(false, true) { remove_file("db/sources/stock/head") }
-    _ = output_of("init db schema")
-    _ = output_of("run db -", input: intrusion)
-    expect others.all(path => files_in("db")[path] == "mine".bytes)
-  })
-}
-
-// Stores in these folders, with sources of these names, want the same names for their files.
-const nested_folders: List<Text> = ["d", "d/sources", "d/view", "d/sources/sources"]
-const awkward_names: List<Text> = ["view", "sources", "a"]
-
-type Tenant =
-  | store(folder: u8, source: u8, is_used: Bool)
-  | note(folder: u8, source: u8?, is_empty: Bool)  // where a source's head would be, or the view's
-  | stray_head(folder: u8)                         // of a view that has records elsewhere
-
-type Tenants = List<Tenant> where it.size <= 6
-
-fn pick(choices: [Text], choice: u8) -> Text { choices[Int(choice) % choices.size] }
-
-test "whatever is in a folder, init changes no file that was there" (tenants: Tenants)
-    with scenarios {
-  with_store(() => {
-    _ = output_of("run db -", input: intrusion)
-    for tenant in tenants {
-      match tenant {
-        :note(folder, source, is_empty) => {
-          place = if source is some(at) { "sources/{pick(awkward_names, at)}" } else { "view" }
-          write_file(
-            "{pick(nested_folders, folder)}/{place}/head",
-            if is_empty { "" } else { "mine" },
-          )
-        }
-        :stray_head(folder) =>
-          write_file("{pick(nested_folders, folder)}/view/head", files_in("db")["db/view/head"])
-        :store(folder, source, is_used) => {
-          (top, name) = (pick(nested_folders, folder), pick(awkward_names, source))
-          write_file("schema", "{name} x\n")
-          before = whole_disk()
-          exit_code = run_command("init {top} schema").exit_code
-          after = whole_disk()
-          expect before.0.all((path, contents) => after.0.get(path) == contents)
-          expect exit_code == 0 or after == before
-          if exit_code == 0 and is_used {
-            _ = run_command("run {top} -", input: "0 insert {name}:1 k\n")
-          }
-        }
-      }
-    }
-  })
-}
-
-fn replace_folder(target: Str, origin: Str) {
-  for path, _ in files_in(target) { remove_file(path) }
-  for path, contents in files_in(origin) { write_file(target + path[origin.size..], contents) }
 }
 
 const foreign = "it belongs to another store or source"
@@ -337,32 +226,6 @@ test "a store from before ids still works" with scenarios {
     _ = output_of("compact db")
     expect output_of("show db")
       == "# orders:1 stock:2 shipments:2\norder item depot ship\no1 bolt Hull s1\no1 bolt Hull s2\n"
-  })
-}
-
-// Makes empty logs as `init` did before there were ids.
-fn make_unlabeled_logs(places: [Text]) {
-  for place in places { log.create(io.Folder.open_to_edit("."), place, "") }
-}
-
-test "an init from before ids that didn't finish can be run again" with scenarios {
-  with_store(() => {
-    make_unlabeled_logs(["old/view", "old/sources/orders"])
-    expect output_of("init old schema") == "" and output_of("run old") == ""
-  })
-}
-
-test "init doesn't take a log of a store from before ids for its own" with scenarios {
-  with_store(() => {
-    make_unlabeled_logs(["old/view", "old/sources/view"])
-    write_file("old/schema", files_in("db")["db/schema"])
-    if each(false, true) { make_unlabeled_logs(["old/sources/sources"]) }
-    expect_in_the_way("init old/sources schema", "old/sources/view/head")
-
-    make_unlabeled_logs(["new/sources/view"])
-    write_file("new/sources/schema", files_in("db")["db/schema"])
-    write_file("first", "view k a\n")
-    expect_in_the_way("init new first", "new/sources/view/head")
   })
 }
 

@@ -52,3 +52,6 @@ pub fn small_tables(declared: Schema, edit rng: random.Rng) -> List<Set<Row>> {
     Set.of(List.filled_by(1 + rng.below(12), _ => each.columns.map(_ => some("{rng.below(2)}"))))
   })
 }
+
+// It has as many sources as the trading schema, with one column each.
+pub const narrow_schema_text = "a x\nb y\nc z"

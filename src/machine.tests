@@ -1,5 +1,5 @@
 // What the tests of whole commands share. They run the real main on a simulated machine.
-import server/scenarios { CommandResult, run_command }
+import server/scenarios { CommandResult, main_host, remove_file, run_command, write_file }
 import ./fixtures { trading_schema_text }
 import ./main
 
@@ -52,4 +52,13 @@ pub fn Deed.carry_out(self, store: Str, source: Str, edit position: Int, value: 
     :catch_up => _ = output_of("run {store}")
     :compact => _ = output_of("compact {store}")
   }
+}
+
+pub fn files_in(folder: Str) -> Map<Text, List<u8>> {
+  main_host().edit_disk(disk => disk.files.filter((path, _) => path.starts_with("{folder}/")))
+}
+
+pub fn replace_folder(target: Str, origin: Str) {
+  for path, _ in files_in(target) { remove_file(path) }
+  for path, contents in files_in(origin) { write_file(target + path[origin.size..], contents) }
 }

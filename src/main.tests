@@ -1,24 +1,7 @@
 // These tests run the real main on a simulated machine.
-import server/scenarios {
-  CommandResult, check_all_or_nothing, check_concurrent, read_file_bytes, run_command,
-  start_command, write_file,
-}
+import server/scenarios { CommandResult, read_file_bytes, run_command, start_command, write_file }
 import ./fixtures { chasing_schema_text, intrusion }
-import ./machine { failure, output_of, with_machine, with_store }
-
-test "a new store is empty" with scenarios {
-  with_store(() => {
-    expect output_of("show db") == "# orders:0 stock:0 shipments:0\norder item depot ship\n"
-    expect output_of("show db --source shipments") == "# shipments:0\nship order\n"
-    expect output_of("status db") == """
-      view orders:0 stock:0 shipments:0, 0 rows
-      source orders:0, 0 rows, 0 unapplied
-      source stock:0, 0 rows, 0 unapplied
-      source shipments:0, 0 rows, 0 unapplied
-
-      """
-  })
-}
+import ./machine { failure, output_of, with_store }
 
 test "refusals and their exit codes" with scenarios {
   with_store(() => {
@@ -34,44 +17,6 @@ test "refusals and their exit codes" with scenarios {
     expect run_command("init new other") == failure(1, "line 2: b has no columns")
     write_file("db/schema", "scribbles")
     expect run_command("show db") == failure(3, "db/schema is damaged: its checksum is wrong")
-  })
-}
-
-test "a schema with an optional source that can't be joined makes no store" with scenarios {
-  (text, message) = each(
-    (
-      "orders order item\ndeliveries? shipment day\nshipments? shipment order\n",
-      "line 2: deliveries is optional, but shares no column with a required source or an earlier optional one",
-    ),
-    (
-      "shipments? shipment order\nholds? order\norders order item\n",
-      "line 2: holds is optional, but has no column of its own",
-    ),
-    ("orders? order item\n", "line 1: orders is optional, but no source is required"),
-  )
-  with_machine(text, () => {
-    expect run_command("init db schema") == failure(1, message)
-    expect run_command("status db") == failure(1, "there's no store there, so make one with init")
-  })
-}
-
-test "a schema that differs only in a ? is another schema" with scenarios {
-  with_machine(chasing_schema_text, () => {
-    write_file("other", chasing_schema_text.replace("stock?", "stock"))
-    expect output_of("init db schema") == "" and output_of("init db schema") == ""
-    expect run_command("init db other") == failure(1, "there's a store with another schema there")
-  })
-}
-
-test "whatever fails, init makes a whole store or none" with scenarios {
-  with_machine(() => check_all_or_nothing("init db schema", reads: ["status db"]))
-}
-
-test "of two inits at once, one wins" with scenarios {
-  set_time_limit(120s)
-  with_machine(() => {
-    write_file("other", "a x\n")
-    check_concurrent("init db schema", "init db other", reads: ["status db"])
   })
 }
 

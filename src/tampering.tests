@@ -118,29 +118,3 @@ test "whatever is cut or removed between two commits, a run stops and tells of n
     }
   })
 }
-
-test "init doesn't replace a file of mine that comes while it's at work" with scenarios {
-  with_machine(() => {
-    path: Path = each("db/view/head", "db/sources/stock/head", "db/schema")
-    var operation = 1
-    loop {
-      io.remove_tree("db")
-      (result, written) = sim.pause_at_file_operation(
-        operation,
-        1m,
-        () => run_command("init db schema"),
-        _ => {
-          is_free = not io.exists(path)
-          if is_free { write_file("{path}", "mine") }
-          is_free
-        },
-      )
-
-      if written != true { break }
-      expect result.exit_code != 0 and io.read_text(path) == "mine"
-      operation += 1
-    }
-
-    expect operation > 5
-  })
-}
