@@ -55,3 +55,30 @@ pub fn small_tables(declared: Schema, edit rng: random.Rng) -> List<Set<Row>> {
 
 // It has as many sources as the trading schema, with one column each.
 pub const narrow_schema_text = "a x\nb y\nc z"
+
+// A script for the chasing schema, whose gaps come and go, and whose values could pass for gaps.
+pub const chasing_script = """
+  0 insert orders:1 o1 bolt
+  0 insert orders:1 o2 nut
+  1 insert deliveries:1 '' Mon
+  1 insert deliveries:1 ? Tue
+  1 insert deliveries:1 s1 Wed
+  2 insert stock:1 bolt Hull
+  2 insert stock:1 bolt Leeds
+  3 insert shipments:1 s1 o1
+  4 insert shipments:2 s2 o1
+  5 delete shipments:3 s1 o1
+  6 delete shipments:4 s2 o1
+  6 insert shipments:4 s3 o1
+  7 delete shipments:5 s3 o1
+  10 delay shipments notice 10
+  10 insert shipments:6 s1 o3
+  12 insert orders:2 o3 nut
+  15 restart
+  21 delay shipments notice 0
+  21 insert orders:3 o4 ?
+  22 insert stock:2 ? ''
+  23 insert shipments:7 ? o4
+  24 restart
+
+  """
