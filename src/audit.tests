@@ -1,5 +1,7 @@
 import tasks
-import ./fixtures { chasing_schema_text, rows_of }
+import server/scenarios { write_file }
+import ./fixtures { chasing_schema_text, intrusion, rows_of, view_after_intrusion }
+import ./machine { output_of, with_store }
 import ./model { Model, Shape, inner_shapes }
 
 test "the fresh join is the model's" (shape: Shape, seed: u32, step_count: u8) {
@@ -46,4 +48,16 @@ test "in any shape, a small join takes little memory, whichever table makes it s
   if shape is :cycle {
     expect size_of_join(shape.declarations, [crowded, crowded, crowded]) == 0
   }
+}
+
+test "verify joins the sources at the stamp, and not as they are now" with scenarios {
+  with_store(() => {
+    write_file("script", concat([
+      intrusion,
+      "20 delay stock notice 9\n20 delete stock:3 bolt Hull\n",
+    ]))
+    _ = output_of("run db script --until 20")
+    expect output_of("show db") == view_after_intrusion
+    expect output_of("verify db") == "the view is the exact join at orders:1 stock:2 shipments:1\n"
+  })
 }

@@ -25,6 +25,10 @@ pub const chasing_schema_text =
 // A script for the trading schema, in which a change intrudes on a reply.
 pub const intrusion: [u8] = embed "../examples/intrusion.script"
 
+// What `show` prints once that has been played.
+pub const view_after_intrusion =
+  "# orders:1 stock:2 shipments:1\norder item depot ship\no1 bolt Hull s1\n"
+
 pub fn trading_schema() -> Schema { schema.parse(trading_schema_text) }
 
 // Draws a schema with no ring, and its lines in any order. Each source has some columns of an
