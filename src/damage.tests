@@ -1,17 +1,10 @@
 // The real main, on stores whose files were lost or mixed up with other stores'.
-import server/scenarios { remove_file, run_command, write_file }
+import server/scenarios { read_file_bytes, remove_file, run_command, write_file }
 import ./fixtures { intrusion, narrow_schema_text }
-import ./machine { Deed, failure, files_in, output_of, replace_folder, with_machine, with_store }
-
-// The command says just what's damaged, prints nothing else, and leaves the store as it found it.
-fn expect_damage(command: Str, file: Str, reason: Str) {
-  before = files_in("db")
-  expect not before.is_empty()
-  expect run_command(command) == failure(3, "{file} is damaged: {reason}")
-  expect files_in("db") == before
+import ./machine {
+  Deed, diverged, expect_damage, failure, files_in, full_readers, output_of, replace_folder,
+  with_store,
 }
-
-const full_readers: List<Text> = ["run db", "status db", "verify db", "compact db"]
 
 test "a lost schema is damage, and init doesn't hide it" with scenarios {
   with_store(() => {
@@ -87,8 +80,6 @@ test "a store keeps its id when it's copied whole, or made again" with scenarios
   })
 }
 
-const diverged = "its changes aren't those that the view was saved with"
-
 test "a log from a copy that went another way is damage" with scenarios {
   with_store(() => {
     _ = output_of("run db -", input: intrusion)
@@ -120,6 +111,16 @@ test "a view that's put back from a backup is exact, and catches up" with scenar
     expect output_of("verify db") == "the view is the exact join at orders:0 stock:1 shipments:1\n"
     _ = output_of("run db")
     expect output_of("show db") == shown
+  })
+}
+
+test "a source that's put back to before the view is reported" with scenarios {
+  with_store(() => {
+    empty_head = read_file_bytes("db/sources/stock/head") else panic("init makes it")
+    _ = output_of("run db -", input: "0 insert stock:1 a b\n")
+    write_file("db/sources/stock/head", empty_head)
+    expect run_command(each("run db", "status db"))
+      == failure(3, "db/sources/stock is damaged: it lacks changes that the view has applied")
   })
 }
 
@@ -179,18 +180,6 @@ test "logs that are put back are damage just when a change is lost and the view 
   })
 }
 
-test "a refused script doesn't spoil a store that's being put back a log at a time" with scenarios {
-  with_store(() => {
-    _ = output_of("run db -", input: "0 insert stock:1 bolt Hull\n")
-    replace_folder("backup", "db")
-    _ = output_of("run db -", input: "0 insert stock:2 bolt Leeds\n")
-    replace_folder("db/view", "backup/view")
-    expect run_command("run db -", input: "0 fly\n").exit_code == 1
-    replace_folder("db/sources/stock", "backup/sources/stock")
-    expect output_of("status db") == output_of("status backup")
-  })
-}
-
 test "any file that's lost, cut short or changed is reported" with scenarios {
   with_store(() => {
     _ = output_of("run db -", input: intrusion)
@@ -205,83 +194,5 @@ test "any file that's lost, cut short or changed is reported" with scenarios {
       expect_damage("compact db", path, "its checksum is wrong")
       write_file(path, intact)
     }
-  })
-}
-
-// Files that were written before stores had ids. db has played the example, rival has other rows,
-// and narrow is the view of three sources with one column each.
-const unlabeled = embed "unlabeled/"
-
-fn with_unlabeled_stores(scene: fn()) {
-  with_machine(() => {
-    for (name, contents) in unlabeled { write_file(name, contents) }
-    scene()
-  })
-}
-
-test "a store from before ids still works" with scenarios {
-  with_unlabeled_stores(() => {
-    expect output_of("run db -", input: "0 insert shipments:2 s2 o1\n")
-      == "0 published orders:1 stock:2 shipments:2 (+1 -0)\n"
-    _ = output_of("compact db")
-    expect output_of("show db")
-      == "# orders:1 stock:2 shipments:2\norder item depot ship\no1 bolt Hull s1\no1 bolt Hull s2\n"
-  })
-}
-
-test "a view with the wrong columns is damage, even with no id" with scenarios {
-  with_unlabeled_stores(() => {
-    replace_folder("db/view", "narrow/view")
-    for command in full_readers + ["show db"] {
-      expect_damage(command, "db/view", "its rows don't have the schema's columns")
-    }
-  })
-}
-
-test "verify notices a source that was swapped for another" with scenarios {
-  with_unlabeled_stores(() => {
-    replace_folder("db/sources/shipments", "rival/sources/shipments")
-    expect run_command("verify db")
-      == failure(3, "the view isn't the join at its stamp: 1 missing, 1 extra")
-  })
-}
-
-test "no run builds on a swapped source, even with no id" with scenarios {
-  with_unlabeled_stores(() => {
-    has_marks = each(false, true)
-    if has_marks { _ = output_of("run db") }
-    replace_folder("db/sources/stock", "rival/sources/stock")
-    write_file("more", each("0 insert shipments:2 s2 o1\n", "0 delete orders:2 o1 bolt\n"))
-    if has_marks {
-      return expect_damage("run db more", "db/sources/stock", diverged)
-    }
-
-    before = files_in("db")
-    expect run_command("run db more")
-      == failure(3, "the view isn't the join at its stamp: 1 missing, 1 extra")
-    expect files_in("db") == before
-  })
-}
-
-type Condition = sound | no_id | older_view | stray_records
-
-test "whatever a store has to recover from, a refused script changes no file" with scenarios {
-  with_store(() => {
-    replace_folder("backup", "db")
-    _ = output_of("run db -", input: intrusion)
-    match each(Condition.all) {
-      :sound => {}
-      :no_id => for (name, contents) in unlabeled {
-        if name.starts_with("db/") { write_file(name, contents) }
-      }
-      :older_view => replace_folder("db/view", "backup/view")
-      :stray_records => write_file("db/view/records.1", "half of a snapshot")
-    }
-
-    before = files_in("db")
-    mistake = each("1 restart", "1 fly\n", "1 delete stock:4 nut Hull\n")
-    script = "0 insert stock:3 bolt York\n{mistake}"
-    expect run_command("run db - --commit-every 1", input: script).exit_code == 1
-    expect files_in("db") == before
   })
 }

@@ -86,3 +86,7 @@ pub const chasing_script = """
   24 restart
 
   """
+
+// Files that were written before stores had ids. db has played the example, rival has other rows,
+// and narrow is the view of three sources with one column each.
+pub const unlabeled = embed "unlabeled/"

@@ -62,3 +62,17 @@ pub fn replace_folder(target: Str, origin: Str) {
   for path, _ in files_in(target) { remove_file(path) }
   for path, contents in files_in(origin) { write_file(target + path[origin.size..], contents) }
 }
+
+// The command says just what's damaged, prints nothing else, and leaves the store as it found it.
+pub fn expect_damage(command: Str, file: Str, reason: Str) {
+  before = files_in("db")
+  expect not before.is_empty()
+  expect run_command(command) == failure(3, "{file} is damaged: {reason}")
+  expect files_in("db") == before
+}
+
+// The commands that read every file of db.
+pub const full_readers: List<Text> = ["run db", "status db", "verify db", "compact db"]
+
+// Why a source is damaged if it has lost a change, or has made another in its place.
+pub const diverged = "its changes aren't those that the view was saved with"
