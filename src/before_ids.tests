@@ -12,7 +12,7 @@ fn with_unlabeled_stores(scene: fn()) {
   })
 }
 
-test "a store from before ids still works" with scenarios {
+test "a store from before ids can be run, compacted and shown" with scenarios {
   with_unlabeled_stores(() => {
     expect output_of("run db -", input: "0 insert shipments:2 s2 o1\n")
       == "0 published orders:1 stock:2 shipments:2 (+1 -0)\n"

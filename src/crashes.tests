@@ -124,7 +124,7 @@ test "a fault loses no gap, and brings none back" with scenarios {
 // The first compacts between two messages, and the second as headquarters restarts.
 const compacting_options: List<Text> = ["--commit-every 2", ""]
 
-test "the growing script makes a run compact before it ends" with scenarios {
+test "the script for faults in a compaction does make a run compact before it ends" with scenarios {
   with_chain(growing_script.replace("v0", wide_value), () => {
     _ = output_of("run db script {each(compacting_options)}")
     expect view_logs() == ["db/view/records.1"]

@@ -47,7 +47,7 @@ test "any names and values read back in their own places" (
   expect_read_back([first] + others, [row + rest, rest + row, row])
 }
 
-test "so does every short run of awkward characters" {
+test "every short run of awkward characters reads back in its own place" {
   pieces: List<Text> = ["", "a", ",", "\"", "\r", "\n", " ", "\u{feff}"]
   word = each(pieces) + each(pieces) + each(pieces)
   expect_read_back([word], [[word], [word]])

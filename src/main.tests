@@ -1,9 +1,10 @@
-// The command line: its options and exit codes. Each command has a file of tests for what it does.
+// The command line: its options and exit codes. What the commands do is tested in init.tests,
+// playing.tests, refusals.tests, show.tests and audit.tests.
 import server/scenarios { run_command, start_command, write_file }
 import ./fixtures { intrusion, view_after_intrusion }
 import ./machine { failure, output_of, with_store }
 
-test "refusals and their exit codes" with scenarios {
+test "a refusal, a wrong command line and damage each have their exit code" with scenarios {
   with_store(() => {
     write_file("other", "a x\n")
     expect output_of("init db schema") == ""
@@ -28,7 +29,7 @@ test "a reader that goes away ends the command quietly" with scenarios {
   })
 }
 
-test "the other options may still be repeated" with scenarios {
+test "--until, --commit-every and --csv may be repeated, and the last value counts" with scenarios {
   with_store(() => {
     write_file("script", intrusion)
     _ = output_of("run db script --until 0 --until 99 --commit-every 1 --commit-every 2")
@@ -37,7 +38,7 @@ test "the other options may still be repeated" with scenarios {
   })
 }
 
-test "no other command takes --csv" with scenarios {
+test "only show takes --csv" with scenarios {
   with_store(() => {
     command = each("init db schema", "run db", "status db", "verify db", "compact db")
     result = run_command("{command} --csv")

@@ -91,7 +91,8 @@ test "a restart hurries a notice if the link has sped up, and never holds it bac
   })
 }
 
-test "stock is loaded last, and an order changes between restarts" with scenarios {
+test "a late notice is applied once, though headquarters restarts twice while it waits"
+    with scenarios {
   with_store(() => {
     expect output_of("run db -", input: """
       0 insert orders:1 o1 bolt

@@ -8,7 +8,7 @@ test "columns of the same name are one column of the view" {
   expect schema.column_names(2) == ["ship", "order"]
 }
 
-test "comments, blank lines and quotes" {
+test "a schema may have comments, blank lines and quotes" {
   expect parse("# tables\n\na 'unit price' x  # two columns\r\n").columns == ["unit price", "x"]
 }
 

@@ -1,6 +1,6 @@
 import ./fixtures { delta_of, trading_schema }
 
-test "each instruction, and rows that make one change" {
+test "each instruction is read, and adjacent rows make one change" {
   text = """
     0 delay stock reply 7  # a slow link
     0 insert stock:1 bolt Leeds
@@ -31,7 +31,7 @@ fn verdict(text: Str) -> Text {
   "ok"
 }
 
-test "lines that can't be read" {
+test "a line that can't be read is refused, with its number and the reason" {
   expect verdict("-1 restart") == "1: expected a number of ticks, but found -1"
   expect verdict("0 delay stock reply 9223372036854775808")
     == "1: expected a number of ticks, but found 9223372036854775808"
@@ -46,7 +46,7 @@ test "lines that can't be read" {
   expect verdict(each("0", "0 insert", "0 restart now", "0 fly")).starts_with("1: expected one of")
 }
 
-test "changes that a source couldn't make" {
+test "a change that its source couldn't make is refused" {
   expect verdict("0 insert stock:3 a b")
     == "1: stock:3 is out of turn, since the next change is number 2"
   expect verdict("0 insert stock:2 a b\n1 insert stock:2 c d")

@@ -20,7 +20,7 @@ test "show lists the rows that one optional source has no match for" with scenar
   })
 }
 
-test "a second --missing or --source doesn't give the wrong list" with scenarios {
+test "a second --missing or --source is a wrong command line" with scenarios {
   with_store(chasing_schema_text, () => {
     _ = output_of("run db -", input: chasing_script)
     (option, arguments) = each(

@@ -71,7 +71,7 @@ test "an empty value only matches an empty value" {
   expect sweep.delta.keys() == [["", "1"]]
 }
 
-test "no source's link tells more of the delta's rows apart than the one that's asked" (
+test "no source's question would have more keys than the one that's asked" (
   shape: Shape,
   source: u8,
   values: List<[u8; 4]>,
@@ -245,7 +245,7 @@ test "a source that shares a column is asked before one that doesn't" {
   expect order_of_asking("a x\nb y\nc x", 0) == [2, 1]
 }
 
-test "the schema's order breaks ties" {
+test "of sources with as many keys, the first in the schema is asked first" {
   expect order_of_asking("a x p\nb x q\nc x r\nd x s", 2) == [0, 1, 3]
   expect order_of_asking("a x\nb y\nc z", 1) == [0, 2]
 }

@@ -114,7 +114,7 @@ test "a backlog of orders that many depots could ship doesn't fill the memory" {
   expect rows_after_backlog("orders order item\nstock item depot\nshipments order depot") == 1000
 }
 
-test "nor does it in any other order of the schema's lines" {
+test "a backlog of orders doesn't fill the memory in any order of the schema's lines" {
   var declared: List<Text> = ["orders order item", "stock item depot", "shipments order depot"]
   declared.swap(0, each(0..3))
   declared.swap(1, each(1..3))
