@@ -1,11 +1,15 @@
 # viewkeeper
 
-Keeps one joined view of tables that separate sources own and keep changing, such as a trading house's orders, stock and shipments.
+viewkeeper keeps one joined view of tables that belong to separate sources and keep changing. A trading house might use it to see its orders, stock and shipments together, when each belongs to a different subsidiary.
 
-When a source announces a change, headquarters asks the others for the matching rows. Their tables move on while the question is in transit, so each reply gives its source's position. Headquarters waits for the numbered notices up to that position, and undoes the ones that the view hasn't applied. It then publishes the view, stamped with a position for each source. The sources are local stores, and a script gives their changes and delays.
+When a source announces a change, headquarters asks the other sources for the matching rows. Their tables may change while the question is in transit, so headquarters corrects each reply by undoing the changes that the view hasn't applied yet. It then publishes the view with a *stamp*, such as `orders:1 stock:2`, which says how many of each source's changes the view includes. That number is the source's *position*.
+
+The sources are simulated on one machine. You write a *schema* that declares their tables, and a *script* that gives their changes and the delays of their messages. The view and the sources are saved in a folder, which is called a *store*.
+
+Before you trust it with real data, read [Limits that could hurt you](#limits-that-could-hurt-you).
 
 ## Try it
-`stet build` makes tmp/main.
+Run `stet build` in this folder, which makes tmp/main. These commands then make a store, play a script on it, print the view and check it.
 
     $ tmp/main init tmp/db examples/trading.schema
     $ tmp/main run tmp/db examples/intrusion.script
@@ -20,64 +24,87 @@ When a source announces a change, headquarters asks the others for the matching 
     $ tmp/main verify tmp/db
     the view is the exact join at orders:1 stock:2 shipments:1
 
-Each line of a run has the tick, the stamp, and how many rows came and went. Add `--trace` to a first run to see the reply from `stock:2` being corrected back to `stock:1`.
+Each line of a run gives the time in *ticks*, the new stamp, and how many rows came and went. In this script the bolts move from Leeds to Hull while a question about them is in transit. If you add `--trace` to the first run on a new store, you can see the reply from `stock:2` being corrected back to `stock:1`.
 
+## Commands
 | Command | What it does |
 |-|-|
-| `init STORE SCHEMA` | Makes a store in a folder, unless it would have to replace a file of yours or of another store |
-| `run STORE [SCRIPT]` | Plays a script (`-` for standard input) until the view has caught up. With no script it only catches up. `--trace` prints every message and row, `--until TICK` stops early, and `--commit-every N` syncs after N changes and publications (10,000 by default), or sooner if they're large |
-| `show STORE` | Prints the stamp, columns and sorted rows of the view. `--missing NAME` keeps just the rows that an optional source has no match for, and `--source NAME` prints one source instead. Only one of those may be given, and only once. `--csv` prints any of those as CSV |
-| `status STORE` | Prints how far the view is behind each source |
-| `verify STORE` | Joins the sources afresh at the view's stamp, and compares |
-| `compact STORE` | Replaces the view's log with a snapshot. A run does this too, when the log has doubled |
+| `init STORE SCHEMA` | It makes a store in a folder, unless it would have to replace a file of yours or of another store. |
+| `run STORE [SCRIPT]` | It plays a script until the view has caught up, and reads standard input if the script is `-`. With no script, it only catches up. |
+| `show STORE` | It prints the view's stamp, its columns and its sorted rows. |
+| `status STORE` | It prints how far the view is behind each source. |
+| `verify STORE` | It joins the sources afresh at the view's stamp, and compares that with the view. |
+| `compact STORE` | It replaces the view's log with a snapshot. A run does this too, when the log has doubled. |
 
-The exit code is 1 if a schema, script or request is refused, 2 for a wrong command line or a file that can't be read or written, and 3 if the store is damaged. A closed output pipe ends a command quietly, with 141.
+| Option | What it does |
+|-|-|
+| `run --trace` | It prints every message and row. |
+| `run --until TICK` | It stops the run after that tick. |
+| `run --commit-every N` | It commits, which saves the work so far, after N changes and publications. The default is 10,000. A run also commits once 16 MB of records and lines are waiting. |
+| `show --missing NAME` | It keeps just the rows that an optional source has no match for. |
+| `show --source NAME` | It prints that source's table instead of the view. |
+| `show --csv` | It prints CSV. |
+
+You may give only one of `--missing` and `--source`, and only once. Any other option may be repeated, and its last value counts.
+
+A run prints its lines only after the commit that saves them. So a crash may leave more saved than was printed, but never less.
+
+The exit code is 1 if a schema, a script or a request is refused. It's 2 for a wrong command line or a file that can't be read or written, and 3 if the store is damaged. A closed output pipe ends a command quietly, with 141.
 
 ## Schemas and scripts
-Both are lines of words, with a shell's quotes and `#` comments. A schema has a line for each source: its name, and then its columns. Columns of the same name are joined. A script's lines begin with a tick, which never goes backward.
+Both are made of lines of words, with a shell's quotes and `#` comments. A schema has a line for each source, which gives its name and then its columns. Columns of the same name are joined, as in [examples/trading.schema](examples/trading.schema).
+
+Each line of a script begins with a tick, and the ticks never go backward. [examples/intrusion.script](examples/intrusion.script) is a short one. There are four kinds of line.
 
 | Line | Meaning |
 |-|-|
-| `12 insert stock:2 bolt Hull` | Stock's change number 2 inserts this row, and a notice is sent. `delete` is the same. Adjacent lines with the same tick and number are one change |
-| `10 delay stock question 5` | From now on, a `question` to stock takes 5 ticks. So can its `reply` or its `notice`. Shorten a delay, and later messages overtake earlier ones |
-| `20 resend stock:2` | Sends a notice again |
-| `30 restart` | Headquarters forgets everything, and reads the view from disk. The messages in transit are dropped, and the sources send the notices after its stamp again. One that was on its way arrives no later than it would have |
+| `12 insert stock:2 bolt Hull` | Stock's change number 2 inserts this row, and stock sends a notice of it. You write a `delete` in the same way. Adjacent lines with the same tick and number are one change. |
+| `10 delay stock question 5` | From now on, a `question` to stock takes 5 ticks. You can also delay its `reply` or its `notice`. If you shorten a delay, later messages overtake earlier ones. |
+| `20 resend stock:2` | Stock sends that notice again. |
+| `30 restart` | Headquarters forgets everything, and reads the view from disk. The messages in transit are dropped, and the sources send the notices after its stamp again. A notice that was on its way arrives no later than it would have. |
 
-A script that isn't empty has to end with a newline, whatever its last line holds, so that one that's cut short is refused. **A cut just after a newline can't be seen.** The lines before it are played, and if it falls among the rows of one change, that change is made with just the earlier rows.
+A script that isn't empty has to end with a newline, whatever its last line holds. That way, one that's cut off in the middle of a line is refused.
 
 Each source numbers its changes from 1, and a later script carries on from there. Changes that were already made are skipped, so **after a crash, run the same script again.**
 
-## Optional sources
-A `?` right after a name in the schema makes that source optional, so that an order is in the view before it has stock or a shipment.
+## Optional sources, and a list to chase
+A `?` right after a name in the schema makes that source optional, so that an order is in the view before it has stock or a shipment. This example lists the orders that haven't shipped.
 
+    $ cat examples/chase.schema
+    # A ? makes a source optional, so an order is in the view before it has stock or a shipment.
     orders       order item
     stock?       item depot
     shipments?   shipment order
     deliveries?  shipment day
-
-The required sources are joined first, and then each optional one in the schema's order. Its *shared* columns are those that a required source or an earlier optional one has, and the rest are its *own*. It needs at least one of each. A row that it has no match for is kept once, with a *gap*: its own columns are missing. A missing value matches nothing, sorts first and prints as a bare `?`, while the text `?` prints as `'?'`.
-
+    $ tmp/main init tmp/chase examples/chase.schema
+    $ tmp/main run tmp/chase examples/chase.script
+    0 published orders:1 stock:0 shipments:0 deliveries:0 (+3 -0)
+    1 published orders:1 stock:1 shipments:0 deliveries:0 (+2 -2)
+    2 published orders:1 stock:1 shipments:1 deliveries:0 (+1 -1)
+    3 published orders:1 stock:1 shipments:1 deliveries:1 (+1 -1)
     $ tmp/main show tmp/chase --missing shipments
-    # orders:3 stock:2 shipments:7 deliveries:1
+    # orders:1 stock:1 shipments:1 deliveries:1
     order item depot shipment day
     o1 bolt Hull ? ?
     o2 nut ? ? ?
 
-When an optional source changes, headquarters first asks it how many rows it has for each key that changed, and corrects those counts back to the stamp like any reply. That says which gaps close or open, in the same publication as the rows.
+The required sources are joined first, wherever they're declared, and then each optional one in the schema's order. An optional source's *shared* columns are those that a required source or an earlier optional one has, and the rest are its *own*. It needs at least one of each.
+
+A row that an optional source has no match for is kept once, with a *gap*, which means that the source's own columns are missing. A gap closes or opens in the same publication as its match comes or goes. An optional source's row that matches nothing isn't in the view.
+
+A missing value matches nothing, sorts first and prints as a bare `?`. The text `?` prints as `'?'`, and in a script a `?` is always that text.
 
 ## CSV for a spreadsheet
 `show --csv` prints the same columns and rows as `show`, alone or with `--missing` or `--source`. The stamp goes to standard error.
 
-    $ tmp/main show tmp/chase --missing shipments --csv > chase.csv
-    # orders:3 stock:2 shipments:7 deliveries:1
-    $ cat chase.csv
+    $ tmp/main show tmp/chase --missing shipments --csv > tmp/chase.csv
+    # orders:1 stock:1 shipments:1 deliveries:1
+    $ cat tmp/chase.csv
     order,item,depot,shipment,day
     o1,bolt,Hull,,
     o2,nut,,,
 
-A name or a value is written as it is, unless it holds a comma, a double quote, a carriage return or a line feed. Then it goes in double quotes, with its own doubled, so `3" bolt` is `"3"" bolt"`. A missing value is an empty field, and an empty value is `""`, though a spreadsheet may show both as blank. The text is UTF-8 with no byte order mark, and each line ends with a line feed.
-
-Nothing is escaped for the spreadsheet's sake, so it may run a value that begins with `=` as a formula, or read `007` as 7. Import the columns as text to prevent that.
+A name or a value is written as it is, unless it holds a comma, a double quote, a carriage return or a line feed. Then it goes in double quotes, with its own doubled, so `3" bolt` is `"3"" bolt"`. A missing value is an empty field, and an empty value is `""`. The text is UTF-8 with no byte order mark, and each line ends with a line feed.
 
 ## What's proved
 These hold for any schema, script and delays, and for messages that arrive in any order and any number of times. A view is *exact* if it's the join of the sources at its stamp, gaps included, as src/truth.stet defines.
