@@ -106,12 +106,54 @@ A missing value matches nothing, sorts first and prints as a bare `?`. The text 
 
 A name or a value is written as it is, unless it holds a comma, a double quote, a carriage return or a line feed. Then it goes in double quotes, with its own doubled, so `3" bolt` is `"3"" bolt"`. A missing value is an empty field, and an empty value is `""`. The text is UTF-8 with no byte order mark, and each line ends with a line feed.
 
+## Limits that could hurt you
+In a schema or a script:
+- **Whatever writes a script has to quote its values,** as it would for a shell. Without quotes, `O'Neil's C:\depot` is stored as `ONeils` and `C:depot`, with no warning. Write `"O'Neil's" 'C:\depot'` instead.
+- **A lone carriage return doesn't end a line,** and isn't refused. Only a line feed ends one, with or without a carriage return before it. So whatever follows a comment and a lone carriage return is part of that comment, and two lines of a schema become one source.
+- **A script that's cut off just after a newline looks whole,** so the lines before the cut are played. If the cut falls among the rows of one change, that change is made for good with just the earlier rows, and the whole script is then refused.
+
+In a spreadsheet:
+- **A value may be run as a formula** if it begins with `=`, and `007` may be read as 7, since nothing in the CSV is escaped for the spreadsheet's sake. Import the columns as text to prevent that.
+- **An empty value may look like a gap,** since a spreadsheet may show both as blank. Use `--missing` to list the gaps.
+
+In a store's files:
+- **A backup that's taken during a run may be damaged,** so take it when no run is going.
+- **A run may go on and exit 0 after its files are damaged,** if the damage keeps a log's length, or if the store is cut or copied over in the middle of a commit. The damage isn't seen until the next command.
+- **Lost changes aren't reported if the view is put back too.** Putting back the view and a source from a backup just gives you an older store.
+- **`show` doesn't check the view against the sources.** If the view's log came from a copy of the store that went on to other changes, `show` prints rows that these sources never had, and exits 0. `status` and `verify` report it.
+
+In a large job:
+- **Memory grows with the script and the sources' history.** A run holds both of them, as well as the view, and the sources' logs are never trimmed. The next section has some sizes, and lists what's slow.
+
+## What it costs
+These figures were measured by hand, so take them as a rough guide.
+
+| Job | Time | Memory |
+|-|-|-|
+| A run of 1.2 million lines, which leaves a view of 330,000 rows | 11 seconds | 1 GB |
+| `verify` on that store | 2 seconds | 750 MB |
+| `show` on that store, with or without `--csv` | half a second | 90 MB |
+| A run of 100,000 orders, 80,000 shipments and 10,000 changes to the stock | 2.5 seconds | 220 MB |
+
+For any shape of schema, a run's memory follows its script, the sources and the view. It holds only about 2 MB of the matches that another source rules out, and about 16 MB of publications that are waiting for a commit. Moving an item to another depot adds about 450 bytes of script and history. So a view of 100,000 rows that takes 270 MB would pass 400 MB after about 290,000 moves.
+
+Making sources optional takes little more memory, but up to about twice the time, since more rows are published. A large load takes about the same time in any order of the schema's lines.
+
+These can be slow:
+- **A ring** of shared columns makes a change take time for matches that another source rules out. There's a ring when shipments name both an order and a depot, and stock links depots to the orders' items. An optional source that has all of a ring's columns doesn't break the ring.
+- **Many small changes** that are applied one by one each ask for their own matches, even those that another source rules out.
+- **A large publication** takes time for all its rows, even if the next one takes them back. It took about two minutes to make 5,000 moves of an item with 5,000 orders.
+- **A `restart`** takes time for the whole view, and for all the notices that it hasn't applied. It took a minute to make 500 of them on a view of 300,000 rows.
+- **A `resend`** takes time for its whole change, even one that's been applied.
+- **A long history** slows every command but `init` and `show`, since they read all the changes that the sources ever made. `show --source` reads those of one source.
+- **`verify`** has a join of its own, which can take time for ruled-out matches even with no ring. It took a minute and a half on 300,000 unshipped orders with 1,000 depots each, and 30,000 shipped ones that were out of stock. The first `run` or `compact` on a store that was made before stores had ids does the same check, once.
+
 ## What's proved
-These hold for any schema, script and delays, and for messages that arrive in any order and any number of times. A view is *exact* if it's the join of the sources at its stamp, gaps included, as src/truth.stet defines.
+`stet prove` proves these of the code. They hold for any schema, script and delays, and for messages that arrive in any order and any number of times. A view is *exact* if it's the join of the sources at its stamp, gaps included, as src/truth.stet defines.
 - **Exact views.** A new store's view is exact. If a run starts from an exact view, every view that it publishes or adds to the log is exact too.
 - **Gaps.** An exact view keeps every row of the required sources' join, and every match for it. A value is only missing where an optional source has no match at the stamp, so no row has both a match and a gap. How a missing value is sorted, and printed outside the CSV, is only tested.
 - **Corrections.** In a run that starts from an exact view, a correction undoes just what happened to the rows in question between the view's position and the reply's.
-- **No notice twice.** Each publication moves one source's position forward from just where it was, and a log is only read back in that order. That's checked on every publication, along with whether its rows fit the view.
+- **No notice twice.** Each publication moves one source's position forward from just where it was, and a log is only read back in that order. That's checked at run time on every publication, along with whether its rows fit the view.
 - **Restarts.** The records that a run adds to the logs, snapshots included, lead back to just the view that it published and the changes that the sources made. After a start or a restart, the notices in transit are just those after the view's stamp.
 - **CSV.** The CSV of a list of rows reads back as the columns' names and then just those rows, in order, with each value in its own column. Among the rows, only a missing value is an empty field. That's by the reader in src/proofs/csv_lines.stet, and a spreadsheet's may differ. It's only tested that `show` picks the same rows with `--csv` as without, and that quotes are used just where this page says.
 - **Printing.** A run prints only after a commit has returned. That the commit covers all that's printed is only tested.
@@ -122,41 +164,19 @@ These hold for any schema, script and delays, and for messages that arrive in an
 Nor is it proved that a run gets anywhere: that a script's lines are carried out, that anything is published or committed, or that no failed check stops it.
 
 ## What's checked at run time
-- Each file's checksum, that each log is this store's and in its own place, that each record fits those before it, and that the view's rows have the schema's width.
-- `run`, `compact`, `status` and `verify` check that no source is behind the view, and that each begins with the changes that it had at the last finished commit, applied or not. So a source that's put back from a backup is reported if it lost a change, unless the view is put back too. That's by size and CRC-32C, which catches a mix-up but not a forgery.
-- Before each commit or compaction, a writer checks that every log has the head that it left, and records of the length that it left. If not, it stops with exit 2, and prints none of that commit's lines. **Damage that keeps the records' length isn't seen until the next command,** so the run may go on and exit 0. The same goes for a cut or a copy over the store in the middle of a commit.
+- A command checks the checksum of each file that it reads. It also checks that each log is this store's and in its own place, that each record fits those before it, and that the view's rows have the schema's width.
+- `run`, `compact`, `status` and `verify` check that no source is behind the view, and that each begins with the changes that it had at the last finished commit, whether or not the view has applied them. So a source that's put back from a backup is reported if it lost a change. The check is by size and CRC-32C, which catches a mix-up but not a forgery.
+- Before each commit or compaction, a writer checks that every log has the head that it left, and records of the length that it left.
 - A script's `restart` checks that it read back the view that was just saved.
 
 ## What's only tested
-- That a script's changes and restarts happen, that the view catches up, and that what's printed is what was published. Random scripts on twelve shapes of join, five with optional sources, are compared with a slow model at every correction and publication, and so is what the commands print for them.
-- That a commit is durable, as is whatever a command finds, and that no crash leaves the view ahead of a source. There's a kill, a power cut or a disk fault at the file operations of `init`, `run` and `compact`. The runs commit at several intervals, start from an empty, a lagging or a compacted store, and compact on their own.
-- Commands at the same time, and a store that's moved or replaced during a command, or copied by hard links. That a run stops if a log's file is removed, cut or added to between two commits.
-- That damage is reported: each byte of a small log, each file of a store lost, cut or changed, files from another store, another source or a copy, and any set of logs put back from a backup.
-- That `init` changes no file that was there, among stores inside each other and files of the user's, even one that comes while it's at work.
-- Reading schemas and scripts, including a script that's cut at each byte, `verify` and `show --missing`. That a refused script changes no file.
-- That `run` and `verify` fit in little memory when two of the tables match in many ways, in each shape of required sources and whichever is loaded last, and when messages are sent again behind a slow link. test/crowded.sh plays such scripts with 50,000 orders. Their memory was measured by hand, at under 100 MB.
-- That with no ring, a run finishes every row that a large join begins, on random schemas of up to eight sources. test/contracts.sh plays a load of 300,000 orders under a time limit.
-- That `run` doesn't hold an optional source's matches for rows that a required one rules out. test/gaps.sh plays 100,000 orders with optional stock and shipments, and compares the view and its gaps with a join by awk.
-- That a run's memory doesn't grow with all that it publishes or traces. test/moves.sh plays large publications on a view of 100,000 rows, and compares that with awk's.
-- test/csv.sh prints 300,000 rows as CSV, and compares them with awk's.
-- test/large.sh kills a long run of the built program, and compares what's left with a join by awk.
-
-## What it costs
-A run holds its script, the view and the sources' whole history in memory, and sources' logs are never trimmed. A script of 1.2 million lines took 14 seconds and 1 GB. Memory follows the script, the tables and the view for any shape of schema, since matches that another source rules out are never held, beyond about 2 MB of them.
-
-In any order of the schema's lines, a change only takes time for those matches if there's a ring, or if it's one of many small ones. A load of 300,000 orders, which contracts rule out for all of 1,000 depots, took 0.7 to 1.4 seconds in each of its schema's 24 orders. That was measured by hand.
-
-These can still be slow:
-- **A ring** of shared columns, as when shipments name both an order and a depot, and stock links depots to the orders' items. An optional source that has all of a ring's columns doesn't break the ring.
-- **Many small changes** that are applied one by one, since each asks for its own matches.
-- **Large publications.** Each takes time for its rows, even if the next takes them back. 5,000 moves of an item with 5,000 orders took about two minutes.
-- **A `restart`** takes time for the whole view, and for all the notices that it hasn't applied. 500 of them on a view of 300,000 rows took a minute.
-- **A `resend`** takes time for its whole change, even one that's been applied.
-- **A long history.** Every command but `init` and `show` reads all the changes that the sources ever made, and `show --source` reads that source's.
-- **`verify`** has a join of its own, which can take time for ruled-out matches with no ring. It took a minute and a half on 300,000 unshipped orders with 1,000 depots each, and 30,000 shipped ones that were out of stock. The first `run` or `compact` on a store from before there were ids makes that same check, once.
-
-What a run publishes is only held until about 16 MB of it is waiting for a commit. With 100,000 orders for 20 items, 80,000 shipments and 5,000 moves of an item to another depot, a run took 270 MB, just as with no moves, and 220 MB with every source required. Each move still adds about 450 bytes of script and history, so that run would pass 400 MB at about 290,000 moves. These were measured by hand.
-
-With 100,000 orders for 5,000 items, 80,000 shipments and 10,000 changes to the stock, a run took about 2.4 seconds and 220 MB with stock and shipments optional. That's 1.2 to 1.7 times the time with both required, by the order of loading, and under 1.1 times the memory. The difference is mostly the extra rows that are published, so it grows if each change to the stock touches many unshipped orders. With 100 of those for each item, it's about twice the time. These were measured by hand.
-
-On a view of 300,000 rows, `show` took about 0.13 seconds and 70 MB, and no more with `--csv`. That was measured by hand too.
+`stet test --thorough --scripts` runs these tests.
+- **Progress and output.** A script's changes and restarts happen, the view catches up, and what's printed is what was published. Random scripts on twelve shapes of join, five with optional sources, are compared with a slow model at every correction and publication, and so is what the commands print for them.
+- **Crashes.** A commit is durable, as is whatever a command finds, and no crash leaves the view ahead of a source. The tests put a kill, a power cut or a disk fault at the file operations of `init`, `run` and `compact`. Their runs commit at several intervals, start from an empty, a lagging or a compacted store, and compact on their own.
+- **Interference.** Commands can run at the same time, and a store can be moved or replaced during a command, or copied by hard links. A run stops if a log's file is removed, cut or added to between two commits.
+- **Damage.** Damage is reported, whether it's to any byte of a small log, or a file of a store that's lost, cut or changed. So are files from another store, another source or a copy, and logs from a backup that lose a change.
+- **Other people's files.** `init` changes no file that was there, among stores inside each other and files of the user's, even one that comes while it's at work.
+- **Input and commands.** Schemas and scripts are read as this page says, and a refused script changes no file, wherever it's cut. `verify`, `show --missing` and this page's examples give the right answers.
+- **Memory.** `run` and `verify` fit in little memory when two of the tables match in many ways, in each shape of required sources and whichever is loaded last. A run's memory doesn't grow with messages that are sent again behind a slow link, with an optional source's matches for rows that a required one rules out, or with all that it publishes or traces.
+- **Time.** With no ring, a run finishes every row that a large join begins, on random schemas of up to eight sources. A load of 300,000 orders is played under a time limit.
+- **Large inputs.** The scripts in test/ play 50,000 to 300,000 orders through the built program. They compare its views, its gaps and its CSV with those that awk works out, even after a long run is killed.
