@@ -147,6 +147,7 @@ pub fn play(folder: Path, script_text: Str, options: Options) {
   var transcript = Transcript { is_trace: options.trace, stamp: copy saved.stamp }
   var world = World(declared, sources, saved, steps)
   while world.next_time() is some(time) {
+    // So a checkpoint may come after any step.
     invariant is_in_step(writer, world)
 
     if options.until is some(last_tick) and time > last_tick { break }
